@@ -1,0 +1,23 @@
+// The routes that change which certificates are registered.
+import json { Json }
+import server/http { Request, Response, SignedIn }
+import server/verbs { Verbs }
+import ./certificate { Address, Certificate, Name }
+import ./state { database }
+
+pub fn add_routes(edit router: http.Router<Text>) { router.write("POST /certificates", register) }
+
+data Registration is Json { subject: Name, issuer: Name, expires_at: Moment, owner: Address }
+
+// Adds a certificate, or replaces the one that has its subject.
+fn register(caller: SignedIn<Text>, request: Request, sent: Registration) -> Response {
+  // With one spelling for each mailbox, an owner can't be taken for two people and mailed twice.
+  owner = sent.owner.lower_ascii()
+  certificate = Certificate { issuer: sent.issuer, expires_at: sent.expires_at, owner }
+
+  database.write(request, caller, (state, _) => {
+    is_new = not state.certificates.has(sent.subject)
+    state.certificates.put(sent.subject, certificate)
+    http.json_of(if is_new { 201 } else { 200 }, Registration { ..sent, owner })
+  })
+}

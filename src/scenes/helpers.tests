@@ -1,0 +1,35 @@
+// Helpers for the tests that run the real server on a simulated network, disk and clock.
+import json
+import server/scenarios { Reply, TestClient, anonymous, as_user, day }
+import ../main
+
+pub fn with_server(scene: fn()) {
+  scenarios.run(main.main, settings: ["ADMIN_NAME=admin", "ADMIN_PASSWORD=a long password"], scene)
+}
+
+pub fn log_in() -> TestClient {
+  as_user("admin")
+    .with_login(anonymous().post("/login", `{"name":"admin","password":"a long password"}`))
+}
+
+// A scene starts on day 0, nine hours after this time.
+pub fn on_day(number: Int) -> Moment { Moment.from_seconds(1_803_859_200) + day * number }
+
+pub fn registration(subject: Str, issuer: Str, expiry_day: Int, owner: Str) -> Text {
+  json.object()
+    .put("subject", subject)
+    .put("issuer", issuer)
+    .put("expires_at", "{on_day(expiry_day)}")
+    .put("owner", owner)
+    .finish()
+}
+
+pub fn register(
+  client: TestClient,
+  subject: Str,
+  issuer: Str,
+  expiry_day: Int,
+  owner: Str = "pki@example.com",
+) -> Reply {
+  client.post("/certificates", registration(subject, issuer, expiry_day, owner))
+}

@@ -1,0 +1,20 @@
+// These tests break each rule in `State.rules` on purpose, since nothing else would notice if one
+// were weakened.
+
+fn is_allowed(before: State, make_edit: fn(edit State)) -> Bool {
+  var after = copy before, tx = saved_state.fake_tx("", Moment.epoch())
+  make_edit(edit after)
+  saved_state.run_rules(before, after, edit tx)
+  tx.broken_rule is none
+}
+
+test "there are at most 50,000 certificates" {
+  certificate = Certificate { issuer: "root", expires_at: Moment.epoch(), owner: "a@example.com" }
+  var nearly_full = State {}
+  for i in 0..49_999 { nearly_full.certificates.put("{i}", certificate) }
+
+  expect is_allowed(nearly_full, state => state.certificates.put("a", certificate))
+  expect not is_allowed(nearly_full, state => {
+    for subject in ["a", "b"] { state.certificates.put(subject, certificate) }
+  })
+}
