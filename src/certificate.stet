@@ -1,5 +1,6 @@
 // What's known of one certificate.
 import smtp
+import server/store
 
 // A subject or an issuer. Names go into mail as they are, so they can't hold a line break.
 pub type Name = Text
@@ -13,3 +14,18 @@ pub type Address = Text where smtp.Address.parse(it) is not none, "must be an em
 
 // A certificate is stored under its subject. A root is its own issuer.
 pub data Certificate { issuer: Name, expires_at: Moment, owner: Address }
+
+pub data CertificateIndexes { issuer: store.Index<Text> }
+
+pub CertificateIndexes is store.Indexes<Text, Certificate> {
+  fn add_keys(edit self, subject: Text, certificate: Certificate) {
+    if certificate.issuer != subject { @issuer.add(certificate.issuer) }
+  }
+}
+
+pub type Certificates = store.Table<Text, Certificate, store.InMemory, CertificateIndexes>
+
+// A leaf is a certificate that has issued no other.
+pub fn is_leaf(certificates: Certificates, subject: Str) -> Bool {
+  certificates.count_by(it => it.issuer, subject) == 0
+}

@@ -12,11 +12,13 @@ import server/members
 import server/saved_state
 import ./accounts
 import ./registry
+import ./reports
 import ./state { database }
 
 fn add_routes(edit router: http.Router<Text>) {
   accounts.add_routes(edit router)
   registry.add_routes(edit router)
+  reports.add_routes(edit router)
   router.health("/healthz", () => true)
 }
 

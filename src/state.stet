@@ -1,11 +1,11 @@
 // The stored data, and the rules that every change to it has to follow.
 import server/saved_state { Tx }
 import server/store
-import ./certificate { Certificate }
+import ./certificate { Certificates }
 
 const max_certificates = 50_000
 
-pub type State { pub certificates: store.Table<Text, Certificate> = store.Table() }
+pub type State { pub certificates: Certificates = store.Table() }
 pub State is store.Tables
 
 pub const database = saved_state.Database<State>.new()

@@ -1,5 +1,6 @@
 // These tests break each rule in `State.rules` on purpose, since nothing else would notice if one
 // were weakened.
+import ./certificate { Certificate }
 
 fn is_allowed(before: State, make_edit: fn(edit State)) -> Bool {
   var after = copy before, tx = saved_state.fake_tx("", Moment.epoch())

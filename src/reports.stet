@@ -1,0 +1,70 @@
+// The routes that show certificates and their chains.
+import error
+import json { Json }
+import server/http { Request, SignedIn }
+import server/verbs { Verbs }
+import ./certificate { Certificates, is_leaf }
+import ./chains { Chain, End, chain_of }
+import ./state { database }
+
+pub fn add_routes(edit router: http.Router<Text>) { router.read("GET /chain", show_chain) }
+
+type Problem = missing_issuer | issuer_loop
+
+// A certificate, and what its chain means for it. `limited_by` is the certificate whose expiry is
+// the effective one.
+data Standing {
+  subject: Text,
+  issuer: Text,
+  expires_at: Moment,
+  owner: Text,
+  is_leaf: Bool,
+  effective_expiry: Moment?,
+  limited_by: Text?,
+  broken: Problem?,
+  missing_issuer: Text?,
+}
+
+Standing is Json { writes_null = true }
+
+table problem(end: End) -> Problem? {
+  :root           => none
+  :missing_issuer => :missing_issuer
+  :issuer_loop    => :issuer_loop
+}
+
+fn standing(certificates: Certificates, chain: Chain) -> Standing {
+  own = chain.links[0]
+  Standing {
+    subject: own.subject,
+    issuer: own.certificate.issuer,
+    expires_at: own.certificate.expires_at,
+    owner: own.certificate.owner,
+    is_leaf: is_leaf(certificates, own.subject),
+    effective_expiry: chain.effective_expiry(),
+    limited_by: if chain.end is :root {
+      chain.links[chain.first_to_expire()].subject
+    } else {
+      none
+    },
+    broken: problem(chain.end),
+    missing_issuer: chain.missing_issuer(),
+  }
+}
+
+// A subject goes in the query and not the path, where "." or a slash would mean something else.
+pub data Named is http.Query { subject: Text }
+
+data LinkView is Json { subject: Text, expires_at: Moment }
+data ChainView is Json { certificate: Standing, chain: List<LinkView> }
+
+fn show_chain(_: SignedIn<Text>, request: Request, named: Named) -> ChainView {
+  database.read(request, state => {
+    chain = error.found(chain_of(state.certificates, named.subject))
+    links = chain.links.map(link => {
+      LinkView { subject: link.subject, expires_at: link.certificate.expires_at }
+    })
+
+    ChainView { certificate: standing(state.certificates, chain), chain: links }
+  })
+}

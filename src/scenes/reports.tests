@@ -1,0 +1,37 @@
+import server/scenarios { anonymous }
+import ./helpers { log_in, on_day, register, with_server }
+
+with scenarios
+
+test "a leaf is broken until its whole chain is registered, and follows each renewal" {
+  with_server(() => {
+    admin = log_in()
+    _ = register(admin, "CN=api, O=A/B", "issuing", 90, "ann@example.com")
+    _ = register(admin, "issuing", "root", 60)
+    path = "/chain?subject={"CN=api, O=A/B".percent_encode()}"
+
+    broken = admin.get(path)
+    expect broken.text_at("certificate.broken") == "missing_issuer"
+    expect broken.text_at("certificate.missing_issuer") == "root"
+    expect broken.json_at("certificate.effective_expiry") == "null"
+    expect broken.json_at("certificate.limited_by") == "null"
+
+    _ = register(admin, "root", "root", 900)
+    whole = admin.get(path)
+    expect whole.json_at("certificate.broken") == "null"
+    expect whole.text_at("certificate.effective_expiry") == "{on_day(60)}"
+    expect whole.text_at("certificate.limited_by") == "issuing"
+    expect whole.int_at("chain.size") == 3 and whole.text_at("chain.2.subject") == "root"
+
+    _ = register(admin, "issuing", "root", 400)
+    expect admin.get(path).text_at("certificate.effective_expiry") == "{on_day(90)}"
+
+    _ = register(admin, "root", "issuing", 900)
+    looped = admin.get(path)
+    expect looped.text_at("certificate.broken") == "issuer_loop"
+    expect looped.json_at("certificate.effective_expiry") == "null"
+
+    expect admin.get("/chain?subject=other").status() == 404
+    expect anonymous().get(path).status() == 401
+  })
+}
