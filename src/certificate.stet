@@ -4,10 +4,11 @@ import server/store
 
 // A subject or an issuer. Names go into mail as they are, so they can't hold a line break.
 pub type Name = Text
-  where is_name(it), "must be 1 to 512 bytes, with no control characters or spaces at its ends"
+  where 1 <= it.size <= 512 and is_plain(it),
+    "must be 1 to 512 bytes, with no control characters or spaces at its ends"
 
-fn is_name(text: Str) -> Bool {
-  1 <= text.size <= 512 and text.trim() == text and not text.chars.any(c => c.is_unsafe_to_print())
+fn is_plain(text: Str) -> Bool {
+  text.trim() == text and not text.chars.any(c => c.is_unsafe_to_print())
 }
 
 pub type Address = Text where smtp.Address.parse(it) is not none, "must be an email address"

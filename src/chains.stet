@@ -12,9 +12,17 @@ pub data Chain { links: List<Link>, end: End } where links.size > 0
 
 // Returns none if no certificate has this subject.
 pub fn chain_of(certificates: Certificates, subject: Str) -> Chain? {
+  claim (result is none) == (certificates.row(subject) is none)
+  claim if result is some(chain) { is_chain_of(certificates, subject, chain) }
+
   var links = List<Link>(), seen = Set<Text>()
   var link = Link { subject, certificate: try certificates.get(subject) }
   loop {
+    invariant follows_issuers(certificates, subject, links + [link])
+    invariant every name: Text {
+      seen.has(name) == any each in links { each.subject == name }
+    }
+
     links.push(link)
     seen.add(link.subject)
 
@@ -29,6 +37,15 @@ pub fn chain_of(certificates: Certificates, subject: Str) -> Chain? {
 // Returns the position of the certificate that expires first. Of several, it's the one nearest the
 // root, since issuers often cut a certificate's life short to match their own.
 pub fn Chain.first_to_expire(self) -> Size {
+  claim result < @links.size
+  claim every link in @links {
+    @links[result].certificate.expires_at <= link.certificate.expires_at
+  }
+
+  claim every later in result + 1..@links.size {
+    @links[result].certificate.expires_at < @links[later].certificate.expires_at
+  }
+
   var first = 0
   for at, link in @links {
     if link.certificate.expires_at <= @links[first].certificate.expires_at { first = at }
@@ -39,6 +56,12 @@ pub fn Chain.first_to_expire(self) -> Size {
 
 // Returns none if the chain is broken.
 pub fn Chain.effective_expiry(self) -> Moment? {
+  claim (result is not none) == (@end is :root)
+  claim if result is some(expiry) {
+    @links.all(link => expiry <= link.certificate.expires_at)
+      and @links.any(link => expiry == link.certificate.expires_at)
+  }
+
   if @end is not :root { return none }
   @links[@first_to_expire()].certificate.expires_at
 }
@@ -46,4 +69,92 @@ pub fn Chain.effective_expiry(self) -> Moment? {
 pub fn Chain.missing_issuer(self) -> Text? {
   if @end is not :missing_issuer { return none }
   @links[@links.size - 1].certificate.issuer
+}
+
+// ## What's proved
+
+// The links are stored certificates. They start at the subject, and each is issued by the next.
+spec fn follows_issuers(certificates: Certificates, subject: Str, links: [Link]) -> Bool {
+  links.size > 0
+    and links[0].subject == subject
+    and every link in links { certificates.row(link.subject) == some(link.certificate) }
+    and every i in 1..links.size {
+      links[i].subject == links[i - 1].certificate.issuer
+        and links[i].subject != links[i - 1].subject
+    }
+}
+
+spec fn is_chain_of(certificates: Certificates, subject: Str, chain: Chain) -> Bool {
+  top = chain.links[chain.links.size - 1]
+  issuer = top.certificate.issuer
+  follows_issuers(certificates, subject, chain.links) and match chain.end {
+    :root => issuer == top.subject
+    :missing_issuer => certificates.row(issuer) is none
+    :issuer_loop => issuer != top.subject and any link in chain.links { link.subject == issuer }
+  }
+}
+
+// The name that's reached by going from a certificate to its issuer this many times. This knows
+// nothing of Chain, so the two claims below hold that to the stored rows alone.
+spec fn name_above(certificates: Certificates, subject: Str, steps: Int) -> Text? {
+  require subject.size <= Size.max_items()
+
+  claim if result is some(name) { name.size <= Size.max_items() }
+
+  if steps <= 0 { return some(subject) }
+  below = try name_above(certificates, subject, steps - 1)
+  certificates.row(below)?.issuer
+}
+
+spec fn is_root(certificates: Certificates, name: Str) -> Bool {
+  certificates.row(name) is some(certificate) and certificate.issuer == name
+}
+
+// However far above a leaf a certificate is, it's registered and doesn't expire before the leaf's
+// effective expiry.
+pub proof fn nothing_above_expires_sooner(certificates: Certificates, leaf: Str, steps: Size) {
+  claim if chain_of(certificates, leaf) is some(chain)
+      and chain.effective_expiry() is some(expiry) {
+    name_above(certificates, leaf, steps) is some(name)
+      and certificates.row(name) is some(certificate)
+      and expiry <= certificate.expires_at
+  }
+
+  if chain_of(certificates, leaf) is some(chain) { climb(certificates, leaf, chain, steps) }
+}
+
+// A leaf has an effective expiry just when its issuers lead to a root, which they never do past a
+// missing issuer or in a loop.
+pub proof fn only_broken_chains_have_no_expiry(certificates: Certificates, leaf: Str, steps: Size) {
+  claim if chain_of(certificates, leaf) is some(chain) {
+    if chain.effective_expiry() is none {
+      not (name_above(certificates, leaf, steps) is some(name) and is_root(certificates, name))
+    } else {
+      name_above(certificates, leaf, chain.links.size - 1) is some(name)
+        and is_root(certificates, name)
+    }
+  }
+
+  if chain_of(certificates, leaf) is some(chain) {
+    climb(certificates, leaf, chain, steps)
+    climb(certificates, leaf, chain, chain.links.size - 1)
+  }
+}
+
+// Going up follows the links, and never leaves them except for a missing issuer.
+proof fn climb(certificates: Certificates, subject: Str, chain: Chain, steps: Size) {
+  require is_chain_of(certificates, subject, chain)
+
+  claim if steps < chain.links.size {
+    name_above(certificates, subject, steps) == some(chain.links[steps].subject)
+  }
+
+  claim if name_above(certificates, subject, steps) is some(name) {
+    (any link in chain.links { link.subject == name })
+      or (chain.end is :missing_issuer and certificates.row(name) is none)
+  } else {
+    chain.end is :missing_issuer
+  }
+
+  if steps > 0 { climb(certificates, subject, chain, steps - 1) }
 }
