@@ -34,6 +34,11 @@ pub fn chain_of(certificates: Certificates, subject: Str) -> Chain? {
   }
 }
 
+// Like `chain_of`, for a subject that was just read from the table.
+pub fn chain_of_row(certificates: Certificates, subject: Str) -> Chain {
+  chain_of(certificates, subject) else panic("a stored certificate has a chain")
+}
+
 // Returns the position of the certificate that expires first. Of several, it's the one nearest the
 // root, since issuers often cut a certificate's life short to match their own.
 pub fn Chain.first_to_expire(self) -> Size {

@@ -17,7 +17,7 @@ fn table_of(rows: [(Str, Str, Int)]) -> Certificates {
 }
 
 fn chain_in(rows: [(Str, Str, Int)], subject: Str) -> Chain {
-  chain_of(table_of(rows), subject) else panic("the test registered it")
+  chain_of_row(table_of(rows), subject)
 }
 
 test "the effective expiry is the earliest, wherever it is in the chain" {

@@ -1,11 +1,16 @@
 // The routes that change which certificates are registered.
+import error
 import json { Json }
 import server/http { Request, Response, SignedIn }
 import server/verbs { Verbs }
 import ./certificate { Address, Certificate, Name }
+import ./reports { Named }
 import ./state { database }
 
-pub fn add_routes(edit router: http.Router<Text>) { router.write("POST /certificates", register) }
+pub fn add_routes(edit router: http.Router<Text>) {
+  router.write("POST /certificates", register)
+  router.write("DELETE /certificates", remove)
+}
 
 data Registration is Json { subject: Name, issuer: Name, expires_at: Moment, owner: Address }
 
@@ -19,5 +24,14 @@ fn register(caller: SignedIn<Text>, request: Request, sent: Registration) -> Res
     is_new = not state.certificates.has(sent.subject)
     state.certificates.put(sent.subject, certificate)
     http.json_of(if is_new { 201 } else { 200 }, Registration { ..sent, owner })
+  })
+}
+
+// Whatever it issued stays registered, in a broken chain.
+fn remove(caller: SignedIn<Text>, request: Request, named: Named) -> Response {
+  database.write(request, caller, (state, _) => {
+    _ = error.found(state.certificates.get(named.subject))
+    state.certificates.remove(named.subject)
+    http.empty(204)
   })
 }

@@ -4,10 +4,13 @@ import json { Json }
 import server/http { Request, SignedIn }
 import server/verbs { Verbs }
 import ./certificate { Certificates, is_leaf }
-import ./chains { Chain, End, chain_of }
+import ./chains { Chain, End, chain_of, chain_of_row }
 import ./state { database }
 
-pub fn add_routes(edit router: http.Router<Text>) { router.read("GET /chain", show_chain) }
+pub fn add_routes(edit router: http.Router<Text>) {
+  router.read("GET /chain", show_chain)
+  router.read("GET /certificates", list)
+}
 
 type Problem = missing_issuer | issuer_loop
 
@@ -66,5 +69,30 @@ fn show_chain(_: SignedIn<Text>, request: Request, named: Named) -> ChainView {
     })
 
     ChainView { certificate: standing(state.certificates, chain), chain: links }
+  })
+}
+
+pub type PageSize = Int where 1 <= it <= 1_000
+
+type Filter = leaves | broken
+data Wanted is http.Query { only: Filter?, from: Text = "", limit: PageSize = 100 }
+
+data Listing { certificates: List<Standing>, next: Text? }
+Listing is Json { writes_null = true }
+
+fn list(_: SignedIn<Text>, request: Request, wanted: Wanted) -> Listing {
+  database.read(request, state => {
+    page = state.certificates.all().page(wanted.from, wanted.limit, (subject, _) => {
+      found = standing(state.certificates, chain_of_row(state.certificates, subject))
+      is_wanted = match wanted.only {
+        none => true
+        some(:leaves) => found.is_leaf
+        some(:broken) => found.broken is not none
+      }
+
+      if is_wanted { found } else { none }
+    })
+
+    Listing { certificates: page.items, next: page.next }
   })
 }

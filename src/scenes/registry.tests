@@ -42,3 +42,24 @@ test "a bad field is refused by name" {
     }
   })
 }
+
+test "removing an intermediate breaks the chains below it" {
+  with_server(() => {
+    admin = log_in()
+    _ = register(admin, "root", "root", 900)
+    _ = register(admin, "issuing", "root", 400)
+    _ = register(admin, "api", "issuing", 90)
+
+    expect admin.delete("/certificates?subject=issuing").status() == 204
+    expect admin.delete("/certificates?subject=issuing").status() == 404
+    expect admin.get("/chain?subject=api").text_at("certificate.missing_issuer") == "issuing"
+  })
+}
+
+test "a subject that's too long to be registered is not found" {
+  with_server(() => {
+    admin = log_in()
+    expect admin.delete("/certificates?subject={"a".repeat(9_000)}").status() == 404
+    expect admin.get("/chain?subject={"a".repeat(9_000)}").status() == 404
+  })
+}

@@ -1,4 +1,4 @@
-import server/scenarios { anonymous }
+import server/scenarios { Reply, anonymous }
 import ./helpers { log_in, on_day, register, with_server }
 
 with scenarios
@@ -33,5 +33,28 @@ test "a leaf is broken until its whole chain is registered, and follows each ren
 
     expect admin.get("/chain?subject=other").status() == 404
     expect anonymous().get(path).status() == 401
+  })
+}
+
+fn subjects(listing: Reply) -> List<Text> {
+  List.filled_by(
+    listing.int_at("certificates.size"),
+    i => listing.text_at("certificates.{i}.subject"),
+  )
+}
+
+test "the list is filtered and paged, and reports a loop that has no leaf" {
+  with_server(() => {
+    admin = log_in()
+    rows = [("root", "root"), ("api", "root"), ("lost", "gone"), ("x", "y"), ("y", "x")]
+    for (subject, issuer) in rows { _ = register(admin, subject, issuer, 90) }
+
+    expect subjects(admin.get("/certificates")) == ["api", "lost", "root", "x", "y"]
+    expect subjects(admin.get("/certificates?only=leaves")) == ["api", "lost"]
+
+    first = admin.get("/certificates?only=broken&limit=2")
+    expect subjects(first) == ["lost", "x"]
+    second = admin.get("/certificates?only=broken&limit=2&from={first.text_at("next")}")
+    expect subjects(second) == ["y"] and second.json_at("next") == "null"
   })
 }
