@@ -13,8 +13,9 @@ fn is_plain(text: Str) -> Bool {
 
 pub type Address = Text where smtp.Address.parse(it) is not none, "must be an email address"
 
-// A certificate is stored under its subject. A root is its own issuer.
-pub data Certificate { issuer: Name, expires_at: Moment, owner: Address }
+// A certificate is stored under its subject. A root is its own issuer. `team` is the team whose key
+// first registered it, or none if the admin did.
+pub data Certificate { issuer: Name, expires_at: Moment, owner: Address, team: Text? = none }
 
 pub data CertificateIndexes { issuer: store.Index<Text> }
 

@@ -3,6 +3,7 @@ import error
 import json { Json }
 import server/http { Request, Response, SignedIn }
 import server/verbs { Verbs }
+import ./access
 import ./certificate { Address, Certificate, Name }
 import ./reports { Named }
 import ./state { database }
@@ -14,24 +15,21 @@ pub fn add_routes(edit router: http.Router<Text>) {
 
 data Registration is Json { subject: Name, issuer: Name, expires_at: Moment, owner: Address }
 
-// Adds a certificate, or replaces the one that has its subject.
 fn register(caller: SignedIn<Text>, request: Request, sent: Registration) -> Response {
   // With one spelling for each mailbox, an owner can't be taken for two people and mailed twice.
   owner = sent.owner.lower_ascii()
   certificate = Certificate { issuer: sent.issuer, expires_at: sent.expires_at, owner }
 
-  database.write(request, caller, (state, _) => {
+  database.write(request, caller, (state, tx) => {
     is_new = not state.certificates.has(sent.subject)
-    state.certificates.put(sent.subject, certificate)
+    state.register(access.registrar(tx, caller), sent.subject, certificate)
     http.json_of(if is_new { 201 } else { 200 }, Registration { ..sent, owner })
   })
 }
 
-// Whatever it issued stays registered, in a broken chain.
 fn remove(caller: SignedIn<Text>, request: Request, named: Named) -> Response {
-  database.write(request, caller, (state, _) => {
-    _ = error.found(state.certificates.get(named.subject))
-    state.certificates.remove(named.subject)
+  database.write(request, caller, (state, tx) => {
+    state.unregister(access.registrar(tx, caller), error.found(Name.of(named.subject)))
     http.empty(204)
   })
 }

@@ -21,6 +21,7 @@ data Standing {
   issuer: Text,
   expires_at: Moment,
   owner: Text,
+  team: Text?,
   is_leaf: Bool,
   effective_expiry: Moment?,
   limited_by: Text?,
@@ -43,6 +44,7 @@ fn standing(certificates: Certificates, chain: Chain) -> Standing {
     issuer: own.certificate.issuer,
     expires_at: own.certificate.expires_at,
     owner: own.certificate.owner,
+    team: own.certificate.team,
     is_leaf: is_leaf(certificates, own.subject),
     effective_expiry: chain.effective_expiry(),
     limited_by: if chain.end is :root {

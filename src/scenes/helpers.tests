@@ -12,6 +12,15 @@ pub fn log_in() -> TestClient {
     .with_login(anonymous().post("/login", `{"name":"admin","password":"a long password"}`))
 }
 
+// `created` is the reply that has the key.
+pub fn with_key(name: Str, created: Reply) -> TestClient {
+  as_user(name).with_header("authorization", "Bearer {created.text_at("key")}")
+}
+
+pub fn deploy_script(admin: TestClient, team: Str) -> TestClient {
+  with_key(team, admin.post("/teams/{team}/keys", `{"label":"deploy"}`))
+}
+
 // A scene starts on day 0, nine hours after this time.
 pub fn on_day(number: Int) -> Moment { Moment.from_seconds(1_803_859_200) + day * number }
 

@@ -1,0 +1,29 @@
+// Who may change which certificate. Everyone who is signed in may read them all, since teams share
+// their chains.
+import error
+import server/api_keys
+import server/http { SignedIn }
+import server/saved_state { Tx }
+
+pub const admin_role = 1
+
+// The options for routes that a deploy script's key may call, as well as the admin.
+pub const open_to_keys: http.Options = http.Options { caller_kinds: ["_", "team_key"] }
+
+pub type Registrar = admin | team(Text)
+
+pub fn registrar(tx: Tx, caller: SignedIn<Text>) -> Registrar {
+  if api_keys.team_of(tx.members, caller) is some(team) { return :team(team) }
+  if tx.role < admin_role { fail error.forbidden() }
+  :admin
+}
+
+pub fn Registrar.own_team(self) -> Text? {
+  match self {
+    :admin => none
+    :team(name) => name
+  }
+}
+
+// `holder` is the team that a certificate belongs to, or none if it's the admin's.
+pub fn Registrar.may_change(self, holder: Text?) -> Bool { self is :admin or @own_team() == holder }
