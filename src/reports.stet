@@ -1,7 +1,9 @@
 // The routes that show certificates and their chains.
+import csv
 import error
 import json { Json }
-import server/http { Request, SignedIn }
+import server/http { Request, Response, SignedIn }
+import server/sheets
 import server/verbs { Verbs }
 import ./certificate { Certificates, is_leaf }
 import ./chains { Chain, End, chain_of, chain_of_row }
@@ -10,6 +12,7 @@ import ./state { database }
 pub fn add_routes(edit router: http.Router<Text>) {
   router.read("GET /chain", show_chain)
   router.read("GET /certificates", list)
+  router.read("GET /leaves.csv", export_leaves)
 }
 
 type Problem = missing_issuer | issuer_loop
@@ -96,5 +99,43 @@ fn list(_: SignedIn<Text>, request: Request, wanted: Wanted) -> Listing {
     })
 
     Listing { certificates: page.items, next: page.next }
+  })
+}
+
+const columns: List<Text> = [
+  "subject",
+  "issuer",
+  "owner",
+  "expires_at",
+  "effective_expiry",
+  "limited_by",
+  "broken",
+  "missing_issuer",
+]
+
+fn Standing.cells(self) -> List<Text> {
+  [
+    @subject,
+    @issuer,
+    @owner,
+    "{@expires_at}",
+    @effective_expiry.map(expiry => "{expiry}") else "",
+    @limited_by else "",
+    @broken?.name else "",
+    @missing_issuer else "",
+  ]
+}
+
+fn export_leaves(_: SignedIn<Text>, request: Request) -> Response {
+  database.read(request, state => {
+    // A sheet for people keeps a subject such as "=1+1" from running as a formula.
+    var sheet = csv.Writer.for_people(',')
+    sheet.write_row(columns)
+    for row in state.certificates.all() {
+      found = standing(state.certificates, chain_of_row(state.certificates, row.key()))
+      if found.is_leaf { sheet.write_row(found.cells()) }
+    }
+
+    sheets.download("leaves.csv", sheet)
   })
 }

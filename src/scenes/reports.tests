@@ -1,3 +1,4 @@
+import csv
 import server/scenarios { Reply, anonymous }
 import ./helpers { log_in, on_day, register, with_server }
 
@@ -56,5 +57,24 @@ test "the list is filtered and paged, and reports a loop that has no leaf" {
     expect subjects(first) == ["lost", "x"]
     second = admin.get("/certificates?only=broken&limit=2&from={first.text_at("next")}")
     expect subjects(second) == ["y"] and second.json_at("next") == "null"
+  })
+}
+
+test "the export has every leaf, and no effective expiry for a broken one" {
+  with_server(() => {
+    admin = log_in()
+    _ = register(admin, "root", "root", 60)
+    _ = register(admin, "CN=api, O=Pay", "root", 90, "ann@example.com")
+    _ = register(admin, "=1+1", "gone", 30, "bo@example.com")
+
+    sheet = admin.get("/leaves.csv")
+    expect sheet.header("content-type") == "text/csv; charset=utf-8"
+    expect csv.rows(sheet.body, ',').map(row => row.join("|")) == [
+      "subject|issuer|owner|expires_at|effective_expiry|limited_by|broken|missing_issuer",
+      "'=1+1|gone|bo@example.com|{on_day(30)}|||missing_issuer|gone",
+      "CN=api, O=Pay|root|ann@example.com|{on_day(90)}|{on_day(60)}|root||",
+    ]
+
+    expect anonymous().get("/leaves.csv").status() == 401
   })
 }
