@@ -39,6 +39,30 @@ pub fn chain_of_row(certificates: Certificates, subject: Str) -> Chain {
   chain_of(certificates, subject) else panic("a stored certificate has a chain")
 }
 
+// Returns the number of certificates in the longest chain that has this stored one in it.
+pub fn longest_chain_through(certificates: Certificates, subject: Str) -> Size {
+  chain = chain_of_row(certificates, subject)
+  in_chain = Set.of(chain.links.map(link => copy link.subject))
+
+  // In a loop, a chain that comes in at any member goes through them all.
+  var level: List<Text> = if chain.top().certificate.issuer == subject {
+    in_chain.keys()
+  } else {
+    [subject]
+  }
+
+  var length = chain.links.size
+  loop {
+    level = level
+      .flat_map(issuer => certificates.all_with_key(it => it.issuer, issuer).keys())
+      .filter(issued => not in_chain.has(issued))
+    if level.is_empty() { return length }
+    length += 1
+  }
+}
+
+fn Chain.top(self) -> read Link { @links[@links.size - 1] }
+
 // Returns the position of the certificate that expires first. Of several, it's the one nearest the
 // root, since issuers often cut a certificate's life short to match their own.
 pub fn Chain.first_to_expire(self) -> Size {
@@ -73,7 +97,7 @@ pub fn Chain.effective_expiry(self) -> Moment? {
 
 pub fn Chain.missing_issuer(self) -> Text? {
   if @end is not :missing_issuer { return none }
-  @links[@links.size - 1].certificate.issuer
+  @top().certificate.issuer
 }
 
 // ## What's proved

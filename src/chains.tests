@@ -50,3 +50,26 @@ test "a loop breaks the chains in it and below it" {
 }
 
 expect chain_of(table_of([("a", "b", 5)]), "b") is none
+
+type Few = Int where 0 <= it < 6
+
+test "the longest chain through a certificate is the longest that lists it" (
+  rows: List<(Few, Few)>,
+) {
+  var certificates = Certificates.new()
+  for (subject, issuer) in rows {
+    certificates.put("{subject}", Certificate {
+      issuer: "{issuer}",
+      expires_at: at(0),
+      owner: "a@example.com",
+    })
+  }
+
+  subjects = certificates.all().keys()
+  all_chains = subjects.map(subject => chain_of_row(certificates, subject))
+  for subject in subjects {
+    through = all_chains.filter(chain => chain.links.any(link => link.subject == subject))
+    expect through.map(chain => chain.links.size).max()
+      == longest_chain_through(certificates, subject)
+  }
+}

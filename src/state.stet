@@ -4,8 +4,13 @@ import server/saved_state { Tx }
 import server/store
 import ./access { Registrar }
 import ./certificate { Certificate, Certificates, Name }
+import ./chains
 
 const max_certificates = 50_000
+
+// Real chains have a handful. Without a limit, the work of reading every chain could grow with the
+// square of their number, and one runaway script could stop everyone's warnings.
+const max_chain_length = 100
 
 // Other modules can only edit a table through the methods below.
 pub type State { pub readonly certificates: Certificates = store.Table() }
@@ -16,13 +21,25 @@ pub const database = saved_state.Database<State>.new()
 pub State is saved_state.Stored {
   keeps_members = true
 
-  fn rules(_before: State, after: State, edit tx: Tx) {
+  fn rules(before: State, after: State, edit tx: Tx) {
     State { certificates } = after
 
     tx.guard_rule(
       "there are at most 50,000 certificates",
       certificates.size() <= max_certificates,
       message: "There are too many certificates. Remove some that are out of use.",
+    )
+
+    chains_are_short = certificates.all_changes(before.certificates, (subject, earlier, later) => {
+      later is none
+        or earlier?.issuer == later?.issuer
+        or chains.longest_chain_through(certificates, subject) <= max_chain_length
+    })
+
+    tx.guard_rule(
+      "a chain has at most 100 certificates",
+      chains_are_short,
+      message: "That would make a chain of more than 100 certificates.",
     )
   }
 }

@@ -19,3 +19,21 @@ test "there are at most 50,000 certificates" {
     for subject in ["a", "b"] { state.certificates.put(subject, certificate) }
   })
 }
+
+fn link(edit state: State, subject: Int, issuer: Int) {
+  state.certificates.put("{subject}", Certificate {
+    issuer: "{issuer}",
+    expires_at: Moment.epoch(),
+    owner: "a@example.com",
+  })
+}
+
+test "a chain has at most 100 certificates, whichever of them comes last" {
+  (length, last) = (each(100, 101), each(0, 50, 99))
+  var state = State {}
+  for i in 0..length {
+    if i != last { link(edit state, i, i + 1) }
+  }
+
+  expect is_allowed(state, after => link(edit after, last, last + 1)) == (length == 100)
+}
