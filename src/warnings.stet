@@ -1,0 +1,98 @@
+// Decides who has to be warned about what.
+import ./certificate { Address, Certificates, is_leaf }
+import ./chains { Chain, chain_of }
+
+// A threshold, in days before an expiry. 0 is the expiry itself.
+pub type Days = Int where 0 <= it <= 36_500
+
+// What one notice is about. It leaves out the leaves, so that an owner gets one mail for all of
+// theirs, and renewing a leaf doesn't repeat a warning about its issuer. It has the expiry, so that
+// a renewed certificate is warned about afresh.
+pub data Warning { expires_at: Moment, subject: Text, owner: Address, days: Days }
+pub Warning is Ordered
+
+// Returns the narrowest threshold that's been crossed. A wider one that was missed, as when a
+// certificate is registered late, would only be a second mail with older news.
+pub fn latest_crossed(thresholds: [Days], expires_at: Moment, now: Moment) -> Days? {
+  claim (result is not none) == thresholds.any(days => has_crossed(expires_at, days, now))
+  claim if result is some(latest) {
+    thresholds.has(latest)
+      and has_crossed(expires_at, latest, now)
+      and thresholds.all(days => latest <= days or not has_crossed(expires_at, days, now))
+  }
+
+  thresholds.filter(days => expires_at - now <= 24h * days).min()
+}
+
+spec fn has_crossed(expires_at: Moment, days: Int, now: Moment) -> Bool {
+  expires_at.micros() - now.micros() <= days * 86_400_000_000
+}
+
+// Returns the warning that's in force for a leaf's chain, whether or not that's broken.
+pub fn warning_for(chain: Chain, thresholds: [Days], now: Moment) -> Warning? {
+  // Once any certificate in the chain has crossed a threshold, there's a warning at least that
+  // urgent.
+  claim every link in chain.links {
+    every days in thresholds {
+      if has_crossed(link.certificate.expires_at, days, now) {
+        result is some(warning) and warning.days <= days
+      }
+    }
+  }
+
+  // It's for the leaf's owner, is never early, and names the certificate that expires first.
+  claim if result is some(warning) {
+    warning.owner == chain.links[0].certificate.owner
+      and thresholds.has(warning.days)
+      and has_crossed(warning.expires_at, warning.days, now)
+      and chain.links.all(link => warning.expires_at <= link.certificate.expires_at)
+      and chain.links.any(link => {
+        link.subject == warning.subject and link.certificate.expires_at == warning.expires_at
+      })
+  }
+
+  first = chain.links[chain.first_to_expire()]
+  expires_at = first.certificate.expires_at
+  days = try latest_crossed(thresholds, expires_at, now)
+  Warning { expires_at, subject: first.subject, owner: chain.links[0].certificate.owner, days }
+}
+
+// Whenever it's asked, a chain has only one warning for each threshold.
+pub proof fn one_warning_per_threshold(
+  chain: Chain,
+  thresholds: [Days],
+  now: Moment,
+  later: Moment,
+) {
+  claim if warning_for(chain, thresholds, now) is some(first)
+      and warning_for(chain, thresholds, later) is some(second)
+      and first.days == second.days {
+    first == second
+  }
+}
+
+// Returns none unless the subject is a registered leaf with a warning in force.
+pub fn warning_for_leaf(
+  certificates: Certificates,
+  subject: Str,
+  thresholds: [Days],
+  now: Moment,
+) -> Warning? {
+  if not is_leaf(certificates, subject) { return none }
+  warning_for(try chain_of(certificates, subject), thresholds, now)
+}
+
+// Returns each warning that's in force, and the leaves that it's about.
+pub fn in_force(
+  certificates: Certificates,
+  thresholds: [Days],
+  now: Moment,
+) -> Map<Warning, List<Text>> {
+  var found = Map<Warning, List<Text>>()
+  for subject in certificates.all().keys() {
+    warning = warning_for_leaf(certificates, subject, thresholds, now) else continue
+    found.get_or_insert(warning, []).push(subject)
+  }
+
+  found
+}
