@@ -88,6 +88,13 @@ pub fn in_force(
   thresholds: [Days],
   now: Moment,
 ) -> Map<Warning, List<Text>> {
+  // No affected leaf is left out.
+  claim every subject in certificates.all().keys() {
+    if warning_for_leaf(certificates, subject, thresholds, now) is some(warning) {
+      result.get(warning) is some(leaves) and leaves.has(subject)
+    }
+  }
+
   var found = Map<Warning, List<Text>>()
   for subject in certificates.all().keys() {
     warning = warning_for_leaf(certificates, subject, thresholds, now) else continue
