@@ -16,8 +16,10 @@ import ./keys
 import ./registry
 import ./reports
 import ./state { database }
+import ./sweep { Schedule }
+import ./warnings { Days }
 
-fn add_routes(edit router: http.Router<Text>) {
+fn add_routes(edit router: http.Router<Text>, schedule: Schedule) {
   accounts.add_routes(edit router)
   keys.add_routes(edit router)
   router.with(access.open_to_keys, group => {
@@ -25,6 +27,7 @@ fn add_routes(edit router: http.Router<Text>) {
     reports.add_routes(edit group)
   })
 
+  sweep.add_work(edit router, schedule)
   router.health("/healthz", () => true)
 }
 
@@ -32,11 +35,29 @@ fn sign_in(request: http.SignInRequest) -> auth.SignIn<Text> {
   members.identify_caller(request, database.members())
 }
 
+fn parse_thresholds(text: Str) -> List<Days>? {
+  var thresholds = List<Days>()
+  for part in text.split(',') { thresholds.push(try Days.of(try part.trim().to_int())) }
+
+  thresholds
+}
+
+expect parse_thresholds("30, 7,0") == [30, 7, 0]
+expect ["", "30,", "-1", "7d", "36501"].all(text => parse_thresholds(text) is none)
+
+fn read_schedule() -> Schedule {
+  thresholds = settings.parsed("WARN_DAYS", parse_thresholds, "days from 0 to 36500, such as 30,7")
+  period = settings.duration("CHECK_EVERY") else 1m
+  if period < 1s { fail settings.invalid("CHECK_EVERY", "must be at least 1s") }
+  Schedule { thresholds: thresholds else [30, 7], period }
+}
+
 fn main() {
   system.private_file_modes()
   host = settings.host("HOST") else "127.0.0.1"
   port = settings.port("PORT") else 8080
   http_config = http.Config { max_body: 65_536, staff_role: access.admin_role }
+  schedule = read_schedule()
 
   // Check the settings first, since opening the data may upgrade it, and that can't be undone.
   http_config.validate(host)
@@ -49,7 +70,7 @@ fn main() {
         http_config,
         sign_in,
         http.coded_errors,
-        add_routes,
+        router => add_routes(edit router, schedule),
         store: database.upkeep(),
       )
     })

@@ -1,4 +1,4 @@
-// The routes that show certificates and their chains.
+// The routes that show certificates, their chains and the notices about them.
 import csv
 import error
 import json { Json }
@@ -7,12 +7,14 @@ import server/sheets
 import server/verbs { Verbs }
 import ./certificate { Certificates, is_leaf }
 import ./chains { Chain, End, chain_of, chain_of_row }
+import ./notices { Status }
 import ./state { database }
 
 pub fn add_routes(edit router: http.Router<Text>) {
   router.read("GET /chain", show_chain)
   router.read("GET /certificates", list)
   router.read("GET /leaves.csv", export_leaves)
+  router.read("GET /notices", list_notices)
 }
 
 type Problem = missing_issuer | issuer_loop
@@ -77,7 +79,7 @@ fn show_chain(_: SignedIn<Text>, request: Request, named: Named) -> ChainView {
   })
 }
 
-pub type PageSize = Int where 1 <= it <= 1_000
+type PageSize = Int where 1 <= it <= 1_000
 
 type Filter = leaves | broken
 data Wanted is http.Query { only: Filter?, from: Text = "", limit: PageSize = 100 }
@@ -137,5 +139,39 @@ fn export_leaves(_: SignedIn<Text>, request: Request) -> Response {
     }
 
     sheets.download("leaves.csv", sheet)
+  })
+}
+
+data WantedNotices is http.Query { status: Status?, from: Text = "", limit: PageSize = 100 }
+
+data NoticeView is Json {
+  subject: Text,
+  expires_at: Moment,
+  owner: Text,
+  days: Int,
+  issued_at: Moment,
+  status: Status,
+}
+
+data NoticeListing { notices: List<NoticeView>, next: Text? }
+NoticeListing is Json { writes_null = true }
+
+// Those about the latest expiry come first.
+fn list_notices(_: SignedIn<Text>, request: Request, wanted: WantedNotices) -> NoticeListing {
+  database.read(request, state => {
+    rows = state.notices.rows.all().reversed()
+    page = rows.page(wanted.from, wanted.limit, (warning, notice) => {
+      if wanted.status is some(status) and status != notice.status { return none }
+      some(NoticeView {
+        subject: warning.subject,
+        expires_at: warning.expires_at,
+        owner: warning.owner,
+        days: warning.days,
+        issued_at: notice.issued_at,
+        status: notice.status,
+      })
+    })
+
+    NoticeListing { notices: page.items, next: page.next }
   })
 }

@@ -5,6 +5,7 @@ import server/store
 import ./access { Registrar }
 import ./certificate { Certificate, Certificates, Name }
 import ./chains
+import ./notices { Notices }
 
 const max_certificates = 50_000
 
@@ -12,17 +13,21 @@ const max_certificates = 50_000
 // square of their number, and one runaway script could stop everyone's warnings.
 const max_chain_length = 100
 
-// Other modules can only edit a table through the methods below.
-pub type State { pub readonly certificates: Certificates = store.Table() }
+pub type State {
+  pub readonly certificates: Certificates = store.Table(),  // edited only by the methods below
+  pub notices: Notices = Notices(),
+}
+
 pub State is store.Tables
 
 pub const database = saved_state.Database<State>.new()
 
 pub State is saved_state.Stored {
   keeps_members = true
+  keeps_jobs = true
 
   fn rules(before: State, after: State, edit tx: Tx) {
-    State { certificates } = after
+    State { certificates, notices: _ } = after
 
     tx.guard_rule(
       "there are at most 50,000 certificates",

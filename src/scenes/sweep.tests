@@ -1,0 +1,47 @@
+import server/scenarios { TestClient, day, kill, move_clock, start, wait }
+import ./helpers { log_in, register, with_server }
+
+with scenarios
+
+fn notices_after_sweep(admin: TestClient) -> List<Text> {
+  wait(2m)
+  listing = admin.get("/notices")
+  List.filled_by(listing.int_at("notices.size"), i => {
+    ["subject", "owner"].map(field => listing.text_at("notices.{i}.{field}")).join(" ")
+      + " {listing.int_at("notices.{i}.days")}"
+  })
+}
+
+test "each owner is issued one notice for each threshold, even across a restart" {
+  with_server(() => {
+    admin = log_in()
+    _ = register(admin, "root", "root", 900)
+    _ = register(admin, "issuing", "root", 31)
+    _ = register(admin, "api", "issuing", 90, "ann@example.com")
+    _ = register(admin, "jobs", "issuing", 90, "ANN@example.com")
+    _ = register(admin, "www", "issuing", 90, "bo@example.com")
+    expect notices_after_sweep(admin).is_empty()
+
+    move_clock(day)
+    first: List<Text> = ["issuing bo@example.com 30", "issuing ann@example.com 30"]
+    expect notices_after_sweep(admin) == first
+
+    kill()
+    start([])
+    expect notices_after_sweep(admin) == first
+
+    move_clock(day * 23)
+    expect notices_after_sweep(admin).filter(line => not first.has(line))
+      == ["issuing bo@example.com 7", "issuing ann@example.com 7"]
+  })
+}
+
+test "the thresholds are a setting" {
+  with_server(() => {
+    kill()
+    start(["WARN_DAYS=14,90"])
+    admin = log_in()
+    _ = register(admin, "api", "api", 60)
+    expect notices_after_sweep(admin) == ["api pki@example.com 90"]
+  })
+}
