@@ -4,14 +4,17 @@
 
 import cores
 import settings
+import smtp
 import system
 import server/auth
 import server/config
 import server/http
+import server/mail
 import server/members
 import server/saved_state
 import ./access
 import ./accounts
+import ./delivery
 import ./keys
 import ./registry
 import ./reports
@@ -19,7 +22,14 @@ import ./state { database }
 import ./sweep { Schedule }
 import ./warnings { Days }
 
-fn add_routes(edit router: http.Router<Text>, schedule: Schedule) {
+fn add_routes(
+  edit router: http.Router<Text>,
+  schedule: Schedule,
+  relay: mail.Relay,
+  sender: smtp.Address,
+) {
+  from relay
+
   accounts.add_routes(edit router)
   keys.add_routes(edit router)
   router.with(access.open_to_keys, group => {
@@ -28,6 +38,7 @@ fn add_routes(edit router: http.Router<Text>, schedule: Schedule) {
   })
 
   sweep.add_work(edit router, schedule)
+  router.background(() => delivery.run(relay, sender, schedule.thresholds))
   router.health("/healthz", () => true)
 }
 
@@ -52,25 +63,34 @@ fn read_schedule() -> Schedule {
   Schedule { thresholds: thresholds else [30, 7], period }
 }
 
+fn read_relay() -> mail.Relay {
+  relay = mail.relay("SMTP")
+  if settings.has("SMTP_LOGIN") { relay.with_login_from_env("SMTP_LOGIN") } else { relay }
+}
+
 fn main() {
   system.private_file_modes()
   host = settings.host("HOST") else "127.0.0.1"
   port = settings.port("PORT") else 8080
   http_config = http.Config { max_body: 65_536, staff_role: access.admin_role }
   schedule = read_schedule()
+  sender = settings.parsed("MAIL_FROM", smtp.Address.parse, "an email address")
+    else fail settings.invalid("MAIL_FROM", "is required")
 
   // Check the settings first, since opening the data may upgrade it, and that can't be undone.
   http_config.validate(host)
+  _ = read_relay()
   with saved_state.Store = database.open() {
     members.add_admin_from_env("ADMIN_NAME", "ADMIN_PASSWORD", database, access.admin_role)
     cores.each(config.core_count(port), _ => {
+      relay = read_relay()
       http.serve(
         host,
         port,
         http_config,
         sign_in,
         http.coded_errors,
-        router => add_routes(edit router, schedule),
+        router => add_routes(edit router, schedule, relay, sender),
         store: database.upkeep(),
       )
     })

@@ -5,8 +5,9 @@ import server/http
 import server/jobs
 import server/saved_state { Tx }
 import server/store
+import ./delivery { Order }
 import ./state { database, State }
-import ./warnings { Days, Warning }
+import ./warnings { Days }
 
 pub data Schedule { thresholds: List<Days>, period: Duration } where period >= 1s
 
@@ -29,23 +30,21 @@ pub fn add_work(edit router: http.Router<Text>, schedule: Schedule) {
   })
 }
 
-data Finding { warning: Warning, leaves: List<Text> }
-
-fn find_new(thresholds: [Days]) -> List<Finding> {
+fn find_new(thresholds: [Days]) -> List<Order> {
   now = Clock.now()
   store.read_state(database.state(), state => {
-    var found = List<Finding>()
+    var found = List<Order>()
     for warning, leaves in warnings.in_force(state.certificates, thresholds, now) {
       if found.size == max_notices_per_change { break }
-      if not state.notices.rows.has(warning) { found.push(Finding { warning, leaves }) }
+      if not state.notices.rows.has(warning) { found.push(Order { warning, leaves }) }
     }
 
     found
   })
 }
 
-fn issue(edit state: State, edit tx: Tx, _job: Text, found: List<Finding>) {
-  for finding in found { _ = state.notices.issue(finding.warning, tx.now) }
+fn issue(edit state: State, edit tx: Tx, _job: Text, found: List<Order>) {
+  for order in found { delivery.issue(edit state, edit tx, order) }
 
   // There may be more.
   if found.size == max_notices_per_change { Sweeps {}.add(edit tx, "", "") }

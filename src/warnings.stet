@@ -1,4 +1,5 @@
 // Decides who has to be warned about what.
+import json { Json }
 import ./certificate { Address, Certificates, is_leaf }
 import ./chains { Chain, chain_of }
 
@@ -10,6 +11,7 @@ pub type Days = Int where 0 <= it <= 36_500
 // a renewed certificate is warned about afresh.
 pub data Warning { expires_at: Moment, subject: Text, owner: Address, days: Days }
 pub Warning is Ordered
+pub Warning is Json  // for the mail queue
 
 // Returns the narrowest threshold that's been crossed. A wider one that was missed, as when a
 // certificate is registered late, would only be a second mail with older news.

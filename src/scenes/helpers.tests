@@ -1,10 +1,19 @@
 // Helpers for the tests that run the real server on a simulated network, disk and clock.
 import json
-import server/scenarios { Reply, TestClient, anonymous, as_user, day }
+import server/scenarios { Reply, TestClient, anonymous, as_user, day, mail_relay_address }
 import ../main
 
 pub fn with_server(scene: fn()) {
-  scenarios.run(main.main, settings: ["ADMIN_NAME=admin", "ADMIN_PASSWORD=a long password"], scene)
+  scenarios.run(
+    main.main,
+    settings: [
+      "ADMIN_NAME=admin",
+      "ADMIN_PASSWORD=a long password",
+      "MAIL_FROM=certs@example.com",
+      "SMTP={mail_relay_address("smtp")}",
+    ],
+    scene,
+  )
 }
 
 pub fn log_in() -> TestClient {

@@ -1,0 +1,105 @@
+// Mails each notice, at most once.
+import codec
+import json { Json }
+import smtp
+import server/jobs
+import server/mail
+import server/rules
+import server/saved_state { Tx }
+import server/store
+import ./chains
+import ./letter { Letter }
+import ./state { database, State }
+import ./warnings { Days, Warning }
+
+pub data Order { warning: Warning, leaves: List<Text> }
+Order is Json { is_saved = true }
+
+data Mails {}
+
+Mails is jobs.Queue {
+  name = "mails"
+  Value = Order
+}
+
+// However long the relay is down, a notice is worth sending for as long as it's true.
+const options = jobs.Options { give_up: :not_ever }
+
+// Does nothing if the warning already has a notice.
+pub fn issue(edit state: State, edit tx: Tx, order: Order) {
+  if state.notices.issue(order.warning, tx.now) {
+    Mails {}.add(edit tx, order.warning.owner, order)
+  }
+}
+
+pub fn run(relay: mail.Relay, sender: smtp.Address, thresholds: [Days]) {
+  // allow(mass-assignment): the jobs are our own.
+  Mails {}.run(
+    database,
+    :one_peer,
+    job => send(relay, sender, thresholds, job.value),
+    save,
+    options,
+  )
+}
+
+type Outcome = sent | out_of_date | unknown
+
+fn send(relay: mail.Relay, sender: smtp.Address, thresholds: [Days], order: Order) -> Outcome {
+  warning = order.warning
+  if not database.state().notices.is_unsent(warning) { return :unknown }
+
+  now = Clock.now()
+  written = store.read_state(database.state(), state => compose(state, order, thresholds, now))
+  Letter { subject, text } = written else return :out_of_date
+  address = smtp.Address.parse(warning.owner) else panic("an Address can be parsed")
+  email = smtp.Mail {
+    sender: smtp.Mailbox { name: "", address: sender },
+    to: [smtp.Mailbox { name: "", address }],
+    subject,
+    text,
+  }
+
+  attempt = codec.hex(Random.bytes(16))
+  verdict = mail.try_send_smtp_if(relay, "", email, confirm: () => {
+    database.change(rules.no_caller(), (state, _) => state.notices.begin_attempt(warning, attempt))
+  })
+
+  match verdict {
+    :done(_) => return :sent
+    :outcome_unknown(_) => return :unknown
+    :give_up(_, _) => record_failure(warning, attempt, is_refused: true)
+    :retry(_) | :busy(_) => record_failure(warning, attempt, is_refused: false)
+  }
+
+  jobs.require_sent(verdict)
+  panic("require_sent fails unless the mail was sent")
+}
+
+// A job may have waited for days, so this names only the leaves that the warning is still in force
+// for. Returns none if there are none, as after a renewal.
+fn compose(state: State, order: Order, thresholds: [Days], now: Moment) -> Letter? {
+  leaves = order.leaves.filter(leaf => {
+    warnings.warning_for_leaf(state.certificates, leaf, thresholds, now) == order.warning
+  })
+
+  if leaves.is_empty() { return none }
+  chain = chains.chain_of_row(state.certificates, order.warning.subject)
+  letter.write(order.warning, leaves, chain, now)
+}
+
+// This has to be saved even in a shutdown, or the notice would never be tried again.
+fn record_failure(warning: Warning, attempt: Str, is_refused: Bool) {
+  as_cleanup(() => database.change(rules.no_caller(), (state, _) => {
+    state.notices.fail_attempt(warning, attempt, is_refused)
+  }))
+}
+
+fn save(edit state: State, edit tx: Tx, order: Order, outcome: Outcome) {
+  match outcome {
+    :sent => state.notices.confirm(order.warning)
+    :out_of_date => state.notices.withdraw(order.warning)
+    :unknown =>
+      tx.log_after_commit("a notice may not have been sent: see /notices?status=unconfirmed")
+  }
+}

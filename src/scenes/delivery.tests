@@ -1,0 +1,129 @@
+import json
+import server/scenarios {
+  Checkpoint, TestClient, checkpoint, day, kill, move_clock, set_peer, start, wait,
+}
+import ./helpers { log_in, register, with_server }
+
+with scenarios
+
+// Ann has api and jobs, and Bo has www, below an intermediate that expires on this day.
+fn register_fleet(admin: TestClient, expiry_day: Int) {
+  _ = register(admin, "root", "root", 900)
+  _ = register(admin, "issuing", "root", expiry_day)
+  _ = register(admin, "api", "issuing", 90, "ann@example.com")
+  _ = register(admin, "jobs", "issuing", 90, "ann@example.com")
+  _ = register(admin, "www", "issuing", 90, "bo@example.com")
+}
+
+// Returns the subject of each mail that this person has had.
+fn inbox(since: Checkpoint, name: Str) -> List<Text> {
+  since.outgoing_calls("MAIL {name}@example.com").map(mail => mail.header("subject"))
+}
+
+fn last_text(since: Checkpoint, name: Str) -> Text {
+  since.outgoing_calls("MAIL {name}@example.com").last()?.body else panic("there's no mail")
+}
+
+test "each owner gets one mail at each threshold, which names just their leaves" {
+  with_server(() => {
+    (admin, since) = (log_in(), checkpoint())
+    register_fleet(admin, 31)
+    _ = register(admin, "elsewhere", "root", 90, "cy@example.com")
+    wait(2m)
+    expect since.outgoing_calls("MAIL").is_empty()
+
+    move_clock(day)
+    wait(5m)
+    expect inbox(since, "ann") == ["Certificate expires on 2027-04-01: issuing"]
+    expect ["api", "jobs", "www"].filter(leaf => last_text(since, "ann").contains(leaf))
+      == ["api", "jobs"]
+    expect ["api", "jobs", "www"].filter(leaf => last_text(since, "bo").contains(leaf)) == ["www"]
+    expect admin.get("/notices?status=sent").int_at("notices.size") == 2
+
+    // None of these makes it news again.
+    register_fleet(admin, 31)
+    _ = register(admin, "api", "issuing", 120, "ann@example.com")
+    _ = admin.delete("/certificates?subject=issuing")
+    wait(2m)
+    register_fleet(admin, 31)
+    kill()
+    start([])
+    wait(2m)
+    expect since.outgoing_calls("MAIL").size == 2
+
+    move_clock(day * 23)
+    wait(2m)
+    expect last_text(since, "bo").contains("7-day notice")
+
+    move_clock(day * 30)
+    wait(2m)
+    expect inbox(since, "ann").size == 2 and inbox(since, "bo").size == 2
+    expect since.outgoing_calls("MAIL").size == 4
+  })
+}
+
+test "a chain's next certificate is warned about once the first is renewed" {
+  with_server(() => {
+    (admin, since) = (log_in(), checkpoint())
+    _ = register(admin, "root", "root", 25)
+    _ = register(admin, "api", "root", 20, "ann@example.com")
+    wait(2m)
+    expect inbox(since, "ann") == ["Certificate expires on 2027-03-21: api"]
+    expect last_text(since, "ann").contains("root (2027-03-26")
+
+    _ = register(admin, "api", "root", 110, "ann@example.com")
+    wait(2m)
+    expect inbox(since, "ann")[1..] == ["Certificate expires on 2027-03-26: root"]
+
+    _ = register(admin, "root", "root", 100)
+    move_clock(day * 70)
+    wait(2m)
+    expect inbox(since, "ann")[2..] == ["Certificate expires on 2027-06-09: root"]
+  })
+}
+
+test "a broken chain that has already expired gets one mail, which says both" {
+  with_server(() => {
+    (admin, since) = (log_in(), checkpoint())
+    _ = register(admin, "issuing", "gone", -1)
+    _ = register(admin, "api", "issuing", 90, "ann@example.com")
+    wait(5m)
+    expect inbox(since, "ann") == ["Certificate expired on 2027-02-28: issuing"]
+    expect last_text(since, "ann").contains("The chain is broken")
+  })
+}
+
+test "mail outlasts a long outage, and leaves out what has changed meanwhile" {
+  with_server(() => {
+    (admin, since) = (log_in(), checkpoint())
+    set_peer("smtp", :down)
+    register_fleet(admin, 20)
+    wait(2m)
+    move_clock(day * 5)
+    wait(2m)
+    expect admin.get("/notices?status=waiting").int_at("notices.size") == 2
+
+    _ = admin.delete("/certificates?subject=jobs")
+    _ = register(admin, "www", "root", 90, "bo@example.com")
+    set_peer("smtp", :ok)
+    wait(20m)
+    expect since.outgoing_calls("MAIL").size == 1
+    expect last_text(since, "ann").contains("api") and not last_text(since, "ann").contains("jobs")
+    expect admin.get("/notices").int_at("notices.size") == 1
+  })
+}
+
+test "an expiry with an offset and microseconds, or a long foreign name, is mailed like any other" {
+  with_server(() => {
+    (admin, since) = (log_in(), checkpoint())
+    name = "é".repeat(256)
+    body = json.object()
+      .put("subject", name)
+      .put("issuer", name)
+      .put("expires_at", "2027-03-10T01:00:00.123456+02:00")
+      .put("owner", "ann@example.com")
+    expect admin.post("/certificates", body.finish()).status() == 201
+    wait(5m)
+    expect inbox(since, "ann") == ["Certificate expires on 2027-03-09: {name}"]
+  })
+}
