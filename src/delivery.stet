@@ -2,11 +2,13 @@
 import codec
 import json { Json }
 import smtp
+import server/http { Request, Response, Staff }
 import server/jobs
 import server/mail
 import server/rules
 import server/saved_state { Tx }
 import server/store
+import server/verbs { Verbs }
 import ./chains
 import ./letter { Letter }
 import ./state { database, State }
@@ -30,6 +32,16 @@ pub fn issue(edit state: State, edit tx: Tx, order: Order) {
   if state.notices.issue(order.warning, tx.now) {
     Mails {}.add(edit tx, order.warning.owner, order)
   }
+}
+
+pub fn add_routes(edit router: http.Router<Text>) { router.write("POST /notices/retry", retry) }
+
+// Some relays word a spent quota as a refusal, so the admin can have refused mail tried again.
+fn retry(admin: Staff<Text>, request: Request) -> Response {
+  database.write(request, admin, (_, tx) => {
+    Mails {}.retry_all_now(edit tx)
+    http.empty(204)
+  })
 }
 
 pub fn run(relay: mail.Relay, sender: smtp.Address, thresholds: [Days]) {

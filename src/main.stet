@@ -32,6 +32,7 @@ fn add_routes(
 
   accounts.add_routes(edit router)
   keys.add_routes(edit router)
+  delivery.add_routes(edit router)
   router.with(access.open_to_keys, group => {
     registry.add_routes(edit group)
     reports.add_routes(edit group)

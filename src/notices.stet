@@ -24,6 +24,8 @@ pub fn Notices.is_unsent(self, warning: Warning) -> Bool {
 // Returns false if the warning already has a notice.
 pub fn Notices.issue(edit self, warning: Warning, now: Moment) -> Bool {
   claim result == ((old @rows).row(warning) is none)
+  claim @rows.differs_only_at(old @rows, warning)
+  claim if not result { @rows.row(warning) == (old @rows).row(warning) }
 
   if @rows.has(warning) { return false }
   @rows.insert(warning, Notice { issued_at: now })

@@ -27,7 +27,7 @@ pub State is saved_state.Stored {
   keeps_jobs = true
 
   fn rules(before: State, after: State, edit tx: Tx) {
-    State { certificates, notices: _ } = after
+    State { certificates, notices } = after
 
     tx.guard_rule(
       "there are at most 50,000 certificates",
@@ -46,6 +46,18 @@ pub State is saved_state.Stored {
       chains_are_short,
       message: "That would make a chain of more than 100 certificates.",
     )
+
+    // If one were forgotten, the next sweep would issue it again.
+    remembers_mail = notices.rows.all_changes(before.notices.rows, (_, earlier, later) => {
+      match earlier?.status {
+        some(:sent) => later?.status == some(:sent)
+        some(:unconfirmed) => later is not none
+        some(:waiting | :refused) | none => true
+      }
+    })
+
+    kept_mail = tx.keeps_rule("a notice that may have been sent is never forgotten", remembers_mail)
+    proved require kept_mail
   }
 }
 

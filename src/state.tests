@@ -1,6 +1,7 @@
 // These tests break each rule in `State.rules` on purpose, since nothing else would notice if one
 // were weakened.
 import ./certificate { Certificate }
+import ./warnings { Warning }
 
 fn is_allowed(before: State, make_edit: fn(edit State)) -> Bool {
   var after = copy before, tx = saved_state.fake_tx("", Moment.epoch())
@@ -36,4 +37,19 @@ test "a chain has at most 100 certificates, whichever of them comes last" {
   }
 
   expect is_allowed(state, after => link(edit after, last, last + 1)) == (length == 100)
+}
+
+test "a notice that may have been sent is never forgotten" {
+  warning = Warning { expires_at: Moment.epoch(), subject: "a", owner: "a@example.com", days: 7 }
+  var state = State {}
+  _ = state.notices.issue(warning, Moment.epoch())
+  waiting = copy state.notices
+  expect is_allowed(state, after => { after.notices = Notices() })
+
+  _ = state.notices.begin_attempt(warning, "first")
+  expect not is_allowed(state, after => { after.notices = Notices() })
+
+  state.notices.confirm(warning)
+  expect not is_allowed(state, after => { after.notices = Notices() })
+  expect not is_allowed(state, after => { after.notices = copy waiting })
 }

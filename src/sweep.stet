@@ -7,7 +7,7 @@ import server/saved_state { Tx }
 import server/store
 import ./delivery { Order }
 import ./state { database, State }
-import ./warnings { Days }
+import ./warnings { Days, Warning }
 
 pub data Schedule { thresholds: List<Days>, period: Duration } where period >= 1s
 
@@ -44,7 +44,15 @@ fn find_new(thresholds: [Days]) -> List<Order> {
 }
 
 fn issue(edit state: State, edit tx: Tx, _job: Text, found: List<Order>) {
-  for order in found { delivery.issue(edit state, edit tx, order) }
+  for order in found {
+    invariant every warning: Warning {
+      if (old state).notices.rows.row(warning) is some(notice) {
+        state.notices.rows.row(warning) == some(notice)
+      }
+    }
+
+    delivery.issue(edit state, edit tx, order)
+  }
 
   // There may be more.
   if found.size == max_notices_per_change { Sweeps {}.add(edit tx, "", "") }

@@ -127,3 +127,79 @@ test "an expiry with an offset and microseconds, or a long foreign name, is mail
     expect inbox(since, "ann") == ["Certificate expires on 2027-03-09: {name}"]
   })
 }
+
+fn register_expiring_leaf(admin: TestClient) {
+  _ = register(admin, "api", "api", 20, "ann@example.com")
+}
+
+fn status(admin: TestClient) -> Text { admin.get("/notices").text_at("notices.0.status") }
+
+test "a mail that the relay puts off is tried again" {
+  with_server(() => {
+    admin = log_in()
+    set_peer("smtp", :status(451))
+    register_expiring_leaf(admin)
+    wait(2m)
+    expect status(admin) == "waiting"
+
+    set_peer("smtp", :ok)
+    since = checkpoint()
+    wait(20m)
+    expect status(admin) == "sent" and inbox(since, "ann").size == 1
+  })
+}
+
+test "a mail that the relay refuses waits for the admin" {
+  with_server(() => {
+    admin = log_in()
+    set_peer("smtp", :status(550))
+    register_expiring_leaf(admin)
+    wait(2m)
+
+    set_peer("smtp", :ok)
+    since = checkpoint()
+    wait(20m)
+    expect status(admin) == "refused" and inbox(since, "ann").is_empty()
+
+    expect admin.post("/notices/retry", "").status() == 204
+    wait(1m)
+    expect status(admin) == "sent" and inbox(since, "ann").size == 1
+  })
+}
+
+test "a mail that the relay takes without answering is never sent again" {
+  with_server(() => {
+    (admin, since) = (log_in(), checkpoint())
+    set_peer("smtp", each(:drop, :stall))
+    register_expiring_leaf(admin)
+    wait(2m)
+
+    kill()
+    set_peer("smtp", :ok)
+    start([])
+    _ = admin.post("/notices/retry", "")
+    wait(20m)
+    expect status(admin) == "unconfirmed" and inbox(since, "ann").size == 1
+  })
+}
+
+test "whatever fails, an owner gets one mail, or at most one if it's listed as unconfirmed" {
+  set_time_limit(5m)
+  with_server(() => {
+    (admin, since) = (log_in(), checkpoint())
+    wait(55s)
+    simulate(() => {
+      register_expiring_leaf(admin)
+      wait(10s)  // The sweep and the mail happen in this time.
+    })
+
+    register_expiring_leaf(admin)
+    wait(1h, jumps: 20)
+    mails = inbox(since, "ann").size
+    expect if status(admin) == "unconfirmed" {
+      mails <= 1
+    } else {
+      status(admin) == "sent" and mails == 1
+    }
+  })
+}
