@@ -1,6 +1,7 @@
 import json
 import server/scenarios {
-  Checkpoint, TestClient, checkpoint, day, kill, move_clock, set_peer, start, wait,
+  Checkpoint, TestClient, checkpoint, close, day, kill, listen_at, move_clock, set_peer, start,
+  wait, write, write_bytes_until,
 }
 import ./helpers { log_in, register, with_server }
 
@@ -201,5 +202,37 @@ test "whatever fails, an owner gets one mail, or at most one if it's listed as u
     } else {
       status(admin) == "sent" and mails == 1
     }
+  })
+}
+
+// Plays a relay that reads one mail to its end, and then gives this answer.
+fn answer_after_last_line(connection: Str, answer: Str) {
+  listen_at(connection, 465)
+  for (line, expected) in [
+    ("220 ready", "EHLO"),
+    ("250 hello", "MAIL FROM"),
+    ("250 ok", "RCPT TO"),
+    ("250 ok", "DATA"),
+    ("354 go on", "\r\n.\r\n"),
+  ] {
+    heard = write_bytes_until(connection, "{line}\r\n", 10m, reply => reply.body.contains(expected))
+    expect heard.body.contains(expected)
+  }
+
+  _ = write(connection, "{answer}\r\n", 1s)
+  close(connection)
+}
+
+test "a mail that's put off only after its last line is tried again too" {
+  with_server(() => {
+    kill()
+    start(["SMTP=127.0.0.1:465"])
+    admin = log_in()
+    register_expiring_leaf(admin)
+
+    answer_after_last_line("first", "451 try later")
+    expect status(admin) == "waiting"
+    answer_after_last_line("second", "250 queued")
+    expect status(admin) == "sent"
   })
 }
