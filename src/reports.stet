@@ -12,9 +12,13 @@ import ./state { database }
 
 pub fn add_routes(edit router: http.Router<Text>) {
   router.read("GET /chain", show_chain)
-  router.read("GET /certificates", list)
-  router.read("GET /leaves.csv", export_leaves)
-  router.read("GET /notices", list_notices)
+
+  // These may have to look at every row.
+  router.with(http.Options { slow: :finish }, group => {
+    group.read("GET /certificates", list)
+    group.read("GET /leaves.csv", export_leaves)
+    group.read("GET /notices", list_notices)
+  })
 }
 
 type Problem = missing_issuer | issuer_loop

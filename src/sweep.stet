@@ -18,7 +18,7 @@ Sweeps is jobs.Queue { name = "sweeps" }
 const options = jobs.Options { waits: [1m], limits: tasks.Limits { cpu: :total(60s) } }
 
 // Other writers do wait while the results are saved.
-const max_notices_per_change = 2_000
+const max_notices_per_change = 1_000
 
 pub fn add_work(edit router: http.Router<Text>, schedule: Schedule) {
   router.background(() => jobs.every(database, "sweep", schedule.period, (_, tx) => {

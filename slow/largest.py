@@ -1,0 +1,145 @@
+#!/usr/bin/env python3
+"""Runs the built server at its limits: 50,000 certificates with the longest names, in chains of 100.
+
+All the leaves hang from one intermediate that's about to expire. Half of them have one owner, for
+the longest mail, and the rest are spread over more owners than one sweep can serve.
+
+It takes a minute or two. Run it in an empty folder, with PROGRAM and PORT set.
+"""
+import csv
+import datetime
+import http.client
+import io
+import json
+import os
+import subprocess
+import time
+from concurrent.futures import ThreadPoolExecutor
+
+CERTIFICATES, CHAIN_LENGTH, SMALL_OWNERS, SCRIPTS = 50_000, 100, 2_500, 32
+LEAVES = CERTIFICATES - (CHAIN_LENGTH - 1)
+PASSWORD = "a long password"
+
+
+def connect():
+    return http.client.HTTPConnection("127.0.0.1", int(os.environ["PORT"]), timeout=120)
+
+
+def call(method, path, body=None, token=None, status=200, connection=None):
+    connection = connection or connect()
+    headers = {"content-type": "application/json"}
+    if token:
+        headers["authorization"] = f"Bearer {token}"
+    connection.request(method, path, body and json.dumps(body), headers)
+    reply = connection.getresponse()
+    text = reply.read().decode("utf-8-sig")
+    assert reply.status == status, (method, path[:50], reply.status, text[:200])
+    return text
+
+
+def start(check_every):
+    settings = {
+        "ADMIN_NAME": "admin",
+        "ADMIN_PASSWORD": PASSWORD,
+        "MAIL_FROM": "certs@example.com",
+        "SMTP": "log",
+        "CHECK_EVERY": check_every,
+    }
+    server = subprocess.Popen(
+        [os.environ["PROGRAM"]],
+        env=os.environ | settings,
+        stdout=subprocess.PIPE,
+        stderr=open("server.log", "a"),
+    )
+    assert server.stdout.readline(), "the server didn't start"
+    return server
+
+
+def name(text):
+    return text.rjust(512, "x")
+
+
+def in_days(days):
+    moment = datetime.datetime.now(datetime.timezone.utc) + datetime.timedelta(days=days)
+    return moment.strftime("%Y-%m-%dT%H:%M:%S.000Z")
+
+
+SOON, LATER = in_days(20), in_days(900)
+
+
+def register(key, subject, issuer, expiry=LATER, owner="pki", **options):
+    body = {
+        "subject": name(subject),
+        "issuer": name(issuer),
+        "expires_at": expiry,
+        "owner": f"{owner}@example.com",
+    }
+    call("POST", "/certificates", body, key, **{"status": 201} | options)
+
+
+def register_all(key):
+    def register_share(script):
+        connection = connect()
+        for leaf in range(script, LEAVES, SCRIPTS):
+            owner = "big" if leaf % 2 else f"small{leaf // 2 % SMALL_OWNERS}"
+            register(key, f"leaf{leaf}", "ca1", owner=owner, connection=connection)
+
+    with ThreadPoolExecutor(SCRIPTS) as scripts:
+        list(scripts.map(register_share, range(SCRIPTS)))
+
+    # These come last, so that each has every leaf below it.
+    root = CHAIN_LENGTH - 1
+    for level in range(1, root + 1):
+        register(key, f"ca{level}", f"ca{min(level + 1, root)}", SOON if level == 50 else LATER)
+
+
+def count(key, route, query):
+    total, cursor = 0, ""
+    while cursor is not None:
+        page = json.loads(call("GET", f"/{route}?{query}&limit=1000&from={cursor}", token=key))
+        total, cursor = total + len(page[route]), page["next"]
+    return total
+
+
+def check_reports(key):
+    rows = list(csv.DictReader(io.StringIO(call("GET", "/leaves.csv", token=key))))
+    assert len(rows) == LEAVES and all(row["effective_expiry"] == SOON for row in rows)
+
+    assert count(key, "certificates", "only=broken") == 0
+    assert count(key, "certificates", "only=leaves") == LEAVES
+    chain = json.loads(call("GET", f"/chain?subject={name('leaf0')}", token=key))["chain"]
+    assert len(chain) == CHAIN_LENGTH
+
+
+def check_mail(key):
+    deadline = time.monotonic() + 240
+    while count(key, "notices", "status=sent") != SMALL_OWNERS + 1:
+        assert time.monotonic() < deadline, "the mail wasn't sent"
+        time.sleep(0.5)
+
+
+def timed(check, key):
+    began = time.monotonic()
+    check(key)
+    print(f"{check.__name__}: {time.monotonic() - began:.1f} s", flush=True)
+
+
+server = start(check_every="24h")
+try:
+    admin = json.loads(call("POST", "/login", {"name": "admin", "password": PASSWORD}))["token"]
+    key = json.loads(call("POST", "/teams/pay/keys", {"label": "ci"}, admin, 201))["key"]
+    timed(register_all, key)
+    register(key, "one too many", "ca1", status=409)
+    register(key, "leaf0", "leaf1", status=409)  # too long a chain
+
+    server.kill()
+    server.wait()
+    server = start(check_every="10s")
+    timed(check_mail, key)
+    timed(check_reports, key)
+    print(*[line for line in open(f"/proc/{server.pid}/status") if "VmHWM" in line], end="")
+
+    server.terminate()
+    assert server.wait(60) == 0, "the server didn't stop cleanly"
+finally:
+    server.kill()
