@@ -80,6 +80,12 @@ pub fn warning_for_leaf(
   thresholds: [Days],
   now: Moment,
 ) -> Warning? {
+  claim if is_leaf(certificates, subject) and chain_of(certificates, subject) is some(chain) {
+    result == warning_for(chain, thresholds, now)
+  } else {
+    result is none
+  }
+
   if not is_leaf(certificates, subject) { return none }
   warning_for(try chain_of(certificates, subject), thresholds, now)
 }
