@@ -45,3 +45,15 @@ test "the thresholds are a setting" {
     expect notices_after_sweep(admin) == ["api pki@example.com 90"]
   })
 }
+
+test "sweeps go on after a clock that ran a year fast is put right" {
+  with_server(() => {
+    move_clock(day * 365)
+    wait(2m)
+    move_clock(day * -365)
+
+    admin = log_in()
+    _ = register(admin, "api", "api", 20)
+    expect notices_after_sweep(admin) == ["api pki@example.com 30"]
+  })
+}
