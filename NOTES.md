@@ -8,7 +8,7 @@
    mail gives the dates of those above it. Once it's renewed, the next one gets its own notices.
 2. **Is "once per chain" once per leaf, or once for all the leaves that share the certificate?** It's
    taken the stricter way: one mail to an owner names all of their leaves. So a leaf that they
-   register after that mail is first named at the next threshold, if there is one.
+   register after that notice is issued is first named at the next threshold, if there is one.
 3. **Does a broken chain get notices?** Yes, about the part of it that's registered, since a
    forgotten root shouldn't silence a warning. The mail says that the chain is broken.
 4. **Which is worse, a lost mail or a second copy?** SMTP can't rule out both, and the spec says
@@ -26,3 +26,22 @@
 3. When my leaf's chain nears expiry, I get a mail that names the certificate and my affected leaves.
 4. I never get two notices for the same chain and threshold.
 5. Another team's deploy script can't change or remove my certificate, and a stranger can't see it.
+
+## Other rules
+
+- Nobody can sign up. The admin makes the keys, and every key can read every certificate and notice.
+- A certificate belongs to the team whose key first registered it, or else to the admin. Another team
+  gets 403, unless it sends just what's already there. The admin may change any, and it keeps its
+  team. To hand one over, remove it and have the other team register it.
+- Subjects and issuers are compared exactly. They're 1 to 512 bytes, with no control characters and no
+  spaces at their ends. An owner's address is ASCII, and is kept in lower case.
+- A registration gets 409 if it would make more than 50,000 certificates, or a chain of more than 100.
+- A chain whose certificates are renewed is a new chain. But an owner is only told again if the
+  certificate that expires first, or its expiry, is one they haven't had that threshold's notice about.
+- If certificates in a chain expire together, the one nearest the root is named.
+- If several thresholds have passed, as for a late registration or after downtime, only the narrowest
+  is mailed. That goes for a certificate that has already expired too.
+- A mail that's held up leaves out the leaves that are no longer affected, and is dropped if none are.
+- While the relay is down, mail waits without limit. A refused mail can be retried for 30 days.
+- A notice that may have been sent is kept for good.
+- In the CSV, a cell that a spreadsheet would run as a formula begins with a `'`.
