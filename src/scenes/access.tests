@@ -38,5 +38,6 @@ test "teams may read each other's certificates, and nothing more" {
 }
 
 test "no sequence of requests breaks a rule" (seed: request_search.Seed) {
+  set_time_limit(5m)
   request_search.run(with_server, seed, set_up_team)
 }
