@@ -5,7 +5,7 @@ import server/store
 import ./access { Registrar }
 import ./certificate { Certificate, Certificates, Name }
 import ./chains
-import ./notices { Notices }
+import ./notices { Notices, may_become }
 
 const max_certificates = 50_000
 
@@ -49,14 +49,14 @@ pub State is saved_state.Stored {
 
     // If one were forgotten, the next sweep would issue it again.
     remembers_mail = notices.rows.all_changes(before.notices.rows, (_, earlier, later) => {
-      match earlier?.status {
-        some(:sent) => later?.status == some(:sent)
-        some(:unconfirmed) => later is not none
-        some(:waiting | :refused) | none => true
-      }
+      may_become(earlier, later)
     })
 
-    kept_mail = tx.keeps_rule("a notice that may have been sent is never forgotten", remembers_mail)
+    kept_mail = tx.keeps_rule(
+      "a notice that may have been sent is never forgotten, or sent again",
+      remembers_mail,
+    )
+
     proved require kept_mail
   }
 }

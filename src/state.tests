@@ -53,3 +53,26 @@ test "a notice that may have been sent is never forgotten" {
   expect not is_allowed(state, after => { after.notices = Notices() })
   expect not is_allowed(state, after => { after.notices = copy waiting })
 }
+
+test "only the failure of its own attempt makes an unconfirmed notice unsent" {
+  warning = Warning { expires_at: Moment.epoch(), subject: "a", owner: "a@example.com", days: 7 }
+  is_refused = each(false, true)
+  var state = State {}
+  _ = state.notices.issue(warning, Moment.epoch())
+  never_tried = copy state.notices
+  _ = state.notices.begin_attempt(warning, "first")
+  first_begun = copy state.notices
+  expect not is_allowed(state, after => { after.notices = copy never_tried })
+  expect is_allowed(state, after => after.notices.fail_attempt(warning, "first", is_refused))
+
+  state.notices.fail_attempt(warning, "first", is_refused)
+  first_failed = copy state.notices
+  expect state.notices.begin_attempt(warning, "second")
+  for earlier in [never_tried, first_begun, first_failed] {
+    expect not is_allowed(state, after => { after.notices = copy earlier })
+  }
+
+  state.notices.fail_attempt(warning, "first", is_refused)
+  expect not state.notices.is_unsent(warning)
+  expect is_allowed(state, after => after.notices.confirm(warning))
+}
