@@ -11,6 +11,7 @@ import server/store
 import server/verbs { Verbs }
 import ./chains
 import ./letter { Letter }
+import ./notices { Notices }
 import ./state { database, State }
 import ./warnings { Days, Warning }
 
@@ -58,6 +59,15 @@ pub fn run(relay: mail.Relay, sender: smtp.Address, thresholds: [Days]) {
 type Outcome = sent | out_of_date | unknown
 
 fn send(relay: mail.Relay, sender: smtp.Address, thresholds: [Days], order: Order) -> Outcome {
+  // The mail goes to the warning's owner alone, so a refusal means that nobody got it.
+  claim before hand_over(_, email, warning) {
+    warning == order.warning
+      and email.to is [owner]
+      and smtp.Address.parse(warning.owner) == owner.address
+      and email.cc.is_empty()
+      and email.bcc.is_empty()
+  }
+
   warning = order.warning
   if not database.state().notices.is_unsent(warning) { return :unknown }
 
@@ -72,8 +82,31 @@ fn send(relay: mail.Relay, sender: smtp.Address, thresholds: [Days], order: Orde
     text,
   }
 
-  attempt = codec.hex(Random.bytes(16))
+  hand_over(relay, email, warning, attempt: codec.hex(Random.bytes(16)))
+}
+
+// Makes one attempt at a notice's mail. It fails, to be tried again, if the relay didn't take it.
+fn hand_over(relay: mail.Relay, take email: smtp.Mail, warning: Warning, attempt: Str) -> Outcome {
+  claim mail.try_send_smtp_if.calls.size <= 1
+  claim before mail.try_send_smtp_if(_, _, sent) { identical(sent, old email) }
+  claim if succeeds { (result is :sent) == mail.try_send_smtp_if returned :done(_) }
+
+  // An attempt only says that it failed itself, and only on the relay's word.
+  claim before record_failure(failed, failed_attempt) {
+    failed == warning
+      and failed_attempt == attempt
+      and last mail.try_send_smtp_if returned :give_up(_, _) | :retry(_) | :busy(_)
+  }
+
   verdict = mail.try_send_smtp_if(relay, "", email, confirm: () => {
+    // The relay gets the end of the mail only once the notice is saved as unconfirmed.
+    claim if succeeds and result {
+      saved_state.Database<State>.change<Bool> returned true
+        and any Notices.begin_attempt(_, begun, begun_attempt) returned true {
+          begun == warning and begun_attempt == attempt
+        }
+    }
+
     database.change(rules.no_caller(), (state, _) => state.notices.begin_attempt(warning, attempt))
   })
 
@@ -102,6 +135,10 @@ fn compose(state: State, order: Order, thresholds: [Days], now: Moment) -> Lette
 
 // This has to be saved even in a shutdown, or the notice would never be tried again.
 fn record_failure(warning: Warning, attempt: Str, is_refused: Bool) {
+  claim before Notices.fail_attempt(_, failed, failed_attempt) {
+    failed == warning and failed_attempt == attempt
+  }
+
   as_cleanup(() => database.change(rules.no_caller(), (state, _) => {
     state.notices.fail_attempt(warning, attempt, is_refused)
   }))

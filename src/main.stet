@@ -16,11 +16,18 @@ import ./access
 import ./accounts
 import ./delivery
 import ./keys
+import ./notices
 import ./registry
 import ./reports
 import ./state { database }
 import ./sweep { Schedule }
 import ./warnings { Days }
+
+// `hand_over` keeps to one mail for each notice, and no route or job can go round it.
+claim never uses network except [http.serve, delivery.hand_over]
+claim never uses notices.Notices.fail_attempt except [delivery.record_failure]
+claim never uses delivery.record_failure except [delivery.hand_over]
+claim never uses delivery.hand_over except [delivery.send]
 
 fn add_routes(
   edit router: http.Router<Text>,
