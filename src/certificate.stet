@@ -29,5 +29,11 @@ pub type Certificates = store.Table<Text, Certificate, store.InMemory, Certifica
 
 // A leaf is a certificate that has issued no other.
 pub fn is_leaf(certificates: Certificates, subject: Str) -> Bool {
+  claim result == every other: Text { not has_issued(certificates, subject, other) }
+
   certificates.count_by(it => it.issuer, subject) == 0
+}
+
+spec fn has_issued(certificates: Certificates, issuer: Str, other: Text) -> Bool {
+  other != issuer and certificates.row(other) is some(issued) and issued.issuer == issuer
 }

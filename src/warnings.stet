@@ -86,6 +86,8 @@ pub fn warning_for_leaf(
     result is none
   }
 
+  claim if result is some(warning) { certificates.row(subject)?.owner == warning.owner }
+
   if not is_leaf(certificates, subject) { return none }
   warning_for(try chain_of(certificates, subject), thresholds, now)
 }
@@ -97,14 +99,38 @@ pub fn in_force(
   now: Moment,
 ) -> Map<Warning, List<Text>> {
   // No affected leaf is left out.
-  claim every subject in certificates.all().keys() {
+  claim every subject: Text {
     if warning_for_leaf(certificates, subject, thresholds, now) is some(warning) {
       result.get(warning) is some(leaves) and leaves.has(subject)
     }
   }
 
+  // Each warning is some leaf's, so it isn't early, and it lists only the leaves that it's about.
+  claim every warning: Warning {
+    if result.get(warning) is some(leaves) {
+      leaves.size > 0 and every leaf in leaves {
+        warning_for_leaf(certificates, leaf, thresholds, now) == warning
+      }
+    }
+  }
+
+  // Nobody is told about another owner's leaf.
+  claim every warning: Warning {
+    if result.get(warning) is some(leaves) {
+      every leaf in leaves { certificates.row(leaf)?.owner == warning.owner }
+    }
+  }
+
   var found = Map<Warning, List<Text>>()
   for subject in certificates.all().keys() {
+    invariant every earlier: Warning {
+      if found.get(earlier) is some(leaves) {
+        leaves.size > 0 and every leaf in leaves {
+          warning_for_leaf(certificates, leaf, thresholds, now) == earlier
+        }
+      }
+    }
+
     warning = warning_for_leaf(certificates, subject, thresholds, now) else continue
     found.get_or_insert(warning, []).push(subject)
   }
