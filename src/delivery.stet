@@ -30,6 +30,10 @@ const options = jobs.Options { give_up: :not_ever }
 
 // Does nothing if the warning already has a notice.
 pub fn issue(edit state: State, edit tx: Tx, order: Order) {
+  // A new notice gets one job, and an old one gets none.
+  claim jobs.Queue.add<Mails>.calls.size
+    == if (old state).notices.rows.row(order.warning) is none { 1 } else { 0 }
+
   if state.notices.issue(order.warning, tx.now) {
     Mails {}.add(edit tx, order.warning.owner, order)
   }

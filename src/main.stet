@@ -29,6 +29,9 @@ claim never uses notices.Notices.fail_attempt except [delivery.record_failure]
 claim never uses delivery.record_failure except [delivery.hand_over]
 claim never uses delivery.hand_over except [delivery.send]
 
+// A notice with no job would never be mailed, and would keep its warning from getting another.
+claim never uses notices.Notices.issue except [delivery.issue]
+
 fn add_routes(
   edit router: http.Router<Text>,
   schedule: Schedule,

@@ -47,6 +47,7 @@ pub fn Notices.is_unsent(self, warning: Warning) -> Bool {
 pub fn Notices.issue(edit self, warning: Warning, now: Moment) -> Bool {
   claim result == ((old @rows).row(warning) is none)
   claim @rows.differs_only_at(old @rows, warning)
+  claim if result { @rows.row(warning)?.status == some(:waiting) }
   claim if not result { @rows.row(warning) == (old @rows).row(warning) }
 
   if @rows.has(warning) { return false }

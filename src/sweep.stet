@@ -7,7 +7,7 @@ import server/saved_state { Tx }
 import server/store
 import ./delivery { Order }
 import ./state { database, State }
-import ./warnings { Days, Warning }
+import ./warnings { Days, Warning, warning_for_leaf }
 
 pub data Schedule { thresholds: List<Days>, period: Duration } where period >= 1s
 
@@ -32,22 +32,65 @@ pub fn add_work(edit router: http.Router<Text>, schedule: Schedule) {
 
 fn find_new(thresholds: [Days]) -> List<Order> {
   now = Clock.now()
-  store.read_state(database.state(), state => {
-    var found = List<Order>()
-    for warning, leaves in warnings.in_force(state.certificates, thresholds, now) {
-      if found.size == max_notices_per_change { break }
-      if not state.notices.rows.has(warning) { found.push(Order { warning, leaves }) }
+  store.read_state(database.state(), state => new_orders(state, thresholds, now))
+}
+
+// Returns the warnings that are in force and have no notice, or as many as one change may save.
+fn new_orders(state: State, thresholds: [Days], now: Moment) -> List<Order> {
+  claim result.size <= max_notices_per_change
+  claim every order in result {
+    state.notices.rows.row(order.warning) is none and is_exact(order, state, thresholds, now)
+  }
+
+  claim result.size == max_notices_per_change or every leaf: Text {
+    if warning_for_leaf(state.certificates, leaf, thresholds, now) is some(warning) {
+      state.notices.rows.row(warning) is not none or result.any(order => order.warning == warning)
+    }
+  }
+
+  var found = List<Order>()
+  in_force = warnings.in_force(state.certificates, thresholds, now)
+  for warning, leaves in in_force {
+    invariant every seen: Warning {
+      if in_force.has(seen) and not _rest.has(seen) and state.notices.rows.row(seen) is none {
+        any order in found { order.warning == seen }
+      }
     }
 
-    found
-  })
+    if found.size == max_notices_per_change { break }
+    if not state.notices.rows.has(warning) { found.push(Order { warning, leaves }) }
+  }
+
+  found
+}
+
+// The order lists all the leaves that its warning is in force for, and no others.
+spec fn is_exact(order: Order, state: State, thresholds: [Days], now: Moment) -> Bool {
+  order.leaves.size > 0 and every leaf: Text {
+    order.leaves.has(leaf)
+      == (warning_for_leaf(state.certificates, leaf, thresholds, now) == order.warning)
+  }
 }
 
 fn issue(edit state: State, edit tx: Tx, _job: Text, found: List<Order>) {
-  for order in found {
+  claim every order in found { state.notices.rows.row(order.warning) is not none }
+
+  // No other notice is added, and none that was there is changed.
+  claim every warning: Warning {
+    if (old state).notices.rows.row(warning) is not none
+        or not found.any(order => order.warning == warning) {
+      state.notices.rows.row(warning) == (old state).notices.rows.row(warning)
+    }
+  }
+
+  claim if found.size == max_notices_per_change { jobs.Queue.add<Sweeps> called }
+
+  for done, order in found {
+    invariant every earlier in found[..done] { state.notices.rows.row(earlier.warning) is not none }
     invariant every warning: Warning {
-      if (old state).notices.rows.row(warning) is some(notice) {
-        state.notices.rows.row(warning) == some(notice)
+      if (old state).notices.rows.row(warning) is not none
+          or not found.any(each => each.warning == warning) {
+        state.notices.rows.row(warning) == (old state).notices.rows.row(warning)
       }
     }
 
@@ -56,4 +99,20 @@ fn issue(edit state: State, edit tx: Tx, _job: Text, found: List<Order>) {
 
   // There may be more.
   if found.size == max_notices_per_change { Sweeps {}.add(edit tx, "", "") }
+}
+
+// After a sweep, every leaf's warning has a notice, unless the sweep was full and another follows.
+pub fn sweep_misses_nobody(
+  edit state: State,
+  edit tx: Tx,
+  thresholds: [Days],
+  now: Moment,
+  leaf: Text,
+) -> Bool {
+  claim result
+
+  warning = warning_for_leaf(state.certificates, leaf, thresholds, now) else return true
+  found = new_orders(state, thresholds, now)
+  issue(edit state, edit tx, "", found)
+  state.notices.rows.has(warning) or found.size == max_notices_per_change
 }

@@ -1,4 +1,4 @@
-import server/scenarios { TestClient, day, kill, move_clock, start, wait }
+import server/scenarios { TestClient, day, kill, move_clock, set_peer, start, wait }
 import ./helpers { log_in, register, with_server }
 
 with scenarios
@@ -55,5 +55,26 @@ test "sweeps go on after a clock that ran a year fast is put right" {
     admin = log_in()
     _ = register(admin, "api", "api", 20)
     expect notices_after_sweep(admin) == ["api pki@example.com 30"]
+  })
+}
+
+test "one turn of the sweep serves more owners than one change can" {
+  set_time_limit(5m)
+  with_server(() => {
+    kill()
+    start(["CHECK_EVERY=1h"])
+    set_peer("smtp", :down)
+    admin = log_in()
+    _ = register(admin, "root", "root", 20)
+    for i in 0..1_001 {
+      _ = register(admin, "{i}", "root", 90, "owner{i}@example.com")
+    }
+
+    expect admin.get("/notices").int_at("notices.size") == 0
+
+    move_clock(1h)
+    wait(10s)
+    next = admin.get("/notices?limit=1000").text_at("next")
+    expect admin.get("/notices?from={next}").int_at("notices.size") == 1
   })
 }
