@@ -72,6 +72,15 @@ fn send(relay: mail.Relay, sender: smtp.Address, thresholds: [Days], order: Orde
       and email.bcc.is_empty()
   }
 
+  // It has the words that were composed for this order.
+  claim before hand_over(_, email) {
+    any compose(_, composed) returned some(written) {
+      composed == order and email.subject == written.subject and email.text == written.text
+    }
+  }
+
+  claim if succeeds and result is :sent { hand_over returned :sent }
+
   warning = order.warning
   if not database.state().notices.is_unsent(warning) { return :unknown }
 
@@ -128,6 +137,18 @@ fn hand_over(relay: mail.Relay, take email: smtp.Mail, warning: Warning, attempt
 // A job may have waited for days, so this names only the leaves that the warning is still in force
 // for. Returns none if there are none, as after a renewal.
 fn compose(state: State, order: Order, thresholds: [Days], now: Moment) -> Letter? {
+  claim (result is none) == order.leaves.all(leaf => {
+    warnings.warning_for_leaf(state.certificates, leaf, thresholds, now) != order.warning
+  })
+
+  claim if result is some(written) { last letter.write returned words and words == written }
+  claim before letter.write(warning, named) {
+    warning == order.warning and every leaf: Text {
+      is_affected = warnings.warning_for_leaf(state.certificates, leaf, thresholds, now) == warning
+      named.has(leaf) == (order.leaves.has(leaf) and is_affected)
+    }
+  }
+
   leaves = order.leaves.filter(leaf => {
     warnings.warning_for_leaf(state.certificates, leaf, thresholds, now) == order.warning
   })
@@ -149,10 +170,21 @@ fn record_failure(warning: Warning, attempt: Str, is_refused: Bool) {
 }
 
 fn save(edit state: State, edit tx: Tx, order: Order, outcome: Outcome) {
+  // The job ends here, so a notice that was left unsent would stay so for good. One that's
+  // withdrawn is issued again by the next sweep, if its warning is in force.
+  claim not state.notices.is_unsent(order.warning)
+
+  // A notice is listed as sent just when the relay took its mail.
+  claim if (old state).notices.rows.row(order.warning) is some(notice) and notice.status != :sent {
+    (state.notices.rows.row(order.warning)?.status == some(:sent)) == (outcome is :sent)
+  }
+
   match outcome {
     :sent => state.notices.confirm(order.warning)
     :out_of_date => state.notices.withdraw(order.warning)
-    :unknown =>
+    :unknown => {
+      state.notices.withdraw(order.warning)
       tx.log_after_commit("a notice may not have been sent: see /notices?status=unconfirmed")
+    }
   }
 }

@@ -7,6 +7,9 @@ pub data Letter { subject: Text, text: Text }
 
 // `chain` begins at the certificate that's expiring.
 pub fn write(warning: Warning, leaves: [Text], chain: Chain, now: Moment) -> Letter {
+  claim result.subject.contains(warning.subject)
+  claim every leaf in leaves { result.text.contains("  {leaf}\n") }
+
   verb = if warning.expires_at <= now { "expired" } else { "expires" }
   var text = """
     This certificate {verb} at {time.Timestamp.of(warning.expires_at)}:
