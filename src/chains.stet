@@ -125,7 +125,7 @@ spec fn is_chain_of(certificates: Certificates, subject: Str, chain: Chain) -> B
 
 // The name that's reached by going from a certificate to its issuer this many times. This knows
 // nothing of Chain, so the two claims below hold that to the stored rows alone.
-spec fn name_above(certificates: Certificates, subject: Str, steps: Int) -> Text? {
+pub spec fn name_above(certificates: Certificates, subject: Str, steps: Int) -> Text? {
   require subject.size <= Size.max_items()
 
   claim if result is some(name) { name.size <= Size.max_items() }
@@ -135,7 +135,7 @@ spec fn name_above(certificates: Certificates, subject: Str, steps: Int) -> Text
   certificates.row(below)?.issuer
 }
 
-spec fn is_root(certificates: Certificates, name: Str) -> Bool {
+pub spec fn is_root(certificates: Certificates, name: Str) -> Bool {
   certificates.row(name) is some(certificate) and certificate.issuer == name
 }
 

@@ -6,7 +6,7 @@ import server/http { Request, Response, SignedIn }
 import server/sheets
 import server/verbs { Verbs }
 import ./certificate { Certificates, is_leaf }
-import ./chains { Chain, End, chain_of, chain_of_row }
+import ./chains { Chain, End, chain_of, chain_of_row, is_root, name_above }
 import ./notices { Status }
 import ./state { database }
 
@@ -47,6 +47,8 @@ table problem(end: End) -> Problem? {
 }
 
 fn standing(certificates: Certificates, chain: Chain) -> Standing {
+  claim shows(result, certificates, chain)
+
   own = chain.links[0]
   Standing {
     subject: own.subject,
@@ -66,6 +68,12 @@ fn standing(certificates: Certificates, chain: Chain) -> Standing {
   }
 }
 
+fn standing_of_row(certificates: Certificates, subject: Str) -> Standing {
+  claim is_true_of(certificates, result) and result.subject == subject
+
+  standing(certificates, chain_of_row(certificates, subject))
+}
+
 // A subject goes in the query and not the path, where "." or a slash would mean something else.
 pub data Named is http.Query { subject: Text }
 
@@ -73,14 +81,21 @@ data LinkView is Json { subject: Text, expires_at: Moment }
 data ChainView is Json { certificate: Standing, chain: List<LinkView> }
 
 fn show_chain(_: SignedIn<Text>, request: Request, named: Named) -> ChainView {
-  database.read(request, state => {
-    chain = error.found(chain_of(state.certificates, named.subject))
-    links = chain.links.map(link => {
-      LinkView { subject: link.subject, expires_at: link.certificate.expires_at }
-    })
+  database.read(request, state => error.found(chain_view(state.certificates, named.subject)))
+}
 
-    ChainView { certificate: standing(state.certificates, chain), chain: links }
+fn chain_view(certificates: Certificates, subject: Str) -> ChainView? {
+  claim (result is none) == (certificates.row(subject) is none)
+  claim if result is some(view) {
+    is_true_of(certificates, view.certificate) and view.certificate.subject == subject
+  }
+
+  chain = try chain_of(certificates, subject)
+  links = chain.links.map(link => {
+    LinkView { subject: link.subject, expires_at: link.certificate.expires_at }
   })
+
+  ChainView { certificate: standing(certificates, chain), chain: links }
 }
 
 type PageSize = Int where 1 <= it <= 1_000
@@ -92,20 +107,26 @@ data Listing { certificates: List<Standing>, next: Text? }
 Listing is Json { writes_null = true }
 
 fn list(_: SignedIn<Text>, request: Request, wanted: Wanted) -> Listing {
-  database.read(request, state => {
-    page = state.certificates.all().page(wanted.from, wanted.limit, (subject, _) => {
-      found = standing(state.certificates, chain_of_row(state.certificates, subject))
-      is_wanted = match wanted.only {
-        none => true
-        some(:leaves) => found.is_leaf
-        some(:broken) => found.broken is not none
-      }
+  database.read(request, state => listing(state.certificates, wanted))
+}
 
-      if is_wanted { found } else { none }
-    })
+fn listing(certificates: Certificates, wanted: Wanted) -> Listing {
+  claim every shown in result.certificates { is_true_of(certificates, shown) }
 
-    Listing { certificates: page.items, next: page.next }
+  page = certificates.all().page(wanted.from, wanted.limit, (subject, _) => {
+    is_wanted = match wanted.only {
+      none => true
+      some(:leaves) => is_leaf(certificates, subject)
+      some(:broken) => chain_of_row(certificates, subject).end is not :root
+    }
+
+    if is_wanted { some(copy subject) } else { none }
   })
+
+  var found = List<Standing>()
+  for subject in page.items { found.push(standing_of_row(certificates, subject)) }
+
+  Listing { certificates: found, next: page.next }
 }
 
 const columns: List<Text> = [
@@ -138,7 +159,7 @@ fn export_leaves(_: SignedIn<Text>, request: Request) -> Response {
     var sheet = csv.Writer.for_people(',')
     sheet.write_row(columns)
     for row in state.certificates.all() {
-      found = standing(state.certificates, chain_of_row(state.certificates, row.key()))
+      found = standing_of_row(state.certificates, row.key())
       if found.is_leaf { sheet.write_row(found.cells()) }
     }
 
@@ -178,4 +199,59 @@ fn list_notices(_: SignedIn<Text>, request: Request, wanted: WantedNotices) -> N
 
     NoticeListing { notices: page.items, next: page.next }
   })
+}
+
+// ## What's proved
+
+// This is what a user is told about a stored certificate, and all of it is right.
+spec fn is_true_of(certificates: Certificates, found: Standing) -> Bool {
+  chain_of(certificates, found.subject) is some(chain) and shows(found, certificates, chain)
+}
+
+spec fn shows(found: Standing, certificates: Certificates, chain: Chain) -> Bool {
+  own = chain.links[0]
+  top = chain.links[chain.links.size - 1]
+  found.subject == own.subject
+    and found.issuer == own.certificate.issuer
+    and found.expires_at == own.certificate.expires_at
+    and found.owner == own.certificate.owner
+    and found.team == own.certificate.team
+    and found.is_leaf == is_leaf(certificates, own.subject)
+    and found.effective_expiry == chain.effective_expiry()
+    and match chain.end {
+      :root => found.broken is none
+        and found.missing_issuer is none
+        and found.limited_by == chain.links[chain.first_to_expire()].subject
+      :missing_issuer => found.broken == some(:missing_issuer)
+        and found.missing_issuer == top.certificate.issuer
+        and found.limited_by is none
+      :issuer_loop => found.broken == some(:issuer_loop)
+        and found.missing_issuer is none
+        and found.limited_by is none
+    }
+}
+
+// The spec's two rules about an effective expiry, for what a user is shown and the stored rows.
+pub proof fn what_is_shown_is_safe(certificates: Certificates, found: Standing, steps: Size) {
+  require is_true_of(certificates, found)
+
+  claim (found.effective_expiry is none) == (found.broken is not none)
+  claim if found.effective_expiry is some(expiry) {
+    name_above(certificates, found.subject, steps) is some(name)
+      and certificates.row(name) is some(certificate)
+      and expiry <= certificate.expires_at
+  }
+
+  // It's called broken just when its issuers never lead to a root.
+  claim if found.broken is none {
+    any up: Size {
+      name_above(certificates, found.subject, up) is some(name) and is_root(certificates, name)
+    }
+  } else {
+    not (name_above(certificates, found.subject, steps) is some(name)
+      and is_root(certificates, name))
+  }
+
+  chains.nothing_above_expires_sooner(certificates, found.subject, steps)
+  chains.only_broken_chains_have_no_expiry(certificates, found.subject, steps)
 }
