@@ -141,6 +141,9 @@ const columns: List<Text> = [
 ]
 
 fn Standing.cells(self) -> List<Text> {
+  claim result.size == columns.size
+  claim every at, heading in columns { @belongs_under(heading, result[at]) }
+
   [
     @subject,
     @issuer,
@@ -154,17 +157,39 @@ fn Standing.cells(self) -> List<Text> {
 }
 
 fn export_leaves(_: SignedIn<Text>, request: Request) -> Response {
-  database.read(request, state => {
-    // A sheet for people keeps a subject such as "=1+1" from running as a formula.
-    var sheet = csv.Writer.for_people(',')
-    sheet.write_row(columns)
-    for row in state.certificates.all() {
-      found = standing_of_row(state.certificates, row.key())
-      if found.is_leaf { sheet.write_row(found.cells()) }
-    }
+  database.read(
+    request,
+    state => sheets.download("leaves.csv", sheet_of_leaves(state.certificates)),
+  )
+}
 
-    sheets.download("leaves.csv", sheet)
-  })
+fn sheet_of_leaves(certificates: Certificates) -> csv.Writer {
+  // Each row that's written is true of a leaf, and no leaf is left out.
+  claim before write_leaf(_, found) { is_true_of(certificates, found) and found.is_leaf }
+  claim every leaf: Text {
+    if certificates.row(leaf) is not none and is_leaf(certificates, leaf) {
+      any write_leaf(_, found) returned _ { found.subject == leaf }
+    }
+  }
+
+  claim never uses Standing.cells except [write_leaf]
+
+  // A sheet for people keeps a subject such as "=1+1" from running as a formula.
+  var sheet = csv.Writer.for_people(',')
+  sheet.write_row(columns)
+  for row in certificates.all() {
+    found = standing_of_row(certificates, row.key())
+    if found.is_leaf { write_leaf(edit sheet, found) }
+  }
+
+  sheet
+}
+
+fn write_leaf(edit sheet: csv.Writer, found: Standing) {
+  claim csv.Writer.write_row.calls.size == 1
+  claim before csv.Writer.write_row(_, cells) { cells == found.cells() }
+
+  sheet.write_row(found.cells())
 }
 
 data WantedNotices is http.Query { status: Status?, from: Text = "", limit: PageSize = 100 }
@@ -229,6 +254,24 @@ spec fn shows(found: Standing, certificates: Certificates, chain: Chain) -> Bool
         and found.missing_issuer is none
         and found.limited_by is none
     }
+}
+
+spec fn Standing.belongs_under(self, heading: Str, cell: Str) -> Bool {
+  match heading {
+    "subject" => cell == @subject
+    "issuer" => cell == @issuer
+    "owner" => cell == @owner
+    "expires_at" => cell == "{@expires_at}"
+    "effective_expiry" => if @effective_expiry is some(at) { cell == "{at}" } else { cell == "" }
+    "limited_by" => cell == (@limited_by else "")
+    "broken" => match @broken {
+      none => cell == ""
+      some(:missing_issuer) => cell == "missing_issuer"
+      some(:issuer_loop) => cell == "issuer_loop"
+    }
+    "missing_issuer" => cell == (@missing_issuer else "")
+    else => false
+  }
 }
 
 // The spec's two rules about an effective expiry, for what a user is shown and the stored rows.
