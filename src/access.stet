@@ -13,6 +13,12 @@ pub const open_to_keys: http.Options = http.Options { caller_kinds: ["_", "team_
 pub type Registrar = admin | team(Text)
 
 pub fn registrar(tx: Tx, caller: SignedIn<Text>) -> Registrar {
+  // A key acts for its own team alone, and nobody else acts at all unless they're an admin.
+  claim match api_keys.team_of(tx.members, caller) {
+    some(team) => succeeds and result == :team(team)
+    none => if tx.role >= admin_role { succeeds and result is :admin } else { fails }
+  }
+
   if api_keys.team_of(tx.members, caller) is some(team) { return :team(team) }
   if tx.role < admin_role { fail error.forbidden() }
   :admin

@@ -6,7 +6,7 @@ import server/verbs { Verbs }
 import ./access
 import ./certificate { Address, Certificate, Name }
 import ./reports { Named }
-import ./state { database }
+import ./state { database, State }
 
 pub fn add_routes(edit router: http.Router<Text>) {
   router.write("POST /certificates", register)
@@ -16,11 +16,20 @@ pub fn add_routes(edit router: http.Router<Text>) {
 data Registration is Json { subject: Name, issuer: Name, expires_at: Moment, owner: Address }
 
 fn register(caller: SignedIn<Text>, request: Request, sent: Registration) -> Response {
+  claim before State.register(_, _, subject, stored) {
+    subject == sent.subject
+      and stored.issuer == sent.issuer
+      and stored.expires_at == sent.expires_at
+      and stored.owner == sent.owner.lower_ascii()
+  }
+
   // With one spelling for each mailbox, an owner can't be taken for two people and mailed twice.
   owner = sent.owner.lower_ascii()
   certificate = Certificate { issuer: sent.issuer, expires_at: sent.expires_at, owner }
 
   database.write(request, caller, (state, tx) => {
+    claim if succeeds { State.register returned _ }
+
     is_new = not state.certificates.has(sent.subject)
     state.register(access.registrar(tx, caller), sent.subject, certificate)
     http.json_of(if is_new { 201 } else { 200 }, Registration { ..sent, owner })
@@ -28,7 +37,11 @@ fn register(caller: SignedIn<Text>, request: Request, sent: Registration) -> Res
 }
 
 fn remove(caller: SignedIn<Text>, request: Request, named: Named) -> Response {
+  claim before State.unregister(_, _, subject) { subject == named.subject }
+
   database.write(request, caller, (state, tx) => {
+    claim if succeeds { State.unregister returned _ }
+
     state.unregister(access.registrar(tx, caller), error.found(Name.of(named.subject)))
     http.empty(204)
   })

@@ -47,6 +47,13 @@ pub State is saved_state.Stored {
       message: "That would make a chain of more than 100 certificates.",
     )
 
+    keeps_team = certificates.all_changes(before.certificates, (_, earlier, later) => {
+      earlier is none or later is none or earlier?.team == later?.team
+    })
+
+    kept_team = tx.keeps_rule("a certificate keeps its team", keeps_team)
+    proved require kept_team
+
     // If one were forgotten, the next sweep would issue it again.
     remembers_mail = notices.rows.all_changes(before.notices.rows, (_, earlier, later) => {
       may_become(earlier, later)
@@ -65,8 +72,22 @@ pub State is saved_state.Stored {
 // its team, even if the admin replaces it.
 pub fn State.register(edit self, by: Registrar, subject: Name, take certificate: Certificate) {
   claim @certificates.differs_only_at(old @certificates, subject)
-  claim if is_held_against(old self, by, subject) {
+  claim if fails or is_held_against(old self, by, subject) {
     @certificates.row(subject) == (old @certificates).row(subject)
+  }
+
+  // It's refused just when it would change a certificate that isn't the registrar's to change.
+  claim fails
+    == (is_held_against(old self, by, subject)
+      and not is_stored(old self, subject, old certificate))
+  claim if succeeds { is_stored(self, subject, old certificate) }
+
+  // A new certificate is the registrar's.
+  claim if succeeds and (old @certificates).row(subject) is none {
+    @certificates.row(subject) is some(added) and match by {
+      :admin => added.team is none
+      :team(name) => added.team == some(name)
+    }
   }
 
   certificate.team = by.own_team()
@@ -82,9 +103,9 @@ pub fn State.register(edit self, by: Registrar, subject: Name, take certificate:
 // Whatever the certificate issued stays registered, in a broken chain.
 pub fn State.unregister(edit self, by: Registrar, subject: Name) {
   claim @certificates.differs_only_at(old @certificates, subject)
-  claim if is_held_against(old self, by, subject) {
-    @certificates.row(subject) == (old @certificates).row(subject)
-  }
+  claim fails
+    == ((old @certificates).row(subject) is none or is_held_against(old self, by, subject))
+  claim @certificates.row(subject) == if fails { (old @certificates).row(subject) } else { none }
 
   certificate = error.found(@certificates.get(subject))
   if not by.may_change(certificate.team) { fail not_yours() }
@@ -97,4 +118,11 @@ fn not_yours() -> error.Error {
 
 spec fn is_held_against(state: State, by: Registrar, subject: Name) -> Bool {
   by is :team(name) and state.certificates.row(subject) is some(held) and held.team != some(name)
+}
+
+spec fn is_stored(state: State, subject: Name, sent: Certificate) -> Bool {
+  state.certificates.row(subject) is some(stored)
+    and stored.issuer == sent.issuer
+    and stored.expires_at == sent.expires_at
+    and stored.owner == sent.owner
 }

@@ -39,6 +39,22 @@ test "a chain has at most 100 certificates, whichever of them comes last" {
   expect is_allowed(state, after => link(edit after, last, last + 1)) == (length == 100)
 }
 
+test "a certificate keeps its team" {
+  ours = Certificate {
+    issuer: "a",
+    expires_at: Moment.epoch(),
+    owner: "a@example.com",
+    team: "pay",
+  }
+
+  var state = State {}
+  state.certificates.put("a", ours)
+
+  team: Text? = each(some("pay"), some("web"), none)
+  renewed = Certificate { ..ours, issuer: "b", team }
+  expect is_allowed(state, after => after.certificates.put("a", renewed)) == (team == "pay")
+}
+
 test "a notice that may have been sent is never forgotten" {
   warning = Warning { expires_at: Moment.epoch(), subject: "a", owner: "a@example.com", days: 7 }
   var state = State {}
