@@ -33,3 +33,11 @@ pub fn Registrar.own_team(self) -> Text? {
 
 // `holder` is the team that a certificate belongs to, or none if it's the admin's.
 pub fn Registrar.may_change(self, holder: Text?) -> Bool { self is :admin or @own_team() == holder }
+
+// Whether the change is made by the admin, or with one of this team's keys. It shares no code with
+// `registrar` and `may_change`, since `State.rules` uses it to check them.
+pub fn is_admin_or_key_of(tx: Tx, holder: Text?) -> Bool {
+  if tx.role >= admin_role { return true }
+  team = holder else return false
+  api_keys.list(tx.members, :team(team)).any(key => tx.caller_id == "key:{key.id}")
+}

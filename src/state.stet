@@ -47,6 +47,14 @@ pub State is saved_state.Stored {
       message: "That would make a chain of more than 100 certificates.",
     )
 
+    // The methods below refuse such a change first. This covers a route that tells them the wrong
+    // registrar, and a method that's added later.
+    is_by_holder = certificates.all_changes(before.certificates, (_, earlier, later) => {
+      access.is_admin_or_key_of(tx, (earlier else later)?.team)
+    })
+
+    tx.guard_rule("only its own team or the admin changes a certificate", is_by_holder)
+
     keeps_team = certificates.all_changes(before.certificates, (_, earlier, later) => {
       earlier is none or later is none or earlier?.team == later?.team
     })

@@ -4,7 +4,11 @@ import ./certificate { Certificate }
 import ./warnings { Warning }
 
 fn is_allowed(before: State, make_edit: fn(edit State)) -> Bool {
-  var after = copy before, tx = saved_state.fake_tx("", Moment.epoch())
+  is_allowed_in(saved_state.fake_tx("admin", Moment.epoch(), access.admin_role), before, make_edit)
+}
+
+fn is_allowed_in(take tx: Tx, before: State, make_edit: fn(edit State)) -> Bool {
+  var after = copy before
   make_edit(edit after)
   saved_state.run_rules(before, after, edit tx)
   tx.broken_rule is none
@@ -37,6 +41,20 @@ test "a chain has at most 100 certificates, whichever of them comes last" {
   }
 
   expect is_allowed(state, after => link(edit after, last, last + 1)) == (length == 100)
+}
+
+test "no job, and no key that isn't its team's, adds, changes or removes a certificate" {
+  tx = saved_state.fake_tx(each("", "key:other"), Moment.epoch())
+  team: Text? = each(some("pay"), none)
+  held = Certificate { issuer: "a", expires_at: Moment.epoch(), owner: "a@example.com", team }
+  var state = State {}
+  state.certificates.put("a", held)
+
+  changed = Certificate { ..held, issuer: "b" }
+  expect not is_allowed_in(copy tx, state, after => after.certificates.put("b", held))
+  expect not is_allowed_in(copy tx, state, after => after.certificates.put("a", changed))
+  expect not is_allowed_in(copy tx, state, after => after.certificates.remove("a"))
+  expect is_allowed_in(tx, state, after => after.certificates.put("a", held))
 }
 
 test "a certificate keeps its team" {
