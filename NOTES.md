@@ -5,10 +5,11 @@
 1. **What if two certificates in one chain cross the same threshold?** The spec wants mail when
    *any* certificate crosses one, but *at most one* notice per chain for each threshold. The limit
    wins: a leaf's owner is warned about the certificate in its chain that expires first, and that
-   mail gives the dates of those above it. Once it's renewed, the next one gets its own notices.
+   mail gives the dates of those above it. Once it's renewed, the next one is warned about.
 2. **Is "once per chain" once per leaf, or once for all the leaves that share the certificate?** It's
-   taken the stricter way: one mail to an owner names all of their leaves. So a leaf that they
-   register after that notice is issued is first named at the next threshold, if there is one.
+   taken the stricter way: one mail to an owner names all of their leaves that the certificate cuts
+   short. So a leaf that joins them after that notice is issued, by being registered or by a change
+   to its chain, is first named at the next threshold, if there is one.
 3. **Does a broken chain get notices?** Yes, about the part of it that's registered, since a
    forgotten root shouldn't silence a warning. The mail says that the chain is broken.
 4. **Which is worse, a lost mail or a second copy?** SMTP can't rule out both, and the spec says
@@ -18,6 +19,10 @@
 6. **What's a leaf?** A certificate that no other registered certificate names as its issuer. So an
    intermediate is a leaf until something is registered below it, and after that its own owner gets
    no mail about it. The same happens to a real leaf that's wrongly named as an issuer.
+7. **Is a chain still the same chain once a certificate is added, renewed or removed?** No. So the
+   owner of a leaf with 25 days left gets a 30-day notice, and a second if its issuer is then
+   registered with 20 days left. Without that, the only date they'd have is five days too late.
+   Registering a chain from its root down avoids it. "Other rules" says just when it happens.
 
 ## Rules that must always hold
 
@@ -36,9 +41,15 @@
 - Subjects and issuers are compared exactly. They're 1 to 512 bytes, with no control characters and no
   spaces at their ends. An owner's address is ASCII, and is kept in lower case.
 - A registration gets 409 if it would make more than 50,000 certificates, or a chain of more than 100.
-- A chain whose certificates are renewed is a new chain. But an owner is only told again if the
-  certificate that expires first, or its expiry, is one they haven't had that threshold's notice about.
+- An owner gets one notice for each certificate, expiry and threshold, however the chains change. So
+  after a certificate is added, renewed or removed, they're told again just when the one that now
+  expires first, or its expiry, is one they haven't had that threshold's notice about. Undoing a
+  change repeats nothing. A new address is a new owner, who is told afresh.
+- If nothing in a leaf's chain is renewed or removed, only the arrival of its missing issuer can bring
+  a second notice for a threshold. That's about a certificate that's new to the chain, and expires no
+  later.
 - If certificates in a chain expire together, the one nearest the root is named.
+- Only what a sweep finds is mailed, so a change that's undone before the next one brings no notice.
 - If several thresholds have passed, as for a late registration or after downtime, only the narrowest
   is mailed. That goes for a certificate that has already expired too.
 - A mail that's held up leaves out the leaves that are no longer affected, and is dropped if none are.

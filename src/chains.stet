@@ -19,6 +19,7 @@ pub fn chain_of(certificates: Certificates, subject: Str) -> Chain? {
   var link = Link { subject, certificate: try certificates.get(subject) }
   loop {
     invariant follows_issuers(certificates, subject, links + [link])
+    invariant has_no_repeats(links + [link])
     invariant every name: Text {
       seen.has(name) == any each in links { each.subject == name }
     }
@@ -113,14 +114,22 @@ spec fn follows_issuers(certificates: Certificates, subject: Str, links: [Link])
     }
 }
 
+spec fn has_no_repeats(links: [Link]) -> Bool {
+  every i in 0..links.size {
+    every j in 0..i { links[i].subject != links[j].subject }
+  }
+}
+
 spec fn is_chain_of(certificates: Certificates, subject: Str, chain: Chain) -> Bool {
   top = chain.links[chain.links.size - 1]
   issuer = top.certificate.issuer
-  follows_issuers(certificates, subject, chain.links) and match chain.end {
-    :root => issuer == top.subject
-    :missing_issuer => certificates.row(issuer) is none
-    :issuer_loop => issuer != top.subject and any link in chain.links { link.subject == issuer }
-  }
+  follows_issuers(certificates, subject, chain.links)
+    and has_no_repeats(chain.links)
+    and match chain.end {
+      :root => issuer == top.subject
+      :missing_issuer => certificates.row(issuer) is none
+      :issuer_loop => issuer != top.subject and any link in chain.links { link.subject == issuer }
+    }
 }
 
 // The name that's reached by going from a certificate to its issuer this many times. This knows
@@ -186,4 +195,43 @@ proof fn climb(certificates: Certificates, subject: Str, chain: Chain, steps: Si
   }
 
   if steps > 0 { climb(certificates, subject, chain, steps - 1) }
+}
+
+// None of the chain's certificates has been renewed or removed.
+pub spec fn Chain.is_still_in(self, certificates: Certificates) -> Bool {
+  every link in @links { certificates.row(link.subject) == some(link.certificate) }
+}
+
+// Whatever else changes, such a chain stays as it is, or grows because its missing issuer came.
+pub proof fn only_grows(
+  before: Certificates,
+  after: Certificates,
+  leaf: Str,
+  was: Chain,
+  now: Chain,
+) {
+  require chain_of(before, leaf) == was and chain_of(after, leaf) == now and was.is_still_in(after)
+
+  claim was.links.size <= now.links.size
+  claim every i in 0..was.links.size { now.links[i] == was.links[i] }
+  claim now.links.size == was.links.size
+    or (was.missing_issuer() is some(issuer) and after.row(issuer) is not none)
+
+  start_alike(before, after, leaf, was, now, was.links.size - 1)
+}
+
+proof fn start_alike(
+  before: Certificates,
+  after: Certificates,
+  leaf: Str,
+  was: Chain,
+  now: Chain,
+  last: Size,
+) {
+  require is_chain_of(before, leaf, was) and is_chain_of(after, leaf, now)
+  require was.is_still_in(after) and last < was.links.size
+
+  claim last < now.links.size and every i in 0..=last { now.links[i] == was.links[i] }
+
+  if last > 0 { start_alike(before, after, leaf, was, now, last - 1) }
 }

@@ -73,6 +73,58 @@ pub proof fn one_warning_per_threshold(
   }
 }
 
+// Certificates may be added, renewed and removed between two sweeps. At one threshold, the second
+// finds a new warning just when the leaf's owner, the certificate that expires first or that
+// certificate's expiry is different. That goes for the chains of two leaves as well.
+pub proof fn warning_is_new_just_when_its_news_is(
+  was: Chain,
+  is_now: Chain,
+  thresholds: [Days],
+  earlier: Moment,
+  now: Moment,
+) {
+  claim if warning_for(was, thresholds, earlier) is some(first)
+      and warning_for(is_now, thresholds, now) is some(second)
+      and first.days == second.days {
+    old_limit = was.links[was.first_to_expire()]
+    new_limit = is_now.links[is_now.first_to_expire()]
+    (first == second)
+      == (was.links[0].certificate.owner == is_now.links[0].certificate.owner
+        and old_limit.subject == new_limit.subject
+        and old_limit.certificate.expires_at == new_limit.certificate.expires_at)
+  }
+}
+
+// If nothing in a leaf's chain is renewed or removed, no other change gives it a second warning for
+// a threshold, except the arrival of a missing issuer. That warning is about a certificate that
+// wasn't in the chain, and that expires no later.
+pub proof fn only_a_new_issuer_warns_again(
+  before: Certificates,
+  after: Certificates,
+  leaf: Str,
+  thresholds: [Days],
+  earlier: Moment,
+  now: Moment,
+) {
+  claim if chain_of(before, leaf) is some(was)
+      and was.is_still_in(after)
+      and warning_for_leaf(before, leaf, thresholds, earlier) is some(first)
+      and warning_for_leaf(after, leaf, thresholds, now) is some(second)
+      and first.days == second.days
+      and first != second {
+    was.missing_issuer() is some(issuer)
+      and after.row(issuer) is not none
+      and second.expires_at <= first.expires_at
+      and was.links.all(link => link.subject != second.subject)
+  }
+
+  if chain_of(before, leaf) is some(was)
+      and chain_of(after, leaf) is some(grown)
+      and was.is_still_in(after) {
+    chains.only_grows(before, after, leaf, was, grown)
+  }
+}
+
 // Returns none unless the subject is a registered leaf with a warning in force.
 pub fn warning_for_leaf(
   certificates: Certificates,

@@ -83,6 +83,51 @@ test "a chain's next certificate is warned about once the first is renewed" {
   })
 }
 
+test "an issuer that's registered late brings a second mail just when it expires no later" {
+  issuer_day = each(20, 25, 26)
+  with_server(() => {
+    (admin, since) = (log_in(), checkpoint())
+    _ = register(admin, "api", "root", 25, "ann@example.com")
+    wait(2m)
+    expect inbox(since, "ann") == ["Certificate expires on 2027-03-26: api"]
+
+    _ = register(admin, "root", "root", issuer_day)
+    wait(2m)
+    again = inbox(since, "ann")[1..]
+    match issuer_day {
+      20 => expect again == ["Certificate expires on 2027-03-21: root"]
+      25 => expect again == ["Certificate expires on 2027-03-26: root"]
+      else => expect again.is_empty()
+    }
+
+    // Each of these brings back a warning that Ann has had.
+    _ = admin.delete("/certificates?subject=root")
+    wait(2m)
+    _ = register(admin, "root", "root", issuer_day)
+    wait(2m)
+    expect inbox(since, "ann")[1..] == again
+  })
+}
+
+test "a leaf that's renewed past its issuer is first named at the issuer's next threshold" {
+  with_server(() => {
+    (admin, since) = (log_in(), checkpoint())
+    _ = register(admin, "root", "root", 25)
+    _ = register(admin, "api", "root", 20, "ann@example.com")
+    _ = register(admin, "jobs", "root", 90, "ann@example.com")
+    wait(2m)
+    _ = register(admin, "api", "root", 90, "ann@example.com")
+    wait(2m)
+    expect inbox(since, "ann").sorted()
+      == ["Certificate expires on 2027-03-21: api", "Certificate expires on 2027-03-26: root"]
+
+    move_clock(day * 18)
+    wait(2m)
+    expect inbox(since, "ann").size == 3
+    expect ["api", "jobs"].all(leaf => last_text(since, "ann").contains(leaf))
+  })
+}
+
 test "a broken chain that has already expired gets one mail, which says both" {
   with_server(() => {
     (admin, since) = (log_in(), checkpoint())
