@@ -1,0 +1,134 @@
+// Runs generated changes on the server and on a plain model, and compares the mail and the export
+// after each. The model is written from SPEC.md and NOTES.md, and shares no code with the server.
+import csv
+import server/scenarios { Checkpoint, TestClient, checkpoint, day, kill, move_clock, start, wait }
+import ./helpers { deploy_script, log_in, on_day, register, with_server }
+
+with scenarios
+
+// With so few values, certificates often link up, loop, tie and share an owner.
+type Subject = a | b | c | d
+type Owner = ann | bo
+type Weeks = Int where 0 <= it <= 6
+
+data Row { subject: Subject, issuer: Subject, weeks: Weeks, owner: Owner }
+
+type Action = put(Row) | remove(Subject) | skip_week | crash
+type Actions = List<Action> where it.size <= 16
+
+fn Row.expiry(self) -> Moment { on_day(@weeks * 7) }
+
+// A leaf, the certificate in its chain that expires first, and the top of that chain.
+data Leaf { row: Row, first: Row, top: Row }
+
+data Model { rows: Map<Subject, Row> = Map(), week: Int = 0, told: Set<Text> = Set() }
+
+fn Model.leaves(self) -> List<Leaf> {
+  var leaves = List<Leaf>()
+  for row in @rows.values().sorted_by(row => row.subject.name) {
+    if @rows.any((_, other) => other.issuer == row.subject and other != row) { continue }
+
+    var path: List<Row> = [row]
+    while @rows.get(path[path.size - 1].issuer) is some(issuer) and not path.has(issuer) {
+      path.push(issuer)
+    }
+
+    first = path.reversed().sorted_by(link => link.weeks)[0]
+    leaves.push(Leaf { row, first, top: path[path.size - 1] })
+  }
+
+  leaves
+}
+
+// Returns a line for each mail that a sweep should send now.
+fn Model.sweep(edit self) -> List<Text> {
+  var mails = Map<Text, List<Text>>()
+  for leaf in @leaves() {
+    days_left = (leaf.first.weeks - @week) * 7
+    if days_left > 30 { continue }
+    days = if days_left > 7 { 30 } else { 7 }
+    news = "{leaf.row.owner.name} {leaf.first.subject.name} {"{leaf.first.expiry()}"[..10]} {days}"
+    if not @told.has(news) { mails.get_or_insert(news, []).push(leaf.row.subject.name) }
+  }
+
+  @told.extend(mails.keys())
+  mails.map((news, leaves) => "{news} {leaves.join(",")}").sorted()
+}
+
+fn Model.export(self) -> List<Text> {
+  @leaves().map(leaf => {
+    Leaf { row, first, top } = copy leaf
+    verdict = if top.issuer == top.subject {
+      "{first.expiry()}|{first.subject.name}||"
+    } else if @rows.has(top.issuer) {
+      "||issuer_loop|"
+    } else {
+      "||missing_issuer|{top.issuer.name}"
+    }
+
+    "{row.subject.name}|{row.issuer.name}|{row.owner.name}@example.com|{row.expiry()}|{verdict}"
+  })
+}
+
+fn between(text: Str, before: Str, after: Str) -> Text {
+  (text.cut_text(before).1 else panic("a mail lacks {before}")).cut_text(after).0
+}
+
+// Returns the same line as `Model.sweep`, for each mail that arrived.
+fn mails_since(since: Checkpoint) -> List<Text> {
+  var lines = List<Text>()
+  for owner in Owner.all {
+    for mail in since.outgoing_calls("MAIL {owner.name}@example.com") {
+      (date, subject) = between(mail.header("subject"), " on ", "\n").cut_text(": ")
+      days = between(mail.body, "your only ", "-day")
+      leaves = between(mail.body, "renewed:", "Its chain").words().list().join(",")
+      lines.push("{owner.name} {subject else ""} {date} {days} {leaves}")
+    }
+  }
+
+  expect since.outgoing_calls("MAIL").size == lines.size
+  lines.sorted()
+}
+
+fn act(script: TestClient, edit model: Model, action: Action) {
+  match action {
+    :put(row) => {
+      owner = "{row.owner.name}@example.com"
+      reply = register(script, row.subject.name, row.issuer.name, row.weeks * 7, owner)
+      expect reply.status() == if model.rows.has(row.subject) { 200 } else { 201 }
+      model.rows[row.subject] = row
+    }
+    :remove(subject) => {
+      reply = script.delete("/certificates?subject={subject.name}")
+      expect reply.status() == if model.rows.swap_remove(subject) is none { 404 } else { 204 }
+    }
+    :skip_week => {
+      move_clock(day * 7)
+      model.week += 1
+    }
+    :crash => {
+      kill()
+      start([])
+    }
+  }
+}
+
+test "as certificates are added, renewed and removed, the server agrees with a plain model" (
+  first_rows: [Row; 3],
+  actions: Actions,
+) {
+  set_time_limit(5m)
+  with_server(() => {
+    script = deploy_script(log_in(), "pay")
+    var model = Model {}
+    for action in first_rows.map(row => Action.put(row)) + actions {
+      since = checkpoint()
+      act(script, edit model, action)
+      wait(70s)
+      expect mails_since(since) == model.sweep()
+
+      sheet = csv.rows(script.get("/leaves.csv").body, ',')
+      expect sheet[1..].map(row => row.join("|")) == model.export()
+    }
+  })
+}
