@@ -39,7 +39,8 @@
   gets 403, unless it sends just what's already there. The admin may change any, and it keeps its
   team. To hand one over, remove it and have the other team register it.
 - Subjects and issuers are compared exactly. They're 1 to 512 bytes, with no control characters and no
-  spaces at their ends. An owner's address is ASCII, and is kept in lower case.
+  spaces at their ends. An owner's address is ASCII, and is kept in lower case. One at an IPv6
+  literal gets 400.
 - A registration gets 409 if it would make more than 50,000 certificates, or a chain of more than 100.
 - An owner gets one notice for each certificate, expiry and threshold, however the chains change. So
   after a certificate is added, renewed or removed, they're told again just when the one that now

@@ -24,7 +24,9 @@ fn register(caller: SignedIn<Text>, request: Request, sent: Registration) -> Res
   }
 
   // With one spelling for each mailbox, an owner can't be taken for two people and mailed twice.
-  owner = sent.owner.lower_ascii()
+  // An IPv6 literal is only an address while it has its capitals, so that's refused.
+  owner =
+    error.check_field("owner", Address.of(sent.owner.lower_ascii()), "must be an email address")
   certificate = Certificate { issuer: sent.issuer, expires_at: sent.expires_at, owner }
 
   database.write(request, caller, (state, tx) => {

@@ -33,6 +33,7 @@ test "a bad field is refused by name" {
       ("issuer", registration("api", "root ", 1, "ann@example.com")),
       ("owner", registration("api", "root", 1, "ann")),
       ("owner", registration("api", "root", 1, "ann@example.com, bo@example.com")),
+      ("owner", registration("api", "root", 1, "ann@[IPv6:::1]")),
       ("expires_at", `{"subject":"a","issuer":"b","expires_at":"soon","owner":"a@example.com"}`),
     ]
 
