@@ -42,6 +42,13 @@ fn add_routes(
 ) {
   from relay
 
+  // A stranger can only try to log in, or ask whether the server is up.
+  claim before http.Router.adds(_, route, _) {
+    route.entry is :credential | :staff | :maybe_staff
+      or route.text == "POST /login"
+      or route.text == "GET /healthz"
+  }
+
   accounts.add_routes(edit router)
   keys.add_routes(edit router)
   delivery.add_routes(edit router)

@@ -1,7 +1,8 @@
 // These find each route by themselves, including any that's added later.
 import server/access_test { Customer }
 import server/request_search
-import server/scenarios { wait }
+import server/scenarios { anonymous, wait }
+import server/two_worlds
 import ./helpers { deploy_script, log_in, register, with_key, with_server }
 
 with scenarios
@@ -11,6 +12,8 @@ fn set_up_team(name: Str) -> Customer {
   script = deploy_script(admin, name)
   spare = admin.post("/teams/{name}/keys", `{"label":"spare"}`)
   revoke = admin.new_request("DELETE", "/teams/{name}/keys/{spare.text_at("id")}", "")
+  revoked = admin.post("/teams/{name}/keys", `{"label":"revoked"}`)
+  _ = admin.delete("/teams/{name}/keys/{revoked.text_at("id")}")
 
   _ = register(script, "{name}-root", "{name}-root", 20)
   for leaf in ["{name}-api", "{name}-old"] { _ = register(script, leaf, "{name}-root", 90) }
@@ -23,6 +26,7 @@ fn set_up_team(name: Str) -> Customer {
     people: [script],
     staff: [admin],
     staff_only: ["/teams/*", "/notices/retry", "/password", "/logout"],
+    refused: [(with_key("{name}-revoked", revoked), "/* except /login /healthz")],
     leavers: [(with_key("{name}-spare", spare), revoke)],
   }
 }
@@ -35,6 +39,26 @@ test "teams may read each other's certificates, and nothing more" {
     :shared("GET /leaves.csv"),
     :shared("GET /notices"),
   ])
+}
+
+test "a stranger or a revoked key can't tell that a certificate is registered" {
+  set_time_limit(5m)
+  two_worlds.run(with_server, worlds => {
+    admin = log_in()
+    script = deploy_script(admin, "pay")
+    created = admin.post("/teams/pay/keys", `{"label":"old"}`)
+    revoked = with_key("revoked", created)
+    expect revoked.get("/certificates").status() == 200
+    expect admin.delete("/teams/pay/keys/{created.text_at("id")}").status() == 204
+
+    _ = worlds.secretly(
+      owner: script,
+      outsiders: [anonymous(), revoked],
+      () => register(script, "payroll", "payroll", 20),
+    )
+    wait(1m)  // for a notice
+    worlds.also_get(["/chain?subject=payroll"])
+  })
 }
 
 test "no sequence of requests breaks a rule" (seed: request_search.Seed) {
