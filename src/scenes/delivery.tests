@@ -1,4 +1,5 @@
 import json
+import sim { FaultKind }
 import server/scenarios {
   Checkpoint, TestClient, checkpoint, close, day, kill, listen_at, move_clock, set_peer, start,
   wait, write, write_bytes_until,
@@ -229,12 +230,12 @@ test "a mail that the relay takes without answering is never sent again" {
   })
 }
 
-test "whatever fails, an owner gets one mail, or at most one if it's listed as unconfirmed" {
-  set_time_limit(5m)
+// The owner gets one mail, or at most one if it's listed as unconfirmed.
+fn expect_one_mail_despite(only: [FaultKind] = FaultKind.all, except: [FaultKind] = []) {
   with_server(() => {
     (admin, since) = (log_in(), checkpoint())
     wait(55s)
-    simulate(() => {
+    simulate(only, except, () => {
       register_expiring_leaf(admin)
       wait(10s)  // The sweep and the mail happen in this time.
     })
@@ -248,6 +249,37 @@ test "whatever fails, an owner gets one mail, or at most one if it's listed as u
       status(admin) == "sent" and mails == 1
     }
   })
+}
+
+// One test only gets a sample of the faults, so those below share them out, and try every one.
+test "whatever fails, an owner gets one mail, or at most one if it's listed as unconfirmed" {
+  set_time_limit(5m)
+  expect_one_mail_despite()
+}
+
+test "one mail, despite any crash" {
+  set_time_limit(5m)
+  expect_one_mail_despite([:crash])
+}
+
+test "one mail, despite any power loss" {
+  set_time_limit(5m)
+  expect_one_mail_despite([:power_loss])
+}
+
+test "one mail, despite any failing disk" {
+  set_time_limit(5m)
+  expect_one_mail_despite([:error])
+}
+
+test "one mail, despite any jump of the clock" {
+  set_time_limit(5m)
+  expect_one_mail_despite([:clock_jump])
+}
+
+test "one mail, despite any other fault" {
+  set_time_limit(5m)
+  expect_one_mail_despite(except: [:crash, :power_loss, :error, :clock_jump])
 }
 
 // Plays a relay that reads one mail to its end, and then gives this answer.
