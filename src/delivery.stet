@@ -79,7 +79,12 @@ fn send(relay: mail.Relay, sender: smtp.Address, thresholds: [Days], order: Orde
     }
   }
 
-  claim if succeeds and result is :sent { hand_over returned :sent }
+  // It's only skipped if no leaf is affected any more, or if the notice isn't waiting to be sent.
+  claim if succeeds {
+    (any hand_over returned outcome { outcome == result })
+      or (result is :out_of_date and compose returned none)
+      or (result is :unknown and Notices.is_unsent(_, order.warning) returned false)
+  }
 
   warning = order.warning
   if not database.state().notices.is_unsent(warning) { return :unknown }
@@ -100,9 +105,15 @@ fn send(relay: mail.Relay, sender: smtp.Address, thresholds: [Days], order: Orde
 
 // Makes one attempt at a notice's mail. It fails, to be tried again, if the relay didn't take it.
 fn hand_over(relay: mail.Relay, take email: smtp.Mail, warning: Warning, attempt: Str) -> Outcome {
-  claim mail.try_send_smtp_if.calls.size <= 1
+  claim mail.try_send_smtp_if.calls.size == 1
   claim before mail.try_send_smtp_if(_, _, sent) { identical(sent, old email) }
-  claim if succeeds { (result is :sent) == mail.try_send_smtp_if returned :done(_) }
+  claim if fails {
+    record_failure called
+  } else if result is :sent {
+    mail.try_send_smtp_if returned :done(_)
+  } else {
+    result is :unknown and mail.try_send_smtp_if returned :outcome_unknown(_)
+  }
 
   // An attempt only says that it failed itself, and only on the relay's word.
   claim before record_failure(failed, failed_attempt) {

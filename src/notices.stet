@@ -40,6 +40,8 @@ pub Notices is store.Tables
 pub fn Notices.new() -> Notices { Notices {} }
 
 pub fn Notices.is_unsent(self, warning: Warning) -> Bool {
+  claim result == (@rows.row(warning)?.status is some(:waiting | :refused))
+
   @rows.get(warning) is some(notice) and notice.status.is_unsent()
 }
 
@@ -64,7 +66,9 @@ pub fn Notices.withdraw(edit self, warning: Warning) {
 // recorded as failed.
 pub fn Notices.begin_attempt(edit self, warning: Warning, attempt: Str) -> Bool {
   claim result == ((old @rows).row(warning)?.status is some(:waiting | :refused))
-  claim if result { @rows.row(warning)?.status == some(:unconfirmed) }
+  claim if result {
+    @rows.row(warning) is some(begun) and begun.status is :unconfirmed and begun.attempt == attempt
+  }
 
   @is_unsent(warning) and @rows.update(warning, notice => {
     notice.status = :unconfirmed
