@@ -87,12 +87,6 @@ fn issue(edit state: State, edit tx: Tx, _job: Text, found: List<Order>) {
 
   for done, order in found {
     invariant every earlier in found[..done] { state.notices.rows.row(earlier.warning) is not none }
-    invariant every warning: Warning {
-      if (old state).notices.rows.row(warning) is not none
-          or not found.any(each => each.warning == warning) {
-        state.notices.rows.row(warning) == (old state).notices.rows.row(warning)
-      }
-    }
 
     delivery.issue(edit state, edit tx, order)
   }

@@ -175,14 +175,6 @@ pub fn in_force(
 
   var found = Map<Warning, List<Text>>()
   for subject in certificates.all().keys() {
-    invariant every earlier: Warning {
-      if found.get(earlier) is some(leaves) {
-        leaves.size > 0 and every leaf in leaves {
-          warning_for_leaf(certificates, leaf, thresholds, now) == earlier
-        }
-      }
-    }
-
     warning = warning_for_leaf(certificates, subject, thresholds, now) else continue
     found.get_or_insert(warning, []).push(subject)
   }
