@@ -29,7 +29,7 @@
 1. My leaf is never said to last longer than any certificate in its chain.
 2. A chain with a missing issuer or a loop is reported as broken, and has no effective expiry.
 3. When my leaf's chain nears expiry, I get a mail that names the certificate and my affected leaves.
-4. I never get two notices for the same chain and threshold.
+4. I never get two notices for the same chain and threshold. Question 7 says what's the same chain.
 5. Another team's deploy script can't change or remove my certificate, and a stranger can't see it.
 
 ## Other rules
