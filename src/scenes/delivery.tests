@@ -160,6 +160,21 @@ test "mail outlasts a long outage, and leaves out what has changed meanwhile" {
   })
 }
 
+test "a mail that's held up names the leaves that have joined meanwhile" {
+  with_server(() => {
+    (admin, since) = (log_in(), checkpoint())
+    set_peer("smtp", :down)
+    register_fleet(admin, 5)
+    wait(2m)
+
+    _ = register(admin, "shop", "issuing", 90, "ann@example.com")
+    set_peer("smtp", :ok)
+    wait(20m)
+    expect inbox(since, "ann").size == 1
+    expect last_text(since, "ann").contains("\n  api\n  jobs\n  shop\n")
+  })
+}
+
 test "an expiry with an offset and microseconds, or a long foreign name, is mailed like any other" {
   with_server(() => {
     (admin, since) = (log_in(), checkpoint())
