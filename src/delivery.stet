@@ -148,15 +148,15 @@ fn hand_over(relay: mail.Relay, take email: smtp.Mail, warning: Warning, attempt
 // A job may have waited for days, so this names only the leaves that the warning is still in force
 // for. Returns none if there are none, as after a renewal.
 fn compose(state: State, order: Order, thresholds: [Days], now: Moment) -> Letter? {
-  claim (result is none) == order.leaves.all(leaf => {
+  claim (result is none) == every leaf: Text {
     warnings.warning_for_leaf(state.certificates, leaf, thresholds, now) != order.warning
-  })
+  }
 
   claim if result is some(written) { last letter.write returned words and words == written }
   claim before letter.write(warning, named) {
     warning == order.warning and every leaf: Text {
       is_affected = warnings.warning_for_leaf(state.certificates, leaf, thresholds, now) == warning
-      named.has(leaf) == (order.leaves.has(leaf) and is_affected)
+      named.has(leaf) == is_affected
     }
   }
 
