@@ -8,7 +8,7 @@
    mail gives the dates of those above it. Once it's renewed, the next one is warned about.
 2. **Is "once per chain" once per leaf, or once for all the leaves that share the certificate?** It's
    taken the stricter way: one mail to an owner names all of their leaves that the certificate cuts
-   short. So a leaf that joins them after that notice is issued, by being registered or by a change
+   short. So a leaf that joins them after that mail has gone, by being registered or by a change
    to its chain, is first named at the next threshold, if there is one.
 3. **Does a broken chain get notices?** Yes, about the part of it that's registered, since a
    forgotten root shouldn't silence a warning. The mail says that the chain is broken.
@@ -53,7 +53,7 @@
 - Only what a sweep finds is mailed, so a change that's undone before the next one brings no notice.
 - If several thresholds have passed, as for a late registration or after downtime, only the narrowest
   is mailed. That goes for a certificate that has already expired too.
-- A mail that's held up leaves out the leaves that are no longer affected, and is dropped if none are.
+- A mail that's held up names the leaves that are affected when it's sent, and is dropped if none are.
 - While the relay is down, mail waits without limit. A refused mail can be retried for 30 days.
 - A notice that may have been sent is kept for good.
 - In the CSV, a cell that a spreadsheet would run as a formula begins with a `'`.

@@ -17,11 +17,12 @@ pub type Address = Text where smtp.Address.parse(it) is not none, "must be an em
 // first registered it, or none if the admin did.
 pub data Certificate { issuer: Name, expires_at: Moment, owner: Address, team: Text? = none }
 
-pub data CertificateIndexes { issuer: store.Index<Text> }
+pub data CertificateIndexes { issuer: store.Index<Text>, owner: store.Index<Text> }
 
 pub CertificateIndexes is store.Indexes<Text, Certificate> {
   fn add_keys(edit self, subject: Text, certificate: Certificate) {
     if certificate.issuer != subject { @issuer.add(certificate.issuer) }
+    @owner.add(certificate.owner)
   }
 }
 

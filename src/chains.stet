@@ -62,6 +62,31 @@ pub fn longest_chain_through(certificates: Certificates, subject: Str) -> Size {
   }
 }
 
+// Returns this subject and every one below it, or none if that may be more than `most`.
+pub fn at_or_below(certificates: Certificates, subject: Text, most: Int) -> Set<Text>? {
+  claim if result is some(found) { found.has(subject) and has_all_issued(certificates, found) }
+
+  var found = Set<Text>(), to_visit: List<Text> = [subject]
+  while to_visit.pop() is some(issuer) {
+    invariant found.has(subject) or to_visit.has(subject)
+    invariant every name: Text {
+      if certificates.row(name) is some(issued) and found.has(issued.issuer) {
+        found.has(name) or to_visit.has(name)
+      }
+    }
+
+    if found.has(issuer) { continue }  // in a loop
+    if certificates.count_by(it => it.issuer, issuer) >= most - found.size - to_visit.size {
+      return none
+    }
+
+    found.add(issuer)
+    to_visit.append(certificates.all_with_key(it => it.issuer, issuer).keys())
+  }
+
+  found
+}
+
 fn Chain.top(self) -> read Link { @links[@links.size - 1] }
 
 // Returns the position of the certificate that expires first. Of several, it's the one nearest the
@@ -195,6 +220,30 @@ proof fn climb(certificates: Certificates, subject: Str, chain: Chain, steps: Si
   }
 
   if steps > 0 { climb(certificates, subject, chain, steps - 1) }
+}
+
+pub spec fn has_all_issued(certificates: Certificates, subjects: Set<Text>) -> Bool {
+  every name: Text {
+    if certificates.row(name) is some(issued) and subjects.has(issued.issuer) { subjects.has(name) }
+  }
+}
+
+// Such a set has each certificate whose chain goes through one of its members.
+pub proof fn has_all_below(
+  certificates: Certificates,
+  subjects: Set<Text>,
+  subject: Text,
+  chain: Chain,
+  at: Size,
+) {
+  require has_all_issued(certificates, subjects) and chain_of(certificates, subject) == chain
+  require at < chain.links.size and subjects.has(chain.links[at].subject)
+
+  claim subjects.has(subject)
+
+  if at > 0 {
+    has_all_below(certificates, subjects, subject, chain, at - 1)
+  }
 }
 
 // None of the chain's certificates has been renewed or removed.

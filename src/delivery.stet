@@ -15,8 +15,12 @@ import ./notices { Notices }
 import ./state { database, State }
 import ./warnings { Days, Warning }
 
-pub data Order { warning: Warning, leaves: List<Text> }
-Order is Json { is_saved = true }
+data Order { warning: Warning }
+
+Order is Json {
+  is_saved = true
+  removed = ["leaves"]
+}
 
 data Mails {}
 
@@ -29,13 +33,13 @@ Mails is jobs.Queue {
 const options = jobs.Options { give_up: :not_ever }
 
 // Does nothing if the warning already has a notice.
-pub fn issue(edit state: State, edit tx: Tx, order: Order) {
+pub fn issue(edit state: State, edit tx: Tx, warning: Warning) {
   // A new notice gets one job, and an old one gets none.
   claim jobs.Queue.add<Mails>.calls.size
-    == if (old state).notices.rows.row(order.warning) is none { 1 } else { 0 }
+    == if (old state).notices.rows.row(warning) is none { 1 } else { 0 }
 
-  if state.notices.issue(order.warning, tx.now) {
-    Mails {}.add(edit tx, order.warning.owner, order)
+  if state.notices.issue(warning, tx.now) {
+    Mails {}.add(edit tx, warning.owner, Order { warning })
   }
 }
 
@@ -72,10 +76,10 @@ fn send(relay: mail.Relay, sender: smtp.Address, thresholds: [Days], order: Orde
       and email.bcc.is_empty()
   }
 
-  // It has the words that were composed for this order.
+  // It has the words that were composed for this warning.
   claim before hand_over(_, email) {
     any compose(_, composed) returned some(written) {
-      composed == order and email.subject == written.subject and email.text == written.text
+      composed == order.warning and email.subject == written.subject and email.text == written.text
     }
   }
 
@@ -90,7 +94,7 @@ fn send(relay: mail.Relay, sender: smtp.Address, thresholds: [Days], order: Orde
   if not database.state().notices.is_unsent(warning) { return :unknown }
 
   now = Clock.now()
-  written = store.read_state(database.state(), state => compose(state, order, thresholds, now))
+  written = store.read_state(database.state(), state => compose(state, warning, thresholds, now))
   Letter { subject, text } = written else return :out_of_date
   address = smtp.Address.parse(warning.owner) else panic("an Address can be parsed")
   email = smtp.Mail {
@@ -145,28 +149,21 @@ fn hand_over(relay: mail.Relay, take email: smtp.Mail, warning: Warning, attempt
   panic("require_sent fails unless the mail was sent")
 }
 
-// A job may have waited for days, so this names only the leaves that the warning is still in force
-// for. Returns none if there are none, as after a renewal.
-fn compose(state: State, order: Order, thresholds: [Days], now: Moment) -> Letter? {
-  claim (result is none) == every leaf: Text {
-    warnings.warning_for_leaf(state.certificates, leaf, thresholds, now) != order.warning
-  }
-
+// A job may have waited for days, so this names the leaves that the warning is in force for now.
+// Returns none if there are none, as after a renewal.
+fn compose(state: State, warning: Warning, thresholds: [Days], now: Moment) -> Letter? {
+  claim (result is not none) == warnings.is_in_force(state.certificates, warning, thresholds, now)
   claim if result is some(written) { last letter.write returned words and words == written }
-  claim before letter.write(warning, named) {
-    warning == order.warning and every leaf: Text {
+  claim before letter.write(about, named) {
+    about == warning and every leaf: Text {
       is_affected = warnings.warning_for_leaf(state.certificates, leaf, thresholds, now) == warning
       named.has(leaf) == is_affected
     }
   }
 
-  leaves = order.leaves.filter(leaf => {
-    warnings.warning_for_leaf(state.certificates, leaf, thresholds, now) == order.warning
-  })
-
+  leaves = warnings.affected_leaves(state.certificates, warning, thresholds, now)
   if leaves.is_empty() { return none }
-  chain = chains.chain_of_row(state.certificates, order.warning.subject)
-  letter.write(order.warning, leaves, chain, now)
+  letter.write(warning, leaves, chains.chain_of_row(state.certificates, warning.subject), now)
 }
 
 // This has to be saved even in a shutdown, or the notice would never be tried again.

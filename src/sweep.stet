@@ -5,9 +5,9 @@ import server/http
 import server/jobs
 import server/saved_state { Tx }
 import server/store
-import ./delivery { Order }
+import ./delivery
 import ./state { database, State }
-import ./warnings { Days, Warning, warning_for_leaf }
+import ./warnings { Days, Warning, is_in_force, warning_for_leaf }
 
 pub data Schedule { thresholds: List<Days>, period: Duration } where period >= 1s
 
@@ -30,65 +30,47 @@ pub fn add_work(edit router: http.Router<Text>, schedule: Schedule) {
   })
 }
 
-fn find_new(thresholds: [Days]) -> List<Order> {
+fn find_new(thresholds: [Days]) -> List<Warning> {
   now = Clock.now()
-  store.read_state(database.state(), state => new_orders(state, thresholds, now))
+  store.read_state(database.state(), state => new_warnings(state, thresholds, now))
 }
 
 // Returns the warnings that are in force and have no notice, or as many as one change may save.
-fn new_orders(state: State, thresholds: [Days], now: Moment) -> List<Order> {
+fn new_warnings(state: State, thresholds: [Days], now: Moment) -> List<Warning> {
   claim result.size <= max_notices_per_change
-  claim every order in result {
-    state.notices.rows.row(order.warning) is none and is_exact(order, state, thresholds, now)
+  claim every warning in result {
+    state.notices.rows.row(warning) is none
+      and is_in_force(state.certificates, warning, thresholds, now)
   }
 
   claim result.size == max_notices_per_change or every leaf: Text {
     if warning_for_leaf(state.certificates, leaf, thresholds, now) is some(warning) {
-      state.notices.rows.row(warning) is not none or result.any(order => order.warning == warning)
+      state.notices.rows.row(warning) is not none or result.has(warning)
     }
   }
 
-  var found = List<Order>()
   in_force = warnings.in_force(state.certificates, thresholds, now)
-  for warning, leaves in in_force {
-    invariant every seen: Warning {
-      if in_force.has(seen) and not _rest.has(seen) and state.notices.rows.row(seen) is none {
-        any order in found { order.warning == seen }
-      }
-    }
-
-    if found.size == max_notices_per_change { break }
-    if not state.notices.rows.has(warning) { found.push(Order { warning, leaves }) }
-  }
-
+  var found = in_force.keys().filter(warning => not state.notices.rows.has(warning))
+  found.truncate(max_notices_per_change)
   found
 }
 
-// The order lists all the leaves that its warning is in force for, and no others.
-spec fn is_exact(order: Order, state: State, thresholds: [Days], now: Moment) -> Bool {
-  order.leaves.size > 0 and every leaf: Text {
-    order.leaves.has(leaf)
-      == (warning_for_leaf(state.certificates, leaf, thresholds, now) == order.warning)
-  }
-}
-
-fn issue(edit state: State, edit tx: Tx, _job: Text, found: List<Order>) {
-  claim every order in found { state.notices.rows.row(order.warning) is not none }
+fn issue(edit state: State, edit tx: Tx, _job: Text, found: List<Warning>) {
+  claim every warning in found { state.notices.rows.row(warning) is not none }
 
   // No other notice is added, and none that was there is changed.
   claim every warning: Warning {
-    if (old state).notices.rows.row(warning) is not none
-        or not found.any(order => order.warning == warning) {
+    if (old state).notices.rows.row(warning) is not none or not found.has(warning) {
       state.notices.rows.row(warning) == (old state).notices.rows.row(warning)
     }
   }
 
   claim if found.size == max_notices_per_change { jobs.Queue.add<Sweeps> called }
 
-  for done, order in found {
-    invariant every earlier in found[..done] { state.notices.rows.row(earlier.warning) is not none }
+  for done, warning in found {
+    invariant every earlier in found[..done] { state.notices.rows.row(earlier) is not none }
 
-    delivery.issue(edit state, edit tx, order)
+    delivery.issue(edit state, edit tx, warning)
   }
 
   // There may be more.
@@ -106,7 +88,7 @@ pub fn sweep_misses_nobody(
   claim result
 
   warning = warning_for_leaf(state.certificates, leaf, thresholds, now) else return true
-  found = new_orders(state, thresholds, now)
+  found = new_warnings(state, thresholds, now)
   issue(edit state, edit tx, "", found)
   state.notices.rows.has(warning) or found.size == max_notices_per_change
 }

@@ -144,40 +144,80 @@ pub fn warning_for_leaf(
   warning_for(try chain_of(certificates, subject), thresholds, now)
 }
 
-// Returns each warning that's in force, and the leaves that it's about.
-pub fn in_force(
-  certificates: Certificates,
-  thresholds: [Days],
-  now: Moment,
-) -> Map<Warning, List<Text>> {
-  // No affected leaf is left out.
+// Returns each warning that's in force for some leaf.
+pub fn in_force(certificates: Certificates, thresholds: [Days], now: Moment) -> Set<Warning> {
+  // No leaf's warning is left out.
   claim every subject: Text {
     if warning_for_leaf(certificates, subject, thresholds, now) is some(warning) {
-      result.get(warning) is some(leaves) and leaves.has(subject)
+      result.has(warning)
     }
   }
 
-  // Each warning is some leaf's, so it isn't early, and it lists only the leaves that it's about.
+  // Each warning is some leaf's, so it isn't early.
   claim every warning: Warning {
-    if result.get(warning) is some(leaves) {
-      leaves.size > 0 and every leaf in leaves {
-        warning_for_leaf(certificates, leaf, thresholds, now) == warning
+    if result.has(warning) { is_in_force(certificates, warning, thresholds, now) }
+  }
+
+  var found = Set<Warning>()
+  subjects = certificates.all().keys()
+  for done, subject in subjects {
+    invariant every earlier in subjects[..done] {
+      if warning_for_leaf(certificates, earlier, thresholds, now) is some(warning) {
+        found.has(warning)
       }
     }
-  }
 
-  // Nobody is told about another owner's leaf.
-  claim every warning: Warning {
-    if result.get(warning) is some(leaves) {
-      every leaf in leaves { certificates.row(leaf)?.owner == warning.owner }
-    }
-  }
-
-  var found = Map<Warning, List<Text>>()
-  for subject in certificates.all().keys() {
-    warning = warning_for_leaf(certificates, subject, thresholds, now) else continue
-    found.get_or_insert(warning, []).push(subject)
+    found.add(warning_for_leaf(certificates, subject, thresholds, now) else continue)
   }
 
   found
+}
+
+pub spec fn is_in_force(
+  certificates: Certificates,
+  warning: Warning,
+  thresholds: [Days],
+  now: Moment,
+) -> Bool {
+  any leaf: Text {
+    warning_for_leaf(certificates, leaf, thresholds, now) == warning
+  }
+}
+
+// Returns the leaves that a warning is in force for.
+pub fn affected_leaves(
+  certificates: Certificates,
+  warning: Warning,
+  thresholds: [Days],
+  now: Moment,
+) -> List<Text> {
+  claim every leaf: Text {
+    result.has(leaf) == (warning_for_leaf(certificates, leaf, thresholds, now) == warning)
+  }
+
+  // Nobody is told about another owner's leaf.
+  claim every leaf in result { certificates.row(leaf)?.owner == warning.owner }
+
+  // They're all the owner's, and all below the certificate. Either of those can be huge and have
+  // thousands of mails, so this searches the smaller.
+  owned = certificates.count_by(it => it.owner, warning.owner)
+  candidates = if chains.at_or_below(certificates, warning.subject, most: owned) is some(below) {
+    prove every leaf: Text {
+      if warning_for_leaf(certificates, leaf, thresholds, now) == warning { below.has(leaf) }
+    } by {
+      if chain_of(certificates, leaf) is some(chain) {
+        chains.has_all_below(certificates, below, leaf, chain, chain.first_to_expire())
+      }
+    }
+
+    below.keys().sorted()
+  } else {
+    certificates.all_with_key(it => it.owner, warning.owner).keys()
+  }
+
+  prove every leaf: Text {
+    if warning_for_leaf(certificates, leaf, thresholds, now) == warning { candidates.has(leaf) }
+  }
+
+  candidates.filter(leaf => warning_for_leaf(certificates, leaf, thresholds, now) == warning)
 }

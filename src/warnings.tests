@@ -58,8 +58,8 @@ test "the warnings in force agree with a plain model" (registered: List<Row>) {
   }
 
   var lines = List<Text>()
-  for warning, leaves in in_force(certificates, [30, 7], on_day(0)) {
-    for leaf in leaves {
+  for warning in in_force(certificates, [30, 7], on_day(0)) {
+    for leaf in affected_leaves(certificates, warning, [30, 7], on_day(0)) {
       lines.push("{warning.owner} {leaf} {warning.subject} {warning.expires_at} {warning.days}")
     }
   }
