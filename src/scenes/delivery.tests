@@ -297,8 +297,9 @@ test "one mail, despite any other fault" {
   expect_one_mail_despite(except: [:crash, :power_loss, :error, :clock_jump])
 }
 
-// Plays a relay that reads one mail to its end, and then gives this answer.
-fn answer_after_last_line(connection: Str, answer: Str) {
+// Plays a relay that reads one mail to its end, and then gives this answer. It waits for `pause`
+// before each of its earlier lines but the greeting.
+fn answer_after_last_line(connection: Str, answer: Str, pause: Duration = 0s) {
   listen_at(connection, 465)
   for (line, expected) in [
     ("220 ready", "EHLO"),
@@ -309,6 +310,7 @@ fn answer_after_last_line(connection: Str, answer: Str) {
   ] {
     heard = write_bytes_until(connection, "{line}\r\n", 10m, reply => reply.body.contains(expected))
     expect heard.body.contains(expected)
+    if expected != "\r\n.\r\n" { wait(pause) }
   }
 
   _ = write(connection, "{answer}\r\n", 1s)
@@ -325,6 +327,19 @@ test "a mail that's put off only after its last line is tried again too" {
     answer_after_last_line("first", "451 try later")
     expect status(admin) == "waiting"
     answer_after_last_line("second", "250 queued")
+    expect status(admin) == "sent"
+  })
+}
+
+test "a relay that's slow at every step still gets the mail" {
+  pause = each(5s, 16s, 19s)
+  with_server(() => {
+    kill()
+    start(["SMTP=127.0.0.1:465"])
+    admin = log_in()
+    register_expiring_leaf(admin)
+
+    answer_after_last_line("slow", "250 queued", pause)
     expect status(admin) == "sent"
   })
 }
