@@ -55,5 +55,6 @@
   is mailed. That goes for a certificate that has already expired too.
 - A mail that's held up names the leaves that are affected when it's sent, and is dropped if none are.
 - While the relay is down, mail waits without limit. A refused mail can be retried for 30 days.
+- A relay that takes more than 20 seconds over a step before the mail's text counts as down.
 - A notice that may have been sent is kept for good.
 - In the CSV, a cell that a spreadsheet would run as a formula begins with a `'`.

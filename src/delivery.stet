@@ -29,8 +29,9 @@ Mails is jobs.Queue {
   Value = Order
 }
 
-// However long the relay is down, a notice is worth sending for as long as it's true.
-const options = jobs.Options { give_up: :not_ever }
+// However long the relay is down, a notice is worth sending for as long as it's true. A busy relay
+// can take longer than a job's usual minute, at every try.
+const options = jobs.Options { give_up: :not_ever, try_timeout: mail.try_timeout }
 
 // Does nothing if the warning already has a notice.
 pub fn issue(edit state: State, edit tx: Tx, warning: Warning) {
