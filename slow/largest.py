@@ -1,5 +1,6 @@
 #!/usr/bin/env python3
-"""Runs the built server at its limits: 50,000 certificates with the longest names, in chains of 100.
+"""Runs the built server at its limits: 50,000 certificates with the longest names and addresses, in
+chains of 100.
 
 All the leaves hang from one intermediate that's about to expire. Half of them have one owner, for
 the longest mail, and the rest are spread over more owners than one sweep can serve.
@@ -15,6 +16,7 @@ import os
 import subprocess
 import time
 from concurrent.futures import ThreadPoolExecutor
+from urllib.parse import quote
 
 CERTIFICATES, CHAIN_LENGTH, SMALL_OWNERS, SCRIPTS = 50_000, 100, 2_500, 32
 LEAVES = CERTIFICATES - (CHAIN_LENGTH - 1)
@@ -56,7 +58,13 @@ def start(check_every):
 
 
 def name(text):
-    return text.rjust(512, "x")
+    """Quotes take the most room, since CSV and JSON write each as two bytes."""
+    return text.rjust(512, '"')
+
+
+def address(owner):
+    domain = ".".join(["x" * 61] * 3)
+    return f"{owner.rjust(64, 'x')}@{domain}.com"
 
 
 def in_days(days):
@@ -72,7 +80,7 @@ def register(key, subject, issuer, expiry=LATER, owner="pki", **options):
         "subject": name(subject),
         "issuer": name(issuer),
         "expires_at": expiry,
-        "owner": f"{owner}@example.com",
+        "owner": address(owner),
     }
     call("POST", "/certificates", body, key, **{"status": 201} | options)
 
@@ -107,7 +115,7 @@ def check_reports(key):
 
     assert count(key, "certificates", "only=broken") == 0
     assert count(key, "certificates", "only=leaves") == LEAVES
-    chain = json.loads(call("GET", f"/chain?subject={name('leaf0')}", token=key))["chain"]
+    chain = json.loads(call("GET", f"/chain?subject={quote(name('leaf0'))}", token=key))["chain"]
     assert len(chain) == CHAIN_LENGTH
 
 
