@@ -16,8 +16,13 @@ pub fn add_routes(edit router: http.Router<Text>) {
   // These may have to look at every row.
   router.with(http.Options { slow: :finish }, group => {
     group.read("GET /certificates", list)
-    group.read("GET /leaves.csv", export_leaves)
     group.read("GET /notices", list_notices)
+
+    // The largest sheet is 170 MB, and takes a few times that while it grows.
+    group.with(
+      http.Options { memory: 1 << 30 },
+      roomy => roomy.read("GET /leaves.csv", export_leaves),
+    )
   })
 }
 
