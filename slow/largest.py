@@ -5,7 +5,7 @@ chains of 100.
 All the leaves hang from one intermediate that's about to expire. Half of them have one owner, for
 the longest mail, and the rest are spread over more owners than one sweep can serve.
 
-It takes a minute or two. Run it in an empty folder, with PROGRAM and PORT set.
+It takes about three minutes. Run it in an empty folder, with PROGRAM and PORT set.
 """
 import csv
 import datetime
@@ -114,9 +114,15 @@ def check_reports(key):
     assert len(rows) == LEAVES and all(row["effective_expiry"] == SOON for row in rows)
 
     assert count(key, "certificates", "only=broken") == 0
-    assert count(key, "certificates", "only=leaves") == LEAVES
     chain = json.loads(call("GET", f"/chain?subject={quote(name('leaf0'))}", token=key))["chain"]
     assert len(chain) == CHAIN_LENGTH
+
+
+def check_pages(key):
+    """A full page takes about a request's CPU limit, so this reads many, to land on each side."""
+    with ThreadPoolExecutor(4) as readers:
+        counts = readers.map(lambda _: count(key, "certificates", "only=leaves"), range(12))
+        assert set(counts) == {LEAVES}
 
 
 def check_mail(key):
@@ -145,6 +151,7 @@ try:
     server = start(check_every="10s")
     timed(check_mail, key)
     timed(check_reports, key)
+    timed(check_pages, key)
     print(*[line for line in open(f"/proc/{server.pid}/status") if "VmHWM" in line], end="")
 
     server.terminate()
