@@ -13,7 +13,8 @@ import ./state { database }
 pub fn add_routes(edit router: http.Router<Text>) {
   router.read("GET /chain", show_chain)
 
-  // These may have to look at every row.
+  // These may have to look at every row. Only the work inside `database.read` may run long, so each
+  // writes its response there.
   router.with(http.Options { slow: :finish }, group => {
     group.read("GET /certificates", list)
     group.read("GET /notices", list_notices)
@@ -111,8 +112,8 @@ data Wanted is http.Query { only: Filter?, from: Text = "", limit: PageSize = 10
 data Listing { certificates: List<Standing>, next: Text? }
 Listing is Json { writes_null = true }
 
-fn list(_: SignedIn<Text>, request: Request, wanted: Wanted) -> Listing {
-  database.read(request, state => listing(state.certificates, wanted))
+fn list(_: SignedIn<Text>, request: Request, wanted: Wanted) -> Response {
+  database.read(request, state => http.json_of(200, listing(state.certificates, wanted)))
 }
 
 fn listing(certificates: Certificates, wanted: Wanted) -> Listing {
@@ -212,7 +213,7 @@ data NoticeListing { notices: List<NoticeView>, next: Text? }
 NoticeListing is Json { writes_null = true }
 
 // Those about the latest expiry come first.
-fn list_notices(_: SignedIn<Text>, request: Request, wanted: WantedNotices) -> NoticeListing {
+fn list_notices(_: SignedIn<Text>, request: Request, wanted: WantedNotices) -> Response {
   database.read(request, state => {
     rows = state.notices.rows.all().reversed()
     page = rows.page(wanted.from, wanted.limit, (warning, notice) => {
@@ -227,7 +228,7 @@ fn list_notices(_: SignedIn<Text>, request: Request, wanted: WantedNotices) -> N
       })
     })
 
-    NoticeListing { notices: page.items, next: page.next }
+    http.json_of(200, NoticeListing { notices: page.items, next: page.next })
   })
 }
 
