@@ -32,6 +32,8 @@ claim never uses delivery.hand_over except [delivery.send]
 // A notice with no job would never be mailed, and would keep its warning from getting another.
 claim never uses notices.Notices.issue except [delivery.issue]
 
+// Anywhere else, these would use up a notice whose mail never went.
+claim never uses notices.Notices.begin_attempt except [delivery.hand_over]
 claim never uses notices.Notices.confirm except [delivery.save]
 
 fn add_routes(
