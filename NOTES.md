@@ -9,7 +9,8 @@
 2. **Is "once per chain" once per leaf, or once for all the leaves that share the certificate?** It's
    taken the stricter way: one mail to an owner names all of their leaves that the certificate cuts
    short. So a leaf that joins them after that mail has gone, by being registered or by a change
-   to its chain, is first named at the next threshold, if there is one.
+   to its chain, is first named at the next threshold, and after the last one it never is. The
+   alternative is another mail to that owner about the same certificate and threshold.
 3. **Does a broken chain get notices?** Yes, about the part of it that's registered, since a
    forgotten root shouldn't silence a warning. The mail says that the chain is broken.
 4. **Which is worse, a lost mail or a second copy?** SMTP can't rule out both, and the spec says
@@ -18,11 +19,19 @@
    registering a subject again is a renewal, and all that it issued now hang from the new one.
 6. **What's a leaf?** A certificate that no other registered certificate names as its issuer. So an
    intermediate is a leaf until something is registered below it, and after that its own owner gets
-   no mail about it. The same happens to a real leaf that's wrongly named as an issuer.
+   no mail about it. The same happens to a real leaf that's wrongly named as an issuer, so **any
+   team can stop another's mail, and drop its leaf from the CSV**, despite rule 3. The four fields
+   that are registered can't tell that from the first use of a shared intermediate. The alternatives
+   are a fifth field that says which a certificate is, or mailing the owners of issuers too.
 7. **Is a chain still the same chain once a certificate is added, renewed or removed?** No. So the
    owner of a leaf with 25 days left gets a 30-day notice, and a second if its issuer is then
    registered with 20 days left. Without that, the only date they'd have is five days too late.
-   Registering a chain from its root down avoids it. "Other rules" says just when it happens.
+   Registering a chain from its root down avoids it. "Other rules" says just when it happens. If
+   "at most one" should win here too, the alternative is to send nothing about a broken chain, or to
+   let its notice stand for the whole chain. Either can leave an owner unwarned.
+8. **How far are deploy scripts trusted?** They have no quotas. One key can take all 50,000 places,
+   or have any address mailed. Each change to the expiry of an expiring issuer mails every owner
+   below it again, and those notices are kept for good. The alternative is a limit for each team.
 
 ## Rules that must always hold
 
