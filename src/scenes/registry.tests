@@ -1,5 +1,5 @@
-import server/scenarios { anonymous, kill, start }
-import ./helpers { log_in, register, registration, with_server }
+import server/scenarios { anonymous, checkpoint, kill, last_as_reply, start, wait }
+import ./helpers { deploy_script, log_in, on_day, register, registration, with_server }
 
 with scenarios
 
@@ -62,5 +62,46 @@ test "a subject that's too long to be registered is not found" {
     admin = log_in()
     expect admin.delete("/certificates?subject={"a".repeat(9_000)}").status() == 404
     expect admin.get("/chain?subject={"a".repeat(9_000)}").status() == 404
+  })
+}
+
+test "a late leaf brings no second mail, and its reply says what cuts it short" {
+  with_server(() => {
+    (admin, since) = (log_in(), checkpoint())
+    (pki, pay) = (deploy_script(admin, "pki"), deploy_script(admin, "pay"))
+    _ = register(pki, "root", "root", 3_000)
+    _ = register(pki, "int", "root", 5)
+    _ = register(pay, "a", "int", 80, "fay@example.com")
+    wait(2m)
+    expect last_as_reply(since.outgoing_calls("MAIL fay@example.com")).contains("7-day notice")
+
+    late = register(pay, "b", "int", 80, "fay@example.com")
+    expect late.status() == 201
+    expect late.text_at("limited_by") == "int" and late.text_at("effective_expiry") == "{on_day(5)}"
+    expect late.body == pay.get("/chain?subject=b").json_at("certificate")
+
+    // So does a repeat that changes nothing, even from another team.
+    repeat = register(pki, "b", "int", 80, "fay@example.com")
+    expect repeat.status() == 200 and repeat.body == late.body
+
+    wait(2m)
+    expect since.outgoing_calls("MAIL").size == 1
+  })
+}
+
+test "the reply to a registration says that its chain is broken" {
+  with_server(() => {
+    admin = log_in()
+    _ = register(deploy_script(admin, "pki"), "root", "root", 3_000)
+    pay = deploy_script(admin, "pay")
+
+    lost = register(pay, "c", "Typo CA", 300)
+    expect lost.status() == 201 and lost.text_at("broken") == "missing_issuer"
+    expect lost.text_at("missing_issuer") == "Typo CA"
+    expect lost.json_at("effective_expiry") == "null" and lost.json_at("limited_by") == "null"
+
+    looped = register(pay, "Typo CA", "c", 300)
+    expect looped.status() == 201 and looped.text_at("broken") == "issuer_loop"
+    expect looped.json_at("effective_expiry") == "null"
   })
 }
