@@ -5,7 +5,7 @@ import server/http { Request, Response, SignedIn }
 import server/verbs { Verbs }
 import ./access
 import ./certificate { Address, Certificate, Name }
-import ./reports { Named }
+import ./reports { Named, Standing, is_true_of }
 import ./state { database, State }
 
 pub fn add_routes(edit router: http.Router<Text>) {
@@ -31,6 +31,15 @@ fn register(caller: SignedIn<Text>, request: Request, sent: Registration) -> Res
 
   database.write(request, caller, (state, tx) => {
     claim if succeeds { State.register returned _ }
+
+    // The reply is true of the certificate and its chain, as this change leaves them.
+    claim if succeeds {
+      any http.json_of<Standing>(_, shown) returned reply {
+        identical(reply, result)
+          and shown.subject == sent.subject
+          and is_true_of(state.certificates, shown)
+      }
+    }
 
     is_new = not state.certificates.has(sent.subject)
     state.register(access.registrar(tx, caller), sent.subject, certificate)

@@ -27,11 +27,11 @@ pub fn add_routes(edit router: http.Router<Text>) {
   })
 }
 
-type Problem = missing_issuer | issuer_loop
+pub type Problem = missing_issuer | issuer_loop
 
 // A certificate, and what its chain means for it. `limited_by` is the certificate whose expiry is
 // the effective one.
-data Standing {
+pub data Standing {
   subject: Text,
   issuer: Text,
   expires_at: Moment,
@@ -44,7 +44,7 @@ data Standing {
   missing_issuer: Text?,
 }
 
-Standing is Json { writes_null = true }
+pub Standing is Json { writes_null = true }
 
 table problem(end: End) -> Problem? {
   :root           => none
@@ -235,7 +235,7 @@ fn list_notices(_: SignedIn<Text>, request: Request, wanted: WantedNotices) -> R
 // ## What's proved
 
 // This is what a user is told about a stored certificate, and all of it is right.
-spec fn is_true_of(certificates: Certificates, found: Standing) -> Bool {
+pub spec fn is_true_of(certificates: Certificates, found: Standing) -> Bool {
   chain_of(certificates, found.subject) is some(chain) and shows(found, certificates, chain)
 }
 

@@ -1,7 +1,10 @@
-// Runs generated changes on the server and on a plain model, and compares the mail and the export
-// after each. The model is written from SPEC.md and NOTES.md, and shares no code with the server.
+// Runs generated changes on the server and on a plain model, and compares the reply, the mail and
+// the export after each. The model is written from SPEC.md and NOTES.md, and shares no code with
+// the server.
 import csv
-import server/scenarios { Checkpoint, TestClient, checkpoint, day, kill, move_clock, start, wait }
+import server/scenarios {
+  Checkpoint, Reply, TestClient, checkpoint, day, kill, move_clock, start, wait,
+}
 import ./helpers { deploy_script, log_in, on_day, register, with_server }
 
 with scenarios
@@ -18,26 +21,28 @@ type Actions = List<Action> where it.size <= 16
 
 fn Row.expiry(self) -> Moment { on_day(@weeks * 7) }
 
-// A leaf, the certificate in its chain that expires first, and the top of that chain.
-data Leaf { row: Row, first: Row, top: Row }
+// A certificate, the one in its chain that expires first, and the top of that chain.
+data Traced { row: Row, first: Row, top: Row }
 
 data Model { rows: Map<Subject, Row> = Map(), week: Int = 0, told: Set<Text> = Set() }
 
-fn Model.leaves(self) -> List<Leaf> {
-  var leaves = List<Leaf>()
-  for row in @rows.values().sorted_by(row => row.subject.name) {
-    if @rows.any((_, other) => other.issuer == row.subject and other != row) { continue }
-
-    var path: List<Row> = [row]
-    while @rows.get(path[path.size - 1].issuer) is some(issuer) and not path.has(issuer) {
-      path.push(issuer)
-    }
-
-    first = path.reversed().sorted_by(link => link.weeks)[0]
-    leaves.push(Leaf { row, first, top: path[path.size - 1] })
+fn Model.trace_up(self, row: Row) -> Traced {
+  var path: List<Row> = [row]
+  while @rows.get(path[path.size - 1].issuer) is some(issuer) and not path.has(issuer) {
+    path.push(issuer)
   }
 
-  leaves
+  first = path.reversed().sorted_by(link => link.weeks)[0]
+  Traced { row, first, top: path[path.size - 1] }
+}
+
+fn Model.is_leaf(self, row: Row) -> Bool {
+  not @rows.any((_, other) => other.issuer == row.subject and other != row)
+}
+
+fn Model.leaves(self) -> List<Traced> {
+  rows = @rows.values().sorted_by(row => row.subject.name)
+  rows.filter(row => @is_leaf(row)).map(row => @trace_up(row))
 }
 
 // Returns a line for each mail that a sweep should send now.
@@ -55,19 +60,28 @@ fn Model.sweep(edit self) -> List<Text> {
   mails.map((news, leaves) => "{news} {leaves.join(",")}").sorted()
 }
 
-fn Model.export(self) -> List<Text> {
-  @leaves().map(leaf => {
-    Leaf { row, first, top } = copy leaf
-    verdict = if top.issuer == top.subject {
-      "{first.expiry()}|{first.subject.name}||"
-    } else if @rows.has(top.issuer) {
-      "||issuer_loop|"
-    } else {
-      "||missing_issuer|{top.issuer.name}"
-    }
+// Returns what's said of a certificate, in the order of the export's columns.
+fn Model.line(self, traced: Traced) -> Text {
+  Traced { row, first, top } = traced
+  verdict = if top.issuer == top.subject {
+    "{first.expiry()}|{first.subject.name}||"
+  } else if @rows.has(top.issuer) {
+    "||issuer_loop|"
+  } else {
+    "||missing_issuer|{top.issuer.name}"
+  }
 
-    "{row.subject.name}|{row.issuer.name}|{row.owner.name}@example.com|{row.expiry()}|{verdict}"
-  })
+  "{row.subject.name}|{row.issuer.name}|{row.owner.name}@example.com|{row.expiry()}|{verdict}"
+}
+
+fn Model.export(self) -> List<Text> { @leaves().map(leaf => @line(leaf)) }
+
+// Returns the same line as `Model.line`.
+fn line_of(reply: Reply) -> Text {
+  fields = "subject issuer owner expires_at effective_expiry limited_by broken missing_issuer"
+  fields.words()
+    .map(field => if reply.json_at(field) == "null" { Text() } else { reply.text_at(field) })
+    .join("|")
 }
 
 fn between(text: Str, before: Str, after: Str) -> Text {
@@ -97,6 +111,8 @@ fn act(script: TestClient, edit model: Model, action: Action) {
       reply = register(script, row.subject.name, row.issuer.name, row.weeks * 7, owner)
       expect reply.status() == if model.rows.has(row.subject) { 200 } else { 201 }
       model.rows[row.subject] = row
+      expect line_of(reply) == model.line(model.trace_up(row))
+      expect reply.json_at("is_leaf") == "{model.is_leaf(row)}"
     }
     :remove(subject) => {
       reply = script.delete("/certificates?subject={subject.name}")
