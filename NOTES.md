@@ -2,11 +2,6 @@
 
 ## Open questions
 
-2. **Is "once per chain" once per leaf, or once for all the leaves that share the certificate?** It's
-   taken the stricter way: one mail to an owner names all of their leaves that the certificate cuts
-   short. So a leaf that joins them after that mail has gone, by being registered or by a change
-   to its chain, is first named at the next threshold, and after the last one it never is. The
-   alternative is another mail to that owner about the same certificate and threshold.
 6. **What's a leaf?** A certificate that no other registered certificate names as its issuer. So an
    intermediate is a leaf until something is registered below it, and after that its own owner gets
    no mail about it. The same happens to a real leaf that's wrongly named as an issuer, so **any
@@ -22,6 +17,8 @@
 4. I never get two notices for the same chain and threshold. A chain that gains its missing issuer,
    or has a certificate renewed or removed, is a new chain.
 5. Another team's deploy script can't change or remove my certificate, and a stranger can't see it.
+6. The reply to my registration never gives an effective expiry later than any certificate in its
+   chain, and gives none for a broken chain.
 
 ## Other rules
 
@@ -40,6 +37,9 @@
 - If several certificates in a chain cross a threshold, a leaf's owner is warned about the one that
   expires first, and that mail gives the dates of those above it. Once it's renewed, the next one is
   warned about.
+- One mail to an owner names all of their leaves that the certificate cuts short. A leaf that joins
+  them after that mail has gone is first named at the next threshold, and after the last one it never
+  is. The reply to its registration shows where it stands.
 - A broken chain gets notices about the part of it that's registered. The mail says that it's broken.
 - An owner gets one notice for each certificate, expiry and threshold, however the chains change. So
   after a certificate is added, renewed or removed, they're told again just when the one that now

@@ -43,7 +43,8 @@ fn register(caller: SignedIn<Text>, request: Request, sent: Registration) -> Res
 
     is_new = not state.certificates.has(sent.subject)
     state.register(access.registrar(tx, caller), sent.subject, certificate)
-    http.json_of(if is_new { 201 } else { 200 }, Registration { ..sent, owner })
+    standing = reports.standing_of_row(state.certificates, sent.subject)
+    http.json_of(if is_new { 201 } else { 200 }, standing)
   })
 }
 

@@ -74,7 +74,7 @@ fn standing(certificates: Certificates, chain: Chain) -> Standing {
   }
 }
 
-fn standing_of_row(certificates: Certificates, subject: Str) -> Standing {
+pub fn standing_of_row(certificates: Certificates, subject: Str) -> Standing {
   claim is_true_of(certificates, result) and result.subject == subject
 
   standing(certificates, chain_of_row(certificates, subject))

@@ -1,3 +1,4 @@
+import tasks
 import server/scenarios { anonymous, checkpoint, kill, last_as_reply, start, wait }
 import ./helpers { deploy_script, log_in, on_day, register, registration, with_server }
 
@@ -103,5 +104,19 @@ test "the reply to a registration says that its chain is broken" {
     looped = register(pay, "Typo CA", "c", 300)
     expect looped.status() == 201 and looped.text_at("broken") == "issuer_loop"
     expect looped.json_at("effective_expiry") == "null"
+  })
+}
+
+test "when a leaf is renewed twice at once, each reply is about its own renewal" {
+  with_server(() => {
+    admin = log_in()
+    _ = register(admin, "root", "root", 60)
+    replies = simulate(only: [], () => {
+      tasks.map_index(2, i => register(admin, "api", "root", 50 + 20 * i))
+    })
+
+    expect replies.map(reply => reply.text_at("limited_by")) == ["api", "root"]
+    expect replies.map(reply => reply.text_at("effective_expiry"))
+      == ["{on_day(50)}", "{on_day(60)}"]
   })
 }
