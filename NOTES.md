@@ -17,7 +17,8 @@
 4. I never get two notices for the same chain and threshold. A chain that gains its missing issuer,
    or has a certificate renewed or removed, is a new chain.
 5. Another team's deploy script can't change or remove my certificate, and a stranger can't see it.
-6. The reply to my registration never gives an effective expiry later than any certificate in its
+6. Only my team or the admin can change my certificate's kind.
+7. The reply to my registration never gives an effective expiry later than any certificate in its
    chain, and gives none for a broken chain.
 
 ## Other rules
@@ -30,6 +31,8 @@
 - A certificate belongs to the team whose key first registered it, or else to the admin. Another team
   gets 403, unless it sends just what's already there. The admin may change any, and it keeps its
   team. To hand one over, remove it and have the other team register it.
+- A registration that leaves `kind` out, or sends null, keeps the stored kind. Any value but "leaf" or
+  "issuer" gets 400. Only removing a certificate forgets its kind.
 - Subjects and issuers are compared exactly. They're 1 to 512 bytes, with no control characters and no
   spaces at their ends. An owner's address is ASCII, and is kept in lower case. One at an IPv6
   literal gets 400.

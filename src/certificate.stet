@@ -13,9 +13,18 @@ fn is_plain(text: Str) -> Bool {
 
 pub type Address = Text where smtp.Address.parse(it) is not none, "must be an email address"
 
+// What a certificate was registered as.
+pub type Kind = leaf | issuer
+
 // A certificate is stored under its subject. A root is its own issuer. `team` is the team whose key
 // first registered it, or none if the admin did.
-pub data Certificate { issuer: Name, expires_at: Moment, owner: Address, team: Text? = none }
+pub data Certificate {
+  issuer: Name,
+  expires_at: Moment,
+  owner: Address,
+  team: Text? = none,
+  kind: Kind? = none,
+}
 
 pub data CertificateIndexes { issuer: store.Index<Text>, owner: store.Index<Text> }
 

@@ -4,7 +4,7 @@ import json { Json }
 import server/http { Request, Response, SignedIn }
 import server/verbs { Verbs }
 import ./access
-import ./certificate { Address, Certificate, Name }
+import ./certificate { Address, Certificate, Kind, Name }
 import ./reports { Named, Standing, is_true_of }
 import ./state { database, State }
 
@@ -13,7 +13,13 @@ pub fn add_routes(edit router: http.Router<Text>) {
   router.write("DELETE /certificates", remove)
 }
 
-data Registration is Json { subject: Name, issuer: Name, expires_at: Moment, owner: Address }
+data Registration is Json {
+  subject: Name,
+  issuer: Name,
+  expires_at: Moment,
+  owner: Address,
+  kind: Kind?,
+}
 
 fn register(caller: SignedIn<Text>, request: Request, sent: Registration) -> Response {
   claim before State.register(_, _, subject, stored) {
@@ -21,13 +27,19 @@ fn register(caller: SignedIn<Text>, request: Request, sent: Registration) -> Res
       and stored.issuer == sent.issuer
       and stored.expires_at == sent.expires_at
       and stored.owner == sent.owner.lower_ascii()
+      and stored.kind == sent.kind
   }
 
   // With one spelling for each mailbox, an owner can't be taken for two people and mailed twice.
   // An IPv6 literal is only an address while it has its capitals, so that's refused.
   owner =
     error.check_field("owner", Address.of(sent.owner.lower_ascii()), "must be an email address")
-  certificate = Certificate { issuer: sent.issuer, expires_at: sent.expires_at, owner }
+  certificate = Certificate {
+    issuer: sent.issuer,
+    expires_at: sent.expires_at,
+    owner,
+    kind: sent.kind,
+  }
 
   database.write(request, caller, (state, tx) => {
     claim if succeeds { State.register returned _ }

@@ -5,7 +5,7 @@ import json { Json }
 import server/http { Request, Response, SignedIn }
 import server/sheets
 import server/verbs { Verbs }
-import ./certificate { Certificates, is_leaf }
+import ./certificate { Certificates, Kind, is_leaf }
 import ./chains { Chain, End, chain_of, chain_of_row, is_root, name_above }
 import ./notices { Status }
 import ./state { database }
@@ -37,6 +37,7 @@ pub data Standing {
   expires_at: Moment,
   owner: Text,
   team: Text?,
+  kind: Kind?,
   is_leaf: Bool,
   effective_expiry: Moment?,
   limited_by: Text?,
@@ -62,6 +63,7 @@ fn standing(certificates: Certificates, chain: Chain) -> Standing {
     expires_at: own.certificate.expires_at,
     owner: own.certificate.owner,
     team: own.certificate.team,
+    kind: own.certificate.kind,
     is_leaf: is_leaf(certificates, own.subject),
     effective_expiry: chain.effective_expiry(),
     limited_by: if chain.end is :root {
@@ -247,6 +249,7 @@ spec fn shows(found: Standing, certificates: Certificates, chain: Chain) -> Bool
     and found.expires_at == own.certificate.expires_at
     and found.owner == own.certificate.owner
     and found.team == own.certificate.team
+    and found.kind == own.certificate.kind
     and found.is_leaf == is_leaf(certificates, own.subject)
     and found.effective_expiry == chain.effective_expiry()
     and match chain.end {

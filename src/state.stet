@@ -77,7 +77,7 @@ pub State is saved_state.Stored {
 }
 
 // Adds a certificate for the registrar's team, or replaces the one that has its subject. That keeps
-// its team, even if the admin replaces it.
+// its team, even if the admin replaces it, and its kind, unless it's given another.
 pub fn State.register(edit self, by: Registrar, subject: Name, take certificate: Certificate) {
   claim @certificates.differs_only_at(old @certificates, subject)
   claim if fails or is_held_against(old self, by, subject) {
@@ -90,6 +90,11 @@ pub fn State.register(edit self, by: Registrar, subject: Name, take certificate:
       and not is_stored(old self, subject, old certificate))
   claim if succeeds { is_stored(self, subject, old certificate) }
 
+  // A script that knows nothing of kinds never changes one.
+  claim if (old certificate).kind is none {
+    @certificates.row(subject)?.kind == (old @certificates).row(subject)?.kind
+  }
+
   // A new certificate is the registrar's.
   claim if succeeds and (old @certificates).row(subject) is none {
     @certificates.row(subject) is some(added) and match by {
@@ -101,6 +106,7 @@ pub fn State.register(edit self, by: Registrar, subject: Name, take certificate:
   certificate.team = by.own_team()
   if @certificates.get(subject) is some(earlier) {
     certificate.team = earlier.team
+    certificate.kind = certificate.kind else earlier.kind
     if certificate == earlier { return }
     if not by.may_change(earlier.team) { fail not_yours() }
   }
@@ -133,4 +139,5 @@ spec fn is_stored(state: State, subject: Name, sent: Certificate) -> Bool {
     and stored.issuer == sent.issuer
     and stored.expires_at == sent.expires_at
     and stored.owner == sent.owner
+    and (sent.kind is none or stored.kind == sent.kind)
 }

@@ -50,7 +50,7 @@ test "no job, and no key that isn't its team's, adds, changes or removes a certi
   var state = State {}
   state.certificates.put("a", held)
 
-  changed = Certificate { ..held, issuer: "b" }
+  changed = each(Certificate { ..held, issuer: "b" }, Certificate { ..held, kind: :issuer })
   expect not is_allowed_in(copy tx, state, after => after.certificates.put("b", held))
   expect not is_allowed_in(copy tx, state, after => after.certificates.put("a", changed))
   expect not is_allowed_in(copy tx, state, after => after.certificates.remove("a"))

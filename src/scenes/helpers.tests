@@ -33,13 +33,20 @@ pub fn deploy_script(admin: TestClient, team: Str) -> TestClient {
 // A scene starts on day 0, nine hours after this time.
 pub fn on_day(number: Int) -> Moment { Moment.from_seconds(1_803_859_200) + day * number }
 
-pub fn registration(subject: Str, issuer: Str, expiry_day: Int, owner: Str) -> Text {
-  json.object()
+pub fn registration(
+  subject: Str,
+  issuer: Str,
+  expiry_day: Int,
+  owner: Str,
+  kind: Str? = none,
+) -> Text {
+  var body = json.object()
     .put("subject", subject)
     .put("issuer", issuer)
     .put("expires_at", "{on_day(expiry_day)}")
     .put("owner", owner)
-    .finish()
+  if kind is some(name) { body = body.put("kind", name) }
+  body.finish()
 }
 
 pub fn register(
@@ -48,6 +55,7 @@ pub fn register(
   issuer: Str,
   expiry_day: Int,
   owner: Str = "pki@example.com",
+  kind: Str? = none,
 ) -> Reply {
-  client.post("/certificates", registration(subject, issuer, expiry_day, owner))
+  client.post("/certificates", registration(subject, issuer, expiry_day, owner, kind))
 }
