@@ -59,3 +59,7 @@ pub fn register(
 ) -> Reply {
   client.post("/certificates", registration(subject, issuer, expiry_day, owner, kind))
 }
+
+pub fn between(text: Str, before: Str, after: Str) -> Text {
+  (text.cut_text(before).1 else panic("a mail lacks {before}")).cut_text(after).0
+}

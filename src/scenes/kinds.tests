@@ -1,5 +1,6 @@
-import server/scenarios { Reply, TestClient, kill, start }
-import ./helpers { deploy_script, log_in, register, registration, with_server }
+import csv
+import server/scenarios { Checkpoint, Reply, TestClient, checkpoint, kill, start, wait }
+import ./helpers { between, deploy_script, log_in, on_day, register, registration, with_server }
 
 with scenarios
 
@@ -67,5 +68,74 @@ test "only the admin and a certificate's own team can set or change its kind" {
 
     expect register(admin, "int", "root", 20, kind: "leaf").json_at("kind") == `"leaf"`
     expect register(pki, "int", "root", 20, kind: "issuer").json_at("kind") == `"issuer"`
+  })
+}
+
+// Returns a line for each mail that this person has had.
+fn inbox(since: Checkpoint, name: Str) -> List<Text> {
+  since.outgoing_calls("MAIL {name}@example.com").map(mail => {
+    days = between(mail.body, "your only ", "-day")
+    about = between(mail.header("subject"), ": ", "\n")
+    leaves = between(mail.body, "renewed:", "Its chain").words().list().join(" and ")
+    "{days}-day about {about}, naming {leaves}"
+  })
+}
+
+// Returns the subject and the effective expiry in each row of the CSV.
+fn exported(client: TestClient) -> List<Text> {
+  csv.rows(client.get("/leaves.csv").body, ',')[1..].map(row => "{row[0]} {row[4]}")
+}
+
+test "a leaf stays listed and brings its mail when another team names it as an issuer" {
+  with_server(() => {
+    (teams, since) = (set_up(), checkpoint())
+    _ = register(teams.pay, "api", "root", 900, "ann@example.com", "leaf")
+    _ = register(teams.web, "stray", "api", 800, "ed@example.com")
+    renewed = register(teams.pay, "api", "root", 5, "ann@example.com")
+    wait(2m)
+    expect inbox(since, "ann") == ["7-day about api, naming api"]
+    expect inbox(since, "ed") == ["7-day about api, naming stray"]
+    expect exported(teams.pay) == ["api {on_day(5)}", "stray {on_day(5)}"]
+
+    expect renewed.status() == 200 and renewed.text_at("kind") == "leaf"
+    expect renewed.json_at("is_leaf") == "true"
+    leaves = teams.pay.get("/certificates?only=leaves")
+    expect leaves.int_at("certificates.size") == 2
+    expect leaves.text_at("certificates.0.subject") == "api"
+  })
+}
+
+test "a certificate that was taken for an issuer can be made a leaf, and is mailed just once" {
+  with_server(() => {
+    (teams, since) = (set_up(), checkpoint())
+    _ = register(teams.pay, "api", "root", 900, "ann@example.com")
+    _ = register(teams.web, "stray", "api", 800, "ed@example.com")
+    _ = register(teams.pay, "api", "root", 5, "ann@example.com")
+    wait(2m)
+    expect inbox(since, "ed") == ["7-day about api, naming stray"]
+    expect inbox(since, "ann").is_empty() and exported(teams.pay) == ["stray {on_day(5)}"]
+
+    for kind in ["leaf", "issuer", "leaf"] {
+      expect register(teams.pay, "api", "root", 5, "ann@example.com", kind).status() == 200
+      wait(2m)
+      expect inbox(since, "ann") == ["7-day about api, naming api"]
+      expect since.outgoing_calls("MAIL").size == 2
+    }
+  })
+}
+
+test "an issuer is never a leaf, and a leaf is named along with one that hangs from it" {
+  with_server(() => {
+    (teams, since) = (set_up(), checkpoint())
+    added = register(teams.pki, "int", "root", 20, kind: "issuer")
+    wait(2m)
+    expect since.outgoing_calls("MAIL").is_empty() and exported(teams.pki).is_empty()
+    expect added.status() == 201 and added.json_at("is_leaf") == "false"
+
+    _ = register(teams.pay, "api", "int", 80, "ann@example.com", "leaf")
+    _ = register(teams.pay, "sub", "api", 70, "ann@example.com")
+    wait(2m)
+    expect inbox(since, "ann") == ["30-day about int, naming api and sub"]
+    expect since.outgoing_calls("MAIL").size == 1
   })
 }

@@ -5,7 +5,7 @@ import csv
 import server/scenarios {
   Checkpoint, Reply, TestClient, checkpoint, day, kill, move_clock, start, wait,
 }
-import ./helpers { deploy_script, log_in, on_day, register, with_server }
+import ./helpers { between, deploy_script, log_in, on_day, register, with_server }
 
 with scenarios
 
@@ -82,10 +82,6 @@ fn line_of(reply: Reply) -> Text {
   fields.words()
     .map(field => if reply.json_at(field) == "null" { Text() } else { reply.text_at(field) })
     .join("|")
-}
-
-fn between(text: Str, before: Str, after: Str) -> Text {
-  (text.cut_text(before).1 else panic("a mail lacks {before}")).cut_text(after).0
 }
 
 // Returns the same line as `Model.sweep`, for each mail that arrived.
