@@ -37,9 +37,14 @@ pub CertificateIndexes is store.Indexes<Text, Certificate> {
 
 pub type Certificates = store.Table<Text, Certificate, store.InMemory, CertificateIndexes>
 
-// A leaf is a certificate that has issued no other.
+// A certificate's kind says whether it's a leaf. One that has no kind is a leaf if it has issued no
+// other.
 pub fn is_leaf(certificates: Certificates, subject: Str) -> Bool {
-  claim result == every other: Text { not has_issued(certificates, subject, other) }
+  claim match certificates.row(subject)?.kind {
+    some(:leaf) => result
+    some(:issuer) => not result
+    none => result == every other: Text { not has_issued(certificates, subject, other) }
+  }
 
   certificates.count_by(it => it.issuer, subject) == 0
 }

@@ -180,6 +180,13 @@ fn sheet_of_leaves(certificates: Certificates) -> csv.Writer {
     }
   }
 
+  // Nothing that anyone else registers can take my leaf off the sheet.
+  claim every mine: Text {
+    if certificates.row(mine)?.kind is some(:leaf) {
+      any write_leaf(_, found) returned _ { found.subject == mine }
+    }
+  }
+
   claim never uses Standing.cells except [write_leaf]
 
   // A sheet for people keeps a subject such as "=1+1" from running as a formula.

@@ -125,6 +125,29 @@ pub proof fn only_a_new_issuer_warns_again(
   }
 }
 
+// Whatever else is registered, once anything in the chain of a certificate that's registered as a
+// leaf has crossed a threshold, there's a warning for its owner that's at least that urgent.
+pub proof fn nobody_can_silence_a_leaf(
+  certificates: Certificates,
+  subject: Str,
+  thresholds: [Days],
+  now: Moment,
+) {
+  claim if certificates.row(subject) is some(mine)
+      and mine.kind is some(:leaf)
+      and chain_of(certificates, subject) is some(chain) {
+    every link in chain.links {
+      every days in thresholds {
+        if has_crossed(link.certificate.expires_at, days, now) {
+          warning_for_leaf(certificates, subject, thresholds, now) is some(warning)
+            and warning.owner == mine.owner
+            and warning.days <= days
+        }
+      }
+    }
+  }
+}
+
 // Returns none unless the subject is a registered leaf with a warning in force.
 pub fn warning_for_leaf(
   certificates: Certificates,

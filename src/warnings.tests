@@ -1,4 +1,4 @@
-import ./certificate { Certificate }
+import ./certificate { Certificate, Kind }
 
 fn on_day(number: Int) -> Moment { Moment.epoch() + 24h * number }
 
@@ -18,7 +18,7 @@ expect latest_crossed([36_500], on_day(2_932_896), on_day(0)) is none  // the ye
 
 // With so few values, rows often link up, loop, tie and share an owner.
 type Few = Int where 0 <= it < 6
-data Row { subject: Few, issuer: Few, weeks: Few, is_anns: Bool }
+data Row { subject: Few, issuer: Few, weeks: Few, is_anns: Bool, kind: Kind? }
 
 fn Row.owner(self) -> Text {
   if @is_anns { "ann@example.com" } else { "bo@example.com" }
@@ -29,7 +29,8 @@ fn Row.owner(self) -> Text {
 fn modeled(rows: Map<Int, Row>) -> List<Text> {
   var lines = List<Text>()
   for _, leaf in rows {
-    if rows.any((_, row) => row.issuer == leaf.subject and row != leaf) { continue }
+    is_named = rows.any((_, row) => row.issuer == leaf.subject and row != leaf)
+    if leaf.kind is some(:issuer) or (leaf.kind is none and is_named) { continue }
 
     var path: List<Row> = [leaf]
     while rows.get(path[path.size - 1].issuer) is some(issuer) and not path.has(issuer) {
@@ -54,6 +55,7 @@ test "the warnings in force agree with a plain model" (registered: List<Row>) {
       issuer: "{row.issuer}",
       expires_at,
       owner: row.owner(),
+      kind: row.kind,
     })
   }
 

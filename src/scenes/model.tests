@@ -2,6 +2,7 @@
 // the export after each. The model is written from SPEC.md and NOTES.md, and shares no code with
 // the server.
 import csv
+import json
 import server/scenarios {
   Checkpoint, Reply, TestClient, checkpoint, day, kill, move_clock, start, wait,
 }
@@ -12,11 +13,12 @@ with scenarios
 // With so few values, certificates often link up, loop, tie and share an owner.
 type Subject = a | b | c | d
 type Owner = ann | bo
+type Kind = leaf | issuer
 type Weeks = Int where 0 <= it <= 6
 
-data Row { subject: Subject, issuer: Subject, weeks: Weeks, owner: Owner }
+data Row { subject: Subject, issuer: Subject, weeks: Weeks, owner: Owner, kind: Kind? }
 
-type Action = put(Row) | remove(Subject) | skip_week | crash
+type Action = put(Row) | set_kind(Subject, Kind) | remove(Subject) | skip_week | crash
 type Actions = List<Action> where it.size <= 16
 
 fn Row.expiry(self) -> Moment { on_day(@weeks * 7) }
@@ -37,6 +39,7 @@ fn Model.trace_up(self, row: Row) -> Traced {
 }
 
 fn Model.is_leaf(self, row: Row) -> Bool {
+  if row.kind is some(kind) { return kind is :leaf }
   not @rows.any((_, other) => other.issuer == row.subject and other != row)
 }
 
@@ -100,15 +103,24 @@ fn mails_since(since: Checkpoint) -> List<Text> {
   lines.sorted()
 }
 
+fn put(script: TestClient, edit model: Model, sent: Row) {
+  owner = "{sent.owner.name}@example.com"
+  reply =
+    register(script, sent.subject.name, sent.issuer.name, sent.weeks * 7, owner, sent.kind?.name)
+  expect reply.status() == if model.rows.has(sent.subject) { 200 } else { 201 }
+
+  row = Row { ..sent, kind: sent.kind else model.rows.get(sent.subject)?.kind }
+  model.rows[row.subject] = row
+  expect line_of(reply) == model.line(model.trace_up(row))
+  expect reply.json_at("is_leaf") == "{model.is_leaf(row)}"
+  expect reply.json_at("kind") == json.encode(row.kind?.name)
+}
+
 fn act(script: TestClient, edit model: Model, action: Action) {
   match action {
-    :put(row) => {
-      owner = "{row.owner.name}@example.com"
-      reply = register(script, row.subject.name, row.issuer.name, row.weeks * 7, owner)
-      expect reply.status() == if model.rows.has(row.subject) { 200 } else { 201 }
-      model.rows[row.subject] = row
-      expect line_of(reply) == model.line(model.trace_up(row))
-      expect reply.json_at("is_leaf") == "{model.is_leaf(row)}"
+    :put(row) => put(script, edit model, row)
+    :set_kind(subject, kind) => if model.rows.get(subject) is some(row) {
+      put(script, edit model, Row { ..row, kind })
     }
     :remove(subject) => {
       reply = script.delete("/certificates?subject={subject.name}")
