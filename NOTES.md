@@ -2,12 +2,7 @@
 
 ## Open questions
 
-6. **What's a leaf?** A certificate that no other registered certificate names as its issuer. So an
-   intermediate is a leaf until something is registered below it, and after that its own owner gets
-   no mail about it. The same happens to a real leaf that's wrongly named as an issuer, so **any
-   team can stop another's mail, and drop its leaf from the CSV**, despite rule 3. The four fields
-   that are registered can't tell that from the first use of a shared intermediate. The alternatives
-   are a fifth field that says which a certificate is, or mailing the owners of issuers too.
+None.
 
 ## Rules that must always hold
 
@@ -18,7 +13,9 @@
    or has a certificate renewed or removed, is a new chain.
 5. Another team's deploy script can't change or remove my certificate, and a stranger can't see it.
 6. Only my team or the admin can change my certificate's kind.
-7. The reply to my registration never gives an effective expiry later than any certificate in its
+7. A certificate that I registered as a leaf stays in the CSV and brings me its mail, whatever anyone
+   registers below it.
+8. The reply to my registration never gives an effective expiry later than any certificate in its
    chain, and gives none for a broken chain.
 
 ## Other rules
@@ -31,6 +28,10 @@
 - A certificate belongs to the team whose key first registered it, or else to the admin. Another team
   gets 403, unless it sends just what's already there. The admin may change any, and it keeps its
   team. To hand one over, remove it and have the other team register it.
+- A certificate of kind "leaf" is always a leaf, and one of kind "issuer" never is. One that has no kind
+  is a leaf unless another registered certificate names it as its issuer. Only leaves bring mail.
+- Kind doesn't affect how chains link, so what hangs from a leaf is still cut short by it. A change of
+  kind never repeats a notice that was sent.
 - A registration that leaves `kind` out, or sends null, keeps the stored kind. Any value but "leaf" or
   "issuer" gets 400. Only removing a certificate forgets its kind.
 - Subjects and issuers are compared exactly. They're 1 to 512 bytes, with no control characters and no

@@ -46,6 +46,7 @@ pub fn is_leaf(certificates: Certificates, subject: Str) -> Bool {
     none => result == every other: Text { not has_issued(certificates, subject, other) }
   }
 
+  if certificates.get(subject)?.kind is some(kind) { return kind is :leaf }
   certificates.count_by(it => it.issuer, subject) == 0
 }
 
