@@ -246,9 +246,21 @@ pub proof fn has_all_below(
   }
 }
 
-// None of the chain's certificates has been renewed or removed.
+// A change of kind isn't a renewal.
+pub spec fn Link.is_unrenewed(self, was: Link) -> Bool {
+  @subject == was.subject
+    and @certificate.issuer == was.certificate.issuer
+    and @certificate.expires_at == was.certificate.expires_at
+    and @certificate.owner == was.certificate.owner
+}
+
+// None of the chain's certificates has been renewed or removed, though their kinds may have
+// changed.
 pub spec fn Chain.is_still_in(self, certificates: Certificates) -> Bool {
-  every link in @links { certificates.row(link.subject) == some(link.certificate) }
+  every link in @links {
+    certificates.row(link.subject) is some(certificate)
+      and Link { subject: link.subject, certificate }.is_unrenewed(link)
+  }
 }
 
 // Whatever else changes, such a chain stays as it is, or grows because its missing issuer came.
@@ -262,7 +274,7 @@ pub proof fn only_grows(
   require chain_of(before, leaf) == was and chain_of(after, leaf) == now and was.is_still_in(after)
 
   claim was.links.size <= now.links.size
-  claim every i in 0..was.links.size { now.links[i] == was.links[i] }
+  claim every i in 0..was.links.size { now.links[i].is_unrenewed(was.links[i]) }
   claim now.links.size == was.links.size
     or (was.missing_issuer() is some(issuer) and after.row(issuer) is not none)
 
@@ -280,7 +292,7 @@ proof fn start_alike(
   require is_chain_of(before, leaf, was) and is_chain_of(after, leaf, now)
   require was.is_still_in(after) and last < was.links.size
 
-  claim last < now.links.size and every i in 0..=last { now.links[i] == was.links[i] }
+  claim last < now.links.size and every i in 0..=last { now.links[i].is_unrenewed(was.links[i]) }
 
   if last > 0 { start_alike(before, after, leaf, was, now, last - 1) }
 }

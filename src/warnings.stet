@@ -97,7 +97,7 @@ pub proof fn warning_is_new_just_when_its_news_is(
 
 // If nothing in a leaf's chain is renewed or removed, no other change gives it a second warning for
 // a threshold, except the arrival of a missing issuer. That warning is about a certificate that
-// wasn't in the chain, and that expires no later.
+// wasn't in the chain, and that expires no later. So a change of kind never does.
 pub proof fn only_a_new_issuer_warns_again(
   before: Certificates,
   after: Certificates,
