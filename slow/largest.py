@@ -75,30 +75,41 @@ def in_days(days):
 SOON, LATER = in_days(20), in_days(900)
 
 
-def register(key, subject, issuer, expiry=LATER, owner="pki", **options):
+def register(key, subject, issuer, expiry=LATER, owner="pki", kind=None, **options):
     body = {
         "subject": name(subject),
         "issuer": name(issuer),
         "expires_at": expiry,
         "owner": address(owner),
+        "kind": kind,
     }
-    call("POST", "/certificates", body, key, **{"status": 201} | options)
+    return json.loads(call("POST", "/certificates", body, key, **{"status": 201} | options))
 
 
-def register_all(key):
+def register_leaves(key, check, **options):
     def register_share(script):
         connection = connect()
         for leaf in range(script, LEAVES, SCRIPTS):
             owner = "big" if leaf % 2 else f"small{leaf // 2 % SMALL_OWNERS}"
-            register(key, f"leaf{leaf}", "ca1", owner=owner, connection=connection)
+            reply = register(key, f"leaf{leaf}", "ca1", owner=owner, connection=connection, **options)
+            assert check(reply), reply
 
     with ThreadPoolExecutor(SCRIPTS) as scripts:
         list(scripts.map(register_share, range(SCRIPTS)))
+
+
+def register_all(key):
+    register_leaves(key, lambda reply: reply["missing_issuer"] == name("ca1"))
 
     # These come last, so that each has every leaf below it.
     root = CHAIN_LENGTH - 1
     for level in range(1, root + 1):
         register(key, f"ca{level}", f"ca{min(level + 1, root)}", SOON if level == 50 else LATER)
+
+
+def set_kinds(key):
+    """Each of these replies has a whole chain to follow."""
+    register_leaves(key, lambda reply: reply["effective_expiry"] == SOON, kind="leaf", status=200)
 
 
 def count(key, route, query):
@@ -143,6 +154,7 @@ try:
     admin = json.loads(call("POST", "/login", {"name": "admin", "password": PASSWORD}))["token"]
     key = json.loads(call("POST", "/teams/pay/keys", {"label": "ci"}, admin, 201))["key"]
     timed(register_all, key)
+    timed(set_kinds, key)
     register(key, "one too many", "ca1", status=409)
     register(key, "leaf0", "leaf1", status=409)  # too long a chain
 
