@@ -91,7 +91,8 @@ def register_leaves(key, check, **options):
         connection = connect()
         for leaf in range(script, LEAVES, SCRIPTS):
             owner = "big" if leaf % 2 else f"small{leaf // 2 % SMALL_OWNERS}"
-            reply = register(key, f"leaf{leaf}", "ca1", owner=owner, connection=connection, **options)
+            subject = f"leaf{leaf}"
+            reply = register(key, subject, "ca1", owner=owner, connection=connection, **options)
             assert check(reply), reply
 
     with ThreadPoolExecutor(SCRIPTS) as scripts:

@@ -1,9 +1,9 @@
 #!/bin/sh
 # Starts the built server on data from before certificates had kinds.
 #
-# data/before-kinds.tar.gz has the data folder and the export of commit 3ec99b3. It was given `root`,
-# `int` below that with five days left, and Fay's leaf `a`. It mailed Fay, and was then given her leaf
-# `b`. `int` is past its last threshold, so this holds on any later date.
+# data/before-kinds.tar.gz has the data folder and the export of commit 3ec99b3. It was given
+# `root`, `int` below that with five days left, and Fay's leaf `a`. It mailed Fay, and was then
+# given her leaf `b`. `int` is past its last threshold, so this holds on any later date.
 set -e
 . "$(dirname "$0")/helpers/server.sh"
 
