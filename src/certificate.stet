@@ -16,7 +16,11 @@ pub type Address = Text where smtp.Address.parse(it) is not none, "must be an em
 // What a certificate was registered as.
 pub type Kind = leaf | issuer
 
-// A certificate is stored under its subject. A root is its own issuer. `team` is the team whose key
+// What a certificate is known by. `key` is "" if it has no key id, so that one is listed first.
+pub data Id { subject: Text, key: Text = "" }
+pub Id is Ordered
+
+// A certificate is stored under its Id. A root is its own issuer. `team` is the team whose key
 // first registered it, or none if the admin did.
 pub data Certificate {
   issuer: Name,
@@ -28,28 +32,28 @@ pub data Certificate {
 
 pub data CertificateIndexes { issuer: store.Index<Text>, owner: store.Index<Text> }
 
-pub CertificateIndexes is store.Indexes<Text, Certificate> {
-  fn add_keys(edit self, subject: Text, certificate: Certificate) {
-    if certificate.issuer != subject { @issuer.add(certificate.issuer) }
+pub CertificateIndexes is store.Indexes<Id, Certificate> {
+  fn add_keys(edit self, id: Id, certificate: Certificate) {
+    if certificate.issuer != id.subject { @issuer.add(certificate.issuer) }
     @owner.add(certificate.owner)
   }
 }
 
-pub type Certificates = store.Table<Text, Certificate, store.InMemory, CertificateIndexes>
+pub type Certificates = store.Table<Id, Certificate, store.InMemory, CertificateIndexes>
 
 // A certificate's kind says whether it's a leaf. One that has no kind is a leaf if it has issued no
 // other.
-pub fn is_leaf(certificates: Certificates, subject: Str) -> Bool {
-  claim match certificates.row(subject)?.kind {
+pub fn is_leaf(certificates: Certificates, id: Id) -> Bool {
+  claim match certificates.row(id)?.kind {
     some(:leaf) => result
     some(:issuer) => not result
-    none => result == every other: Text { not has_issued(certificates, subject, other) }
+    none => result == every other: Id { not has_issued(certificates, id, other) }
   }
 
-  if certificates.get(subject)?.kind is some(kind) { return kind is :leaf }
-  certificates.count_by(it => it.issuer, subject) == 0
+  if certificates.get(id)?.kind is some(kind) { return kind is :leaf }
+  certificates.count_by(it => it.issuer, id.subject) == 0
 }
 
-spec fn has_issued(certificates: Certificates, issuer: Str, other: Text) -> Bool {
-  other != issuer and certificates.row(other) is some(issued) and issued.issuer == issuer
+spec fn has_issued(certificates: Certificates, issuer: Id, other: Id) -> Bool {
+  other != issuer and certificates.row(other) is some(issued) and issued.issuer == issuer.subject
 }

@@ -1,8 +1,8 @@
 // Links certificates into chains. A chain is worked out whenever it's needed and never stored, so
 // it can't be out of date, and certificates can be registered in any order.
-import ./certificate { Certificate, Certificates }
+import ./certificate { Certificate, Certificates, Id }
 
-pub data Link { subject: Text, certificate: Certificate }
+pub data Link { id: Id, certificate: Certificate }
 
 // Why a chain goes no higher. Any end but a root makes it broken.
 pub type End = root | missing_issuer | issuer_loop
@@ -10,78 +10,86 @@ pub type End = root | missing_issuer | issuer_loop
 // A certificate, then its issuer, and so on upward.
 pub data Chain { links: List<Link>, end: End } where links.size > 0
 
-// Returns none if no certificate has this subject.
-pub fn chain_of(certificates: Certificates, subject: Str) -> Chain? {
-  claim (result is none) == (certificates.row(subject) is none)
-  claim if result is some(chain) { is_chain_of(certificates, subject, chain) }
+// Returns the id of the certificate that this one hangs from, whether or not that's registered.
+pub fn issuer_of(certificate: Certificate) -> Id { Id { subject: certificate.issuer } }
 
-  var links = List<Link>(), seen = Set<Text>()
-  var link = Link { subject, certificate: try certificates.get(subject) }
+// Returns the certificates that hang from this one.
+fn issued_by(certificates: Certificates, issuer: Id) -> List<Id> {
+  certificates.all_with_key(it => it.issuer, issuer.subject).keys()
+}
+
+// Returns none if no certificate has this id.
+pub fn chain_of(certificates: Certificates, id: Id) -> Chain? {
+  claim (result is none) == (certificates.row(id) is none)
+  claim if result is some(chain) { is_chain_of(certificates, id, chain) }
+
+  var links = List<Link>(), seen = Set<Id>()
+  var link = Link { id, certificate: try certificates.get(id) }
   loop {
-    invariant follows_issuers(certificates, subject, links + [link])
+    invariant follows_issuers(certificates, id, links + [link])
     invariant has_no_repeats(links + [link])
-    invariant every name: Text {
-      seen.has(name) == any each in links { each.subject == name }
+    invariant every name: Id {
+      seen.has(name) == any each in links { each.id == name }
     }
 
     links.push(link)
-    seen.add(link.subject)
+    seen.add(link.id)
 
-    issuer = link.certificate.issuer
-    if issuer == link.subject { return Chain { links, end: :root } }
+    issuer = issuer_of(link.certificate)
+    if issuer == link.id { return Chain { links, end: :root } }
     if seen.has(issuer) { return Chain { links, end: :issuer_loop } }
     certificate = certificates.get(issuer) else return Chain { links, end: :missing_issuer }
-    link = Link { subject: issuer, certificate }
+    link = Link { id: issuer, certificate }
   }
 }
 
-// Like `chain_of`, for a subject that was just read from the table.
-pub fn chain_of_row(certificates: Certificates, subject: Str) -> Chain {
-  chain_of(certificates, subject) else panic("a stored certificate has a chain")
+// Like `chain_of`, for an id that was just read from the table.
+pub fn chain_of_row(certificates: Certificates, id: Id) -> Chain {
+  chain_of(certificates, id) else panic("a stored certificate has a chain")
 }
 
 // Returns the number of certificates in the longest chain that has this stored one in it.
-pub fn longest_chain_through(certificates: Certificates, subject: Str) -> Size {
-  chain = chain_of_row(certificates, subject)
-  in_chain = Set.of(chain.links.map(link => copy link.subject))
+pub fn longest_chain_through(certificates: Certificates, id: Id) -> Size {
+  chain = chain_of_row(certificates, id)
+  in_chain = Set.of(chain.links.map(link => copy link.id))
 
   // In a loop, a chain that comes in at any member goes through them all.
-  var level: List<Text> = if chain.top().certificate.issuer == subject {
+  var level: List<Id> = if issuer_of(chain.top().certificate) == id {
     in_chain.keys()
   } else {
-    [subject]
+    [id]
   }
 
   var length = chain.links.size
   loop {
     level = level
-      .flat_map(issuer => certificates.all_with_key(it => it.issuer, issuer).keys())
+      .flat_map(issuer => issued_by(certificates, issuer))
       .filter(issued => not in_chain.has(issued))
     if level.is_empty() { return length }
     length += 1
   }
 }
 
-// Returns this subject and every one below it, or none if that may be more than `most`.
-pub fn at_or_below(certificates: Certificates, subject: Text, most: Int) -> Set<Text>? {
-  claim if result is some(found) { found.has(subject) and has_all_issued(certificates, found) }
+// Returns this id and every one below it, or none if that may be more than `most`.
+pub fn at_or_below(certificates: Certificates, id: Id, most: Int) -> Set<Id>? {
+  claim if result is some(found) { found.has(id) and has_all_issued(certificates, found) }
 
-  var found = Set<Text>(), to_visit: List<Text> = [subject]
+  var found = Set<Id>(), to_visit: List<Id> = [id]
   while to_visit.pop() is some(issuer) {
-    invariant found.has(subject) or to_visit.has(subject)
-    invariant every name: Text {
-      if certificates.row(name) is some(issued) and found.has(issued.issuer) {
+    invariant found.has(id) or to_visit.has(id)
+    invariant every name: Id {
+      if certificates.row(name) is some(issued) and found.has(issuer_of(issued)) {
         found.has(name) or to_visit.has(name)
       }
     }
 
     if found.has(issuer) { continue }  // in a loop
-    if certificates.count_by(it => it.issuer, issuer) >= most - found.size - to_visit.size {
+    if certificates.count_by(it => it.issuer, issuer.subject) >= most - found.size - to_visit.size {
       return none
     }
 
     found.add(issuer)
-    to_visit.append(certificates.all_with_key(it => it.issuer, issuer).keys())
+    to_visit.append(issued_by(certificates, issuer))
   }
 
   found
@@ -121,61 +129,56 @@ pub fn Chain.effective_expiry(self) -> Moment? {
   @links[@first_to_expire()].certificate.expires_at
 }
 
-pub fn Chain.missing_issuer(self) -> Text? {
+pub fn Chain.missing_issuer(self) -> Id? {
   if @end is not :missing_issuer { return none }
-  @top().certificate.issuer
+  issuer_of(@top().certificate)
 }
 
 // ## What's proved
 
-// The links are stored certificates. They start at the subject, and each is issued by the next.
-spec fn follows_issuers(certificates: Certificates, subject: Str, links: [Link]) -> Bool {
+// The links are stored certificates. They start at the id, and each is issued by the next.
+spec fn follows_issuers(certificates: Certificates, id: Id, links: [Link]) -> Bool {
   links.size > 0
-    and links[0].subject == subject
-    and every link in links { certificates.row(link.subject) == some(link.certificate) }
+    and links[0].id == id
+    and every link in links { certificates.row(link.id) == some(link.certificate) }
     and every i in 1..links.size {
-      links[i].subject == links[i - 1].certificate.issuer
-        and links[i].subject != links[i - 1].subject
+      links[i].id == issuer_of(links[i - 1].certificate) and links[i].id != links[i - 1].id
     }
 }
 
 spec fn has_no_repeats(links: [Link]) -> Bool {
   every i in 0..links.size {
-    every j in 0..i { links[i].subject != links[j].subject }
+    every j in 0..i { links[i].id != links[j].id }
   }
 }
 
-spec fn is_chain_of(certificates: Certificates, subject: Str, chain: Chain) -> Bool {
+spec fn is_chain_of(certificates: Certificates, id: Id, chain: Chain) -> Bool {
   top = chain.links[chain.links.size - 1]
-  issuer = top.certificate.issuer
-  follows_issuers(certificates, subject, chain.links)
+  issuer = issuer_of(top.certificate)
+  follows_issuers(certificates, id, chain.links)
     and has_no_repeats(chain.links)
     and match chain.end {
-      :root => issuer == top.subject
+      :root => issuer == top.id
       :missing_issuer => certificates.row(issuer) is none
-      :issuer_loop => issuer != top.subject and any link in chain.links { link.subject == issuer }
+      :issuer_loop => issuer != top.id and any link in chain.links { link.id == issuer }
     }
 }
 
-// The name that's reached by going from a certificate to its issuer this many times. This knows
+// The id that's reached by going from a certificate to its issuer this many times. This knows
 // nothing of Chain, so the two claims below hold that to the stored rows alone.
-pub spec fn name_above(certificates: Certificates, subject: Str, steps: Int) -> Text? {
-  require subject.size <= Size.max_items()
-
-  claim if result is some(name) { name.size <= Size.max_items() }
-
-  if steps <= 0 { return some(subject) }
-  below = try name_above(certificates, subject, steps - 1)
-  certificates.row(below)?.issuer
+pub spec fn name_above(certificates: Certificates, id: Id, steps: Int) -> Id? {
+  if steps <= 0 { return some(id) }
+  below = try name_above(certificates, id, steps - 1)
+  issuer_of(try certificates.row(below))
 }
 
-pub spec fn is_root(certificates: Certificates, name: Str) -> Bool {
-  certificates.row(name) is some(certificate) and certificate.issuer == name
+pub spec fn is_root(certificates: Certificates, name: Id) -> Bool {
+  certificates.row(name) is some(certificate) and issuer_of(certificate) == name
 }
 
 // However far above a leaf a certificate is, it's registered and doesn't expire before the leaf's
 // effective expiry.
-pub proof fn nothing_above_expires_sooner(certificates: Certificates, leaf: Str, steps: Size) {
+pub proof fn nothing_above_expires_sooner(certificates: Certificates, leaf: Id, steps: Size) {
   claim if chain_of(certificates, leaf) is some(chain)
       and chain.effective_expiry() is some(expiry) {
     name_above(certificates, leaf, steps) is some(name)
@@ -188,7 +191,7 @@ pub proof fn nothing_above_expires_sooner(certificates: Certificates, leaf: Str,
 
 // A leaf has an effective expiry just when its issuers lead to a root, which they never do past a
 // missing issuer or in a loop.
-pub proof fn only_broken_chains_have_no_expiry(certificates: Certificates, leaf: Str, steps: Size) {
+pub proof fn only_broken_chains_have_no_expiry(certificates: Certificates, leaf: Id, steps: Size) {
   claim if chain_of(certificates, leaf) is some(chain) {
     if chain.effective_expiry() is none {
       not (name_above(certificates, leaf, steps) is some(name) and is_root(certificates, name))
@@ -205,50 +208,48 @@ pub proof fn only_broken_chains_have_no_expiry(certificates: Certificates, leaf:
 }
 
 // Going up follows the links, and never leaves them except for a missing issuer.
-proof fn climb(certificates: Certificates, subject: Str, chain: Chain, steps: Size) {
-  require is_chain_of(certificates, subject, chain)
+proof fn climb(certificates: Certificates, id: Id, chain: Chain, steps: Size) {
+  require is_chain_of(certificates, id, chain)
 
   claim if steps < chain.links.size {
-    name_above(certificates, subject, steps) == some(chain.links[steps].subject)
+    name_above(certificates, id, steps) == some(chain.links[steps].id)
   }
 
-  claim if name_above(certificates, subject, steps) is some(name) {
-    (any link in chain.links { link.subject == name })
+  claim if name_above(certificates, id, steps) is some(name) {
+    (any link in chain.links { link.id == name })
       or (chain.end is :missing_issuer and certificates.row(name) is none)
   } else {
     chain.end is :missing_issuer
   }
 
-  if steps > 0 { climb(certificates, subject, chain, steps - 1) }
+  if steps > 0 { climb(certificates, id, chain, steps - 1) }
 }
 
-pub spec fn has_all_issued(certificates: Certificates, subjects: Set<Text>) -> Bool {
-  every name: Text {
-    if certificates.row(name) is some(issued) and subjects.has(issued.issuer) { subjects.has(name) }
+pub spec fn has_all_issued(certificates: Certificates, ids: Set<Id>) -> Bool {
+  every name: Id {
+    if certificates.row(name) is some(issued) and ids.has(issuer_of(issued)) { ids.has(name) }
   }
 }
 
 // Such a set has each certificate whose chain goes through one of its members.
 pub proof fn has_all_below(
   certificates: Certificates,
-  subjects: Set<Text>,
-  subject: Text,
+  ids: Set<Id>,
+  id: Id,
   chain: Chain,
   at: Size,
 ) {
-  require has_all_issued(certificates, subjects) and chain_of(certificates, subject) == chain
-  require at < chain.links.size and subjects.has(chain.links[at].subject)
+  require has_all_issued(certificates, ids) and chain_of(certificates, id) == chain
+  require at < chain.links.size and ids.has(chain.links[at].id)
 
-  claim subjects.has(subject)
+  claim ids.has(id)
 
-  if at > 0 {
-    has_all_below(certificates, subjects, subject, chain, at - 1)
-  }
+  if at > 0 { has_all_below(certificates, ids, id, chain, at - 1) }
 }
 
 // A change of kind isn't a renewal.
 pub spec fn Link.is_unrenewed(self, was: Link) -> Bool {
-  @subject == was.subject
+  @id == was.id
     and @certificate.issuer == was.certificate.issuer
     and @certificate.expires_at == was.certificate.expires_at
     and @certificate.owner == was.certificate.owner
@@ -258,8 +259,8 @@ pub spec fn Link.is_unrenewed(self, was: Link) -> Bool {
 // changed.
 pub spec fn Chain.is_still_in(self, certificates: Certificates) -> Bool {
   every link in @links {
-    certificates.row(link.subject) is some(certificate)
-      and Link { subject: link.subject, certificate }.is_unrenewed(link)
+    certificates.row(link.id) is some(certificate)
+      and Link { id: link.id, certificate }.is_unrenewed(link)
   }
 }
 
@@ -267,7 +268,7 @@ pub spec fn Chain.is_still_in(self, certificates: Certificates) -> Bool {
 pub proof fn only_grows(
   before: Certificates,
   after: Certificates,
-  leaf: Str,
+  leaf: Id,
   was: Chain,
   now: Chain,
 ) {
@@ -284,7 +285,7 @@ pub proof fn only_grows(
 proof fn start_alike(
   before: Certificates,
   after: Certificates,
-  leaf: Str,
+  leaf: Id,
   was: Chain,
   now: Chain,
   last: Size,

@@ -9,6 +9,7 @@ import server/rules
 import server/saved_state { Tx }
 import server/store
 import server/verbs { Verbs }
+import ./certificate { Id }
 import ./chains
 import ./letter { Letter }
 import ./notices { Notices }
@@ -156,7 +157,7 @@ fn compose(state: State, warning: Warning, thresholds: [Days], now: Moment) -> L
   claim (result is not none) == warnings.is_in_force(state.certificates, warning, thresholds, now)
   claim if result is some(written) { last letter.write returned words and words == written }
   claim before letter.write(about, named) {
-    about == warning and every leaf: Text {
+    about == warning and every leaf: Id {
       is_affected = warnings.warning_for_leaf(state.certificates, leaf, thresholds, now) == warning
       named.has(leaf) == is_affected
     }
@@ -164,7 +165,8 @@ fn compose(state: State, warning: Warning, thresholds: [Days], now: Moment) -> L
 
   leaves = warnings.affected_leaves(state.certificates, warning, thresholds, now)
   if leaves.is_empty() { return none }
-  letter.write(warning, leaves, chains.chain_of_row(state.certificates, warning.subject), now)
+  chain = chains.chain_of_row(state.certificates, Id { subject: warning.subject })
+  letter.write(warning, leaves, chain, now)
 }
 
 // This has to be saved even in a shutdown, or the notice would never be tried again.

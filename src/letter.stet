@@ -1,14 +1,15 @@
 // The words of a notice.
 import time
+import ./certificate { Id }
 import ./chains { Chain }
 import ./warnings { Warning }
 
 pub data Letter { subject: Text, text: Text }
 
 // `chain` begins at the certificate that's expiring.
-pub fn write(warning: Warning, leaves: [Text], chain: Chain, now: Moment) -> Letter {
+pub fn write(warning: Warning, leaves: [Id], chain: Chain, now: Moment) -> Letter {
   claim result.subject.contains(warning.subject)
-  claim every leaf in leaves { result.text.contains("  {leaf}\n") }
+  claim every leaf in leaves { result.text.contains("  {leaf.subject}\n") }
 
   verb = if warning.expires_at <= now { "expired" } else { "expires" }
   var text = """
@@ -20,12 +21,12 @@ pub fn write(warning: Warning, leaves: [Text], chain: Chain, now: Moment) -> Let
 
 
     """
-  for leaf in leaves { text.add("  {leaf}\n") }
+  for leaf in leaves { text.add("  {leaf.subject}\n") }
 
   text.add("\nIts chain, with each certificate's expiry and owner:\n\n")
   for link in chain.links {
     expiry = time.Timestamp.of(link.certificate.expires_at)
-    text.add("  {link.subject} ({expiry}, {link.certificate.owner})\n")
+    text.add("  {link.id.subject} ({expiry}, {link.certificate.owner})\n")
   }
 
   if why_broken(chain) is some(reason) {
@@ -41,6 +42,9 @@ pub fn write(warning: Warning, leaves: [Text], chain: Chain, now: Moment) -> Let
 }
 
 fn why_broken(chain: Chain) -> Text? {
-  if chain.missing_issuer() is some(issuer) { return "This issuer isn't registered: {issuer}" }
+  if chain.missing_issuer() is some(issuer) {
+    return "This issuer isn't registered: {issuer.subject}"
+  }
+
   if chain.end is :issuer_loop { "Its issuers form a loop." } else { none }
 }

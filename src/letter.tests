@@ -7,8 +7,8 @@ fn letter_on(day: Int, top_issuer: Str, end: End) -> Letter {
   issuing = Certificate { issuer: "root", expires_at: on_day(30), owner: "pki@example.com" }
   root = Certificate { issuer: top_issuer, expires_at: on_day(365), owner: "ca@example.com" }
   links: List<Link> = [
-    Link { subject: "issuing", certificate: issuing },
-    Link { subject: "root", certificate: root },
+    Link { id: Id { subject: "issuing" }, certificate: issuing },
+    Link { id: Id { subject: "root" }, certificate: root },
   ]
   warning = Warning {
     expires_at: on_day(30),
@@ -17,7 +17,7 @@ fn letter_on(day: Int, top_issuer: Str, end: End) -> Letter {
     days: 30,
   }
 
-  write(warning, ["api", "jobs"], Chain { links, end }, on_day(day))
+  write(warning, [Id { subject: "api" }, Id { subject: "jobs" }], Chain { links, end }, on_day(day))
 }
 
 test "a letter names the certificate, each leaf and the rest of the chain" {

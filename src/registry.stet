@@ -4,7 +4,7 @@ import json { Json }
 import server/http { Request, Response, SignedIn }
 import server/verbs { Verbs }
 import ./access
-import ./certificate { Address, Certificate, Kind, Name }
+import ./certificate { Address, Certificate, Id, Kind, Name }
 import ./reports { Named, Standing, is_true_of }
 import ./state { database, State }
 
@@ -22,8 +22,8 @@ data Registration is Json {
 }
 
 fn register(caller: SignedIn<Text>, request: Request, sent: Registration) -> Response {
-  claim before State.register(_, _, subject, stored) {
-    subject == sent.subject
+  claim before State.register(_, _, stored_id, stored) {
+    stored_id == Id { subject: sent.subject }
       and stored.issuer == sent.issuer
       and stored.expires_at == sent.expires_at
       and stored.owner == sent.owner.lower_ascii()
@@ -34,6 +34,7 @@ fn register(caller: SignedIn<Text>, request: Request, sent: Registration) -> Res
   // An IPv6 literal is only an address while it has its capitals, so that's refused.
   owner =
     error.check_field("owner", Address.of(sent.owner.lower_ascii()), "must be an email address")
+  id = Id { subject: sent.subject }
   certificate = Certificate {
     issuer: sent.issuer,
     expires_at: sent.expires_at,
@@ -47,26 +48,24 @@ fn register(caller: SignedIn<Text>, request: Request, sent: Registration) -> Res
     // The reply is true of the certificate and its chain, as this change leaves them.
     claim if succeeds {
       any http.json_of<Standing>(_, shown) returned reply {
-        identical(reply, result)
-          and shown.subject == sent.subject
-          and is_true_of(state.certificates, shown)
+        identical(reply, result) and shown.id() == id and is_true_of(state.certificates, shown)
       }
     }
 
-    is_new = not state.certificates.has(sent.subject)
-    state.register(access.registrar(tx, caller), sent.subject, certificate)
-    standing = reports.standing_of_row(state.certificates, sent.subject)
+    is_new = not state.certificates.has(id)
+    state.register(access.registrar(tx, caller), id, certificate)
+    standing = reports.standing_of_row(state.certificates, id)
     http.json_of(if is_new { 201 } else { 200 }, standing)
   })
 }
 
 fn remove(caller: SignedIn<Text>, request: Request, named: Named) -> Response {
-  claim before State.unregister(_, _, subject) { subject == named.subject }
+  claim before State.unregister(_, _, id) { id == named.id() }
 
   database.write(request, caller, (state, tx) => {
     claim if succeeds { State.unregister returned _ }
 
-    state.unregister(access.registrar(tx, caller), error.found(Name.of(named.subject)))
+    state.unregister(access.registrar(tx, caller), named.id())
     http.empty(204)
   })
 }

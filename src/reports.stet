@@ -5,7 +5,7 @@ import json { Json }
 import server/http { Request, Response, SignedIn }
 import server/sheets
 import server/verbs { Verbs }
-import ./certificate { Certificates, Kind, is_leaf }
+import ./certificate { Certificates, Id, Kind, is_leaf }
 import ./chains { Chain, End, chain_of, chain_of_row, is_root, name_above }
 import ./notices { Status }
 import ./state { database }
@@ -47,6 +47,8 @@ pub data Standing {
 
 pub Standing is Json { writes_null = true }
 
+pub fn Standing.id(self) -> Id { Id { subject: @subject } }
+
 table problem(end: End) -> Problem? {
   :root           => none
   :missing_issuer => :missing_issuer
@@ -58,49 +60,51 @@ fn standing(certificates: Certificates, chain: Chain) -> Standing {
 
   own = chain.links[0]
   Standing {
-    subject: own.subject,
+    subject: own.id.subject,
     issuer: own.certificate.issuer,
     expires_at: own.certificate.expires_at,
     owner: own.certificate.owner,
     team: own.certificate.team,
     kind: own.certificate.kind,
-    is_leaf: is_leaf(certificates, own.subject),
+    is_leaf: is_leaf(certificates, own.id),
     effective_expiry: chain.effective_expiry(),
     limited_by: if chain.end is :root {
-      chain.links[chain.first_to_expire()].subject
+      chain.links[chain.first_to_expire()].id.subject
     } else {
       none
     },
     broken: problem(chain.end),
-    missing_issuer: chain.missing_issuer(),
+    missing_issuer: chain.missing_issuer()?.subject,
   }
 }
 
-pub fn standing_of_row(certificates: Certificates, subject: Str) -> Standing {
-  claim is_true_of(certificates, result) and result.subject == subject
+pub fn standing_of_row(certificates: Certificates, id: Id) -> Standing {
+  claim is_true_of(certificates, result) and result.id() == id
 
-  standing(certificates, chain_of_row(certificates, subject))
+  standing(certificates, chain_of_row(certificates, id))
 }
 
 // A subject goes in the query and not the path, where "." or a slash would mean something else.
 pub data Named is http.Query { subject: Text }
 
+pub fn Named.id(self) -> Id { Id { subject: @subject } }
+
 data LinkView is Json { subject: Text, expires_at: Moment }
 data ChainView is Json { certificate: Standing, chain: List<LinkView> }
 
 fn show_chain(_: SignedIn<Text>, request: Request, named: Named) -> ChainView {
-  database.read(request, state => error.found(chain_view(state.certificates, named.subject)))
+  database.read(request, state => error.found(chain_view(state.certificates, named.id())))
 }
 
-fn chain_view(certificates: Certificates, subject: Str) -> ChainView? {
-  claim (result is none) == (certificates.row(subject) is none)
+fn chain_view(certificates: Certificates, id: Id) -> ChainView? {
+  claim (result is none) == (certificates.row(id) is none)
   claim if result is some(view) {
-    is_true_of(certificates, view.certificate) and view.certificate.subject == subject
+    is_true_of(certificates, view.certificate) and view.certificate.id() == id
   }
 
-  chain = try chain_of(certificates, subject)
+  chain = try chain_of(certificates, id)
   links = chain.links.map(link => {
-    LinkView { subject: link.subject, expires_at: link.certificate.expires_at }
+    LinkView { subject: link.id.subject, expires_at: link.certificate.expires_at }
   })
 
   ChainView { certificate: standing(certificates, chain), chain: links }
@@ -121,18 +125,18 @@ fn list(_: SignedIn<Text>, request: Request, wanted: Wanted) -> Response {
 fn listing(certificates: Certificates, wanted: Wanted) -> Listing {
   claim every shown in result.certificates { is_true_of(certificates, shown) }
 
-  page = certificates.all().page(wanted.from, wanted.limit, (subject, _) => {
+  page = certificates.all().page(wanted.from, wanted.limit, (id, _) => {
     is_wanted = match wanted.only {
       none => true
-      some(:leaves) => is_leaf(certificates, subject)
-      some(:broken) => chain_of_row(certificates, subject).end is not :root
+      some(:leaves) => is_leaf(certificates, id)
+      some(:broken) => chain_of_row(certificates, id).end is not :root
     }
 
-    if is_wanted { some(copy subject) } else { none }
+    if is_wanted { some(copy id) } else { none }
   })
 
   var found = List<Standing>()
-  for subject in page.items { found.push(standing_of_row(certificates, subject)) }
+  for id in page.items { found.push(standing_of_row(certificates, id)) }
 
   Listing { certificates: found, next: page.next }
 }
@@ -174,16 +178,16 @@ fn export_leaves(_: SignedIn<Text>, request: Request) -> Response {
 fn sheet_of_leaves(certificates: Certificates) -> csv.Writer {
   // Each row that's written is true of a leaf, and no leaf is left out.
   claim before write_leaf(_, found) { is_true_of(certificates, found) and found.is_leaf }
-  claim every leaf: Text {
+  claim every leaf: Id {
     if certificates.row(leaf) is not none and is_leaf(certificates, leaf) {
-      any write_leaf(_, found) returned _ { found.subject == leaf }
+      any write_leaf(_, found) returned _ { found.id() == leaf }
     }
   }
 
   // Nothing that anyone else registers can take my leaf off the sheet.
-  claim every mine: Text {
+  claim every mine: Id {
     if certificates.row(mine)?.kind is some(:leaf) {
-      any write_leaf(_, found) returned _ { found.subject == mine }
+      any write_leaf(_, found) returned _ { found.id() == mine }
     }
   }
 
@@ -245,24 +249,24 @@ fn list_notices(_: SignedIn<Text>, request: Request, wanted: WantedNotices) -> R
 
 // This is what a user is told about a stored certificate, and all of it is right.
 pub spec fn is_true_of(certificates: Certificates, found: Standing) -> Bool {
-  chain_of(certificates, found.subject) is some(chain) and shows(found, certificates, chain)
+  chain_of(certificates, found.id()) is some(chain) and shows(found, certificates, chain)
 }
 
 spec fn shows(found: Standing, certificates: Certificates, chain: Chain) -> Bool {
   own = chain.links[0]
   top = chain.links[chain.links.size - 1]
-  found.subject == own.subject
+  found.id() == own.id
     and found.issuer == own.certificate.issuer
     and found.expires_at == own.certificate.expires_at
     and found.owner == own.certificate.owner
     and found.team == own.certificate.team
     and found.kind == own.certificate.kind
-    and found.is_leaf == is_leaf(certificates, own.subject)
+    and found.is_leaf == is_leaf(certificates, own.id)
     and found.effective_expiry == chain.effective_expiry()
     and match chain.end {
       :root => found.broken is none
         and found.missing_issuer is none
-        and found.limited_by == chain.links[chain.first_to_expire()].subject
+        and found.limited_by == chain.links[chain.first_to_expire()].id.subject
       :missing_issuer => found.broken == some(:missing_issuer)
         and found.missing_issuer == top.certificate.issuer
         and found.limited_by is none
@@ -296,7 +300,7 @@ pub proof fn what_is_shown_is_safe(certificates: Certificates, found: Standing, 
 
   claim (found.effective_expiry is none) == (found.broken is not none)
   claim if found.effective_expiry is some(expiry) {
-    name_above(certificates, found.subject, steps) is some(name)
+    name_above(certificates, found.id(), steps) is some(name)
       and certificates.row(name) is some(certificate)
       and expiry <= certificate.expires_at
   }
@@ -304,13 +308,12 @@ pub proof fn what_is_shown_is_safe(certificates: Certificates, found: Standing, 
   // It's called broken just when its issuers never lead to a root.
   claim if found.broken is none {
     any up: Size {
-      name_above(certificates, found.subject, up) is some(name) and is_root(certificates, name)
+      name_above(certificates, found.id(), up) is some(name) and is_root(certificates, name)
     }
   } else {
-    not (name_above(certificates, found.subject, steps) is some(name)
-      and is_root(certificates, name))
+    not (name_above(certificates, found.id(), steps) is some(name) and is_root(certificates, name))
   }
 
-  chains.nothing_above_expires_sooner(certificates, found.subject, steps)
-  chains.only_broken_chains_have_no_expiry(certificates, found.subject, steps)
+  chains.nothing_above_expires_sooner(certificates, found.id(), steps)
+  chains.only_broken_chains_have_no_expiry(certificates, found.id(), steps)
 }

@@ -3,7 +3,7 @@ import error
 import server/saved_state { Tx }
 import server/store
 import ./access { Registrar }
-import ./certificate { Certificate, Certificates, Name }
+import ./certificate { Certificate, Certificates, Id }
 import ./chains
 import ./notices { Notices, may_become }
 
@@ -18,7 +18,10 @@ pub type State {
   pub notices: Notices = Notices(),
 }
 
-pub State is store.Tables
+pub State is store.Tables { certificates as store.key_version(2, by: without_key) }
+
+// Certificates were first stored under their subjects alone.
+fn without_key(subject: Text) -> Id? { Id { subject } }
 
 pub const database = saved_state.Database<State>.new()
 
@@ -35,10 +38,10 @@ pub State is saved_state.Stored {
       message: "There are too many certificates. Remove some that are out of use.",
     )
 
-    chains_are_short = certificates.all_changes(before.certificates, (subject, earlier, later) => {
+    chains_are_short = certificates.all_changes(before.certificates, (id, earlier, later) => {
       later is none
         or earlier?.issuer == later?.issuer
-        or chains.longest_chain_through(certificates, subject) <= max_chain_length
+        or chains.longest_chain_through(certificates, id) <= max_chain_length
     })
 
     tx.guard_rule(
@@ -76,66 +79,64 @@ pub State is saved_state.Stored {
   }
 }
 
-// Adds a certificate for the registrar's team, or replaces the one that has its subject. That keeps
+// Adds a certificate for the registrar's team, or replaces the one that has its id. That keeps
 // its team, even if the admin replaces it, and its kind, unless it's given another.
-pub fn State.register(edit self, by: Registrar, subject: Name, take certificate: Certificate) {
-  claim @certificates.differs_only_at(old @certificates, subject)
-  claim if fails or is_held_against(old self, by, subject) {
-    @certificates.row(subject) == (old @certificates).row(subject)
+pub fn State.register(edit self, by: Registrar, id: Id, take certificate: Certificate) {
+  claim @certificates.differs_only_at(old @certificates, id)
+  claim if fails or is_held_against(old self, by, id) {
+    @certificates.row(id) == (old @certificates).row(id)
   }
 
   // It's refused just when it would change a certificate that isn't the registrar's to change.
   claim fails
-    == (is_held_against(old self, by, subject)
-      and not is_stored(old self, subject, old certificate))
-  claim if succeeds { is_stored(self, subject, old certificate) }
+    == (is_held_against(old self, by, id) and not is_stored(old self, id, old certificate))
+  claim if succeeds { is_stored(self, id, old certificate) }
 
   // A script that knows nothing of kinds never changes one.
   claim if (old certificate).kind is none {
-    @certificates.row(subject)?.kind == (old @certificates).row(subject)?.kind
+    @certificates.row(id)?.kind == (old @certificates).row(id)?.kind
   }
 
   // A new certificate is the registrar's.
-  claim if succeeds and (old @certificates).row(subject) is none {
-    @certificates.row(subject) is some(added) and match by {
+  claim if succeeds and (old @certificates).row(id) is none {
+    @certificates.row(id) is some(added) and match by {
       :admin => added.team is none
       :team(name) => added.team == some(name)
     }
   }
 
   certificate.team = by.own_team()
-  if @certificates.get(subject) is some(earlier) {
+  if @certificates.get(id) is some(earlier) {
     certificate.team = earlier.team
     certificate.kind = certificate.kind else earlier.kind
     if certificate == earlier { return }
     if not by.may_change(earlier.team) { fail not_yours() }
   }
 
-  @certificates.put(subject, certificate)
+  @certificates.put(id, certificate)
 }
 
 // Whatever the certificate issued stays registered, in a broken chain.
-pub fn State.unregister(edit self, by: Registrar, subject: Name) {
-  claim @certificates.differs_only_at(old @certificates, subject)
-  claim fails
-    == ((old @certificates).row(subject) is none or is_held_against(old self, by, subject))
-  claim @certificates.row(subject) == if fails { (old @certificates).row(subject) } else { none }
+pub fn State.unregister(edit self, by: Registrar, id: Id) {
+  claim @certificates.differs_only_at(old @certificates, id)
+  claim fails == ((old @certificates).row(id) is none or is_held_against(old self, by, id))
+  claim @certificates.row(id) == if fails { (old @certificates).row(id) } else { none }
 
-  certificate = error.found(@certificates.get(subject))
+  certificate = error.found(@certificates.get(id))
   if not by.may_change(certificate.team) { fail not_yours() }
-  @certificates.remove(subject)
+  @certificates.remove(id)
 }
 
 fn not_yours() -> error.Error {
   error.forbidden("That certificate belongs to another team, or to the admin.", code: "not_yours")
 }
 
-spec fn is_held_against(state: State, by: Registrar, subject: Name) -> Bool {
-  by is :team(name) and state.certificates.row(subject) is some(held) and held.team != some(name)
+spec fn is_held_against(state: State, by: Registrar, id: Id) -> Bool {
+  by is :team(name) and state.certificates.row(id) is some(held) and held.team != some(name)
 }
 
-spec fn is_stored(state: State, subject: Name, sent: Certificate) -> Bool {
-  state.certificates.row(subject) is some(stored)
+spec fn is_stored(state: State, id: Id, sent: Certificate) -> Bool {
+  state.certificates.row(id) is some(stored)
     and stored.issuer == sent.issuer
     and stored.expires_at == sent.expires_at
     and stored.owner == sent.owner

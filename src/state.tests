@@ -3,6 +3,8 @@
 import ./certificate { Certificate }
 import ./warnings { Warning }
 
+fn id_of(subject: Str) -> Id { Id { subject } }
+
 fn is_allowed(before: State, make_edit: fn(edit State)) -> Bool {
   is_allowed_in(saved_state.fake_tx("admin", Moment.epoch(), access.admin_role), before, make_edit)
 }
@@ -17,16 +19,16 @@ fn is_allowed_in(take tx: Tx, before: State, make_edit: fn(edit State)) -> Bool 
 test "there are at most 50,000 certificates" {
   certificate = Certificate { issuer: "root", expires_at: Moment.epoch(), owner: "a@example.com" }
   var nearly_full = State {}
-  for i in 0..49_999 { nearly_full.certificates.put("{i}", certificate) }
+  for i in 0..49_999 { nearly_full.certificates.put(id_of("{i}"), certificate) }
 
-  expect is_allowed(nearly_full, state => state.certificates.put("a", certificate))
+  expect is_allowed(nearly_full, state => state.certificates.put(id_of("a"), certificate))
   expect not is_allowed(nearly_full, state => {
-    for subject in ["a", "b"] { state.certificates.put(subject, certificate) }
+    for subject in ["a", "b"] { state.certificates.put(id_of(subject), certificate) }
   })
 }
 
 fn link(edit state: State, subject: Int, issuer: Int) {
-  state.certificates.put("{subject}", Certificate {
+  state.certificates.put(id_of("{subject}"), Certificate {
     issuer: "{issuer}",
     expires_at: Moment.epoch(),
     owner: "a@example.com",
@@ -48,13 +50,13 @@ test "no job, and no key that isn't its team's, adds, changes or removes a certi
   team: Text? = each(some("pay"), none)
   held = Certificate { issuer: "a", expires_at: Moment.epoch(), owner: "a@example.com", team }
   var state = State {}
-  state.certificates.put("a", held)
+  state.certificates.put(id_of("a"), held)
 
   changed = each(Certificate { ..held, issuer: "b" }, Certificate { ..held, kind: :issuer })
-  expect not is_allowed_in(copy tx, state, after => after.certificates.put("b", held))
-  expect not is_allowed_in(copy tx, state, after => after.certificates.put("a", changed))
-  expect not is_allowed_in(copy tx, state, after => after.certificates.remove("a"))
-  expect is_allowed_in(tx, state, after => after.certificates.put("a", held))
+  expect not is_allowed_in(copy tx, state, after => after.certificates.put(id_of("b"), held))
+  expect not is_allowed_in(copy tx, state, after => after.certificates.put(id_of("a"), changed))
+  expect not is_allowed_in(copy tx, state, after => after.certificates.remove(id_of("a")))
+  expect is_allowed_in(tx, state, after => after.certificates.put(id_of("a"), held))
 }
 
 test "a certificate keeps its team" {
@@ -66,11 +68,11 @@ test "a certificate keeps its team" {
   }
 
   var state = State {}
-  state.certificates.put("a", ours)
+  state.certificates.put(id_of("a"), ours)
 
   team: Text? = each(some("pay"), some("web"), none)
   renewed = Certificate { ..ours, issuer: "b", team }
-  expect is_allowed(state, after => after.certificates.put("a", renewed)) == (team == "pay")
+  expect is_allowed(state, after => after.certificates.put(id_of("a"), renewed)) == (team == "pay")
 }
 
 test "a notice that may have been sent is never forgotten" {

@@ -5,6 +5,7 @@ import server/http
 import server/jobs
 import server/saved_state { Tx }
 import server/store
+import ./certificate { Id }
 import ./delivery
 import ./state { database, State }
 import ./warnings { Days, Warning, is_in_force, warning_for_leaf }
@@ -43,7 +44,7 @@ fn new_warnings(state: State, thresholds: [Days], now: Moment) -> List<Warning> 
       and is_in_force(state.certificates, warning, thresholds, now)
   }
 
-  claim result.size == max_notices_per_change or every leaf: Text {
+  claim result.size == max_notices_per_change or every leaf: Id {
     if warning_for_leaf(state.certificates, leaf, thresholds, now) is some(warning) {
       state.notices.rows.row(warning) is not none or result.has(warning)
     }
@@ -83,7 +84,7 @@ pub fn sweep_misses_nobody(
   edit tx: Tx,
   thresholds: [Days],
   now: Moment,
-  leaf: Text,
+  leaf: Id,
 ) -> Bool {
   claim result
 

@@ -1,6 +1,6 @@
 // Decides who has to be warned about what.
 import json { Json }
-import ./certificate { Address, Certificates, is_leaf }
+import ./certificate { Address, Certificates, Id, is_leaf }
 import ./chains { Chain, chain_of }
 
 // A threshold, in days before an expiry. 0 is the expiry itself.
@@ -49,14 +49,14 @@ pub fn warning_for(chain: Chain, thresholds: [Days], now: Moment) -> Warning? {
       and has_crossed(warning.expires_at, warning.days, now)
       and chain.links.all(link => warning.expires_at <= link.certificate.expires_at)
       and chain.links.any(link => {
-        link.subject == warning.subject and link.certificate.expires_at == warning.expires_at
+        link.id.subject == warning.subject and link.certificate.expires_at == warning.expires_at
       })
   }
 
   first = chain.links[chain.first_to_expire()]
   expires_at = first.certificate.expires_at
   days = try latest_crossed(thresholds, expires_at, now)
-  Warning { expires_at, subject: first.subject, owner: chain.links[0].certificate.owner, days }
+  Warning { expires_at, subject: first.id.subject, owner: chain.links[0].certificate.owner, days }
 }
 
 // Whenever it's asked, a chain has only one warning for each threshold.
@@ -90,7 +90,7 @@ pub proof fn warning_is_new_just_when_its_news_is(
     new_limit = is_now.links[is_now.first_to_expire()]
     (first == second)
       == (was.links[0].certificate.owner == is_now.links[0].certificate.owner
-        and old_limit.subject == new_limit.subject
+        and old_limit.id.subject == new_limit.id.subject
         and old_limit.certificate.expires_at == new_limit.certificate.expires_at)
   }
 }
@@ -101,7 +101,7 @@ pub proof fn warning_is_new_just_when_its_news_is(
 pub proof fn only_a_new_issuer_warns_again(
   before: Certificates,
   after: Certificates,
-  leaf: Str,
+  leaf: Id,
   thresholds: [Days],
   earlier: Moment,
   now: Moment,
@@ -115,7 +115,7 @@ pub proof fn only_a_new_issuer_warns_again(
     was.missing_issuer() is some(issuer)
       and after.row(issuer) is not none
       and second.expires_at <= first.expires_at
-      and was.links.all(link => link.subject != second.subject)
+      and was.links.all(link => link.id.subject != second.subject)
   }
 
   if chain_of(before, leaf) is some(was)
@@ -129,17 +129,17 @@ pub proof fn only_a_new_issuer_warns_again(
 // leaf has crossed a threshold, there's a warning for its owner that's at least that urgent.
 pub proof fn nobody_can_silence_a_leaf(
   certificates: Certificates,
-  subject: Str,
+  id: Id,
   thresholds: [Days],
   now: Moment,
 ) {
-  claim if certificates.row(subject) is some(mine)
+  claim if certificates.row(id) is some(mine)
       and mine.kind is some(:leaf)
-      and chain_of(certificates, subject) is some(chain) {
+      and chain_of(certificates, id) is some(chain) {
     every link in chain.links {
       every days in thresholds {
         if has_crossed(link.certificate.expires_at, days, now) {
-          warning_for_leaf(certificates, subject, thresholds, now) is some(warning)
+          warning_for_leaf(certificates, id, thresholds, now) is some(warning)
             and warning.owner == mine.owner
             and warning.days <= days
         }
@@ -148,32 +148,30 @@ pub proof fn nobody_can_silence_a_leaf(
   }
 }
 
-// Returns none unless the subject is a registered leaf with a warning in force.
+// Returns none unless this is a registered leaf with a warning in force.
 pub fn warning_for_leaf(
   certificates: Certificates,
-  subject: Str,
+  id: Id,
   thresholds: [Days],
   now: Moment,
 ) -> Warning? {
-  claim if is_leaf(certificates, subject) and chain_of(certificates, subject) is some(chain) {
+  claim if is_leaf(certificates, id) and chain_of(certificates, id) is some(chain) {
     result == warning_for(chain, thresholds, now)
   } else {
     result is none
   }
 
-  claim if result is some(warning) { certificates.row(subject)?.owner == warning.owner }
+  claim if result is some(warning) { certificates.row(id)?.owner == warning.owner }
 
-  if not is_leaf(certificates, subject) { return none }
-  warning_for(try chain_of(certificates, subject), thresholds, now)
+  if not is_leaf(certificates, id) { return none }
+  warning_for(try chain_of(certificates, id), thresholds, now)
 }
 
 // Returns each warning that's in force for some leaf.
 pub fn in_force(certificates: Certificates, thresholds: [Days], now: Moment) -> Set<Warning> {
   // No leaf's warning is left out.
-  claim every subject: Text {
-    if warning_for_leaf(certificates, subject, thresholds, now) is some(warning) {
-      result.has(warning)
-    }
+  claim every id: Id {
+    if warning_for_leaf(certificates, id, thresholds, now) is some(warning) { result.has(warning) }
   }
 
   // Each warning is some leaf's, so it isn't early.
@@ -182,15 +180,15 @@ pub fn in_force(certificates: Certificates, thresholds: [Days], now: Moment) -> 
   }
 
   var found = Set<Warning>()
-  subjects = certificates.all().keys()
-  for done, subject in subjects {
-    invariant every earlier in subjects[..done] {
+  ids = certificates.all().keys()
+  for done, id in ids {
+    invariant every earlier in ids[..done] {
       if warning_for_leaf(certificates, earlier, thresholds, now) is some(warning) {
         found.has(warning)
       }
     }
 
-    found.add(warning_for_leaf(certificates, subject, thresholds, now) else continue)
+    found.add(warning_for_leaf(certificates, id, thresholds, now) else continue)
   }
 
   found
@@ -202,7 +200,7 @@ pub spec fn is_in_force(
   thresholds: [Days],
   now: Moment,
 ) -> Bool {
-  any leaf: Text {
+  any leaf: Id {
     warning_for_leaf(certificates, leaf, thresholds, now) == warning
   }
 }
@@ -213,8 +211,8 @@ pub fn affected_leaves(
   warning: Warning,
   thresholds: [Days],
   now: Moment,
-) -> List<Text> {
-  claim every leaf: Text {
+) -> List<Id> {
+  claim every leaf: Id {
     result.has(leaf) == (warning_for_leaf(certificates, leaf, thresholds, now) == warning)
   }
 
@@ -224,8 +222,9 @@ pub fn affected_leaves(
   // They're all the owner's, and all below the certificate. Either of those can be huge and have
   // thousands of mails, so this searches the smaller.
   owned = certificates.count_by(it => it.owner, warning.owner)
-  candidates = if chains.at_or_below(certificates, warning.subject, most: owned) is some(below) {
-    prove every leaf: Text {
+  expiring = Id { subject: warning.subject }
+  candidates = if chains.at_or_below(certificates, expiring, most: owned) is some(below) {
+    prove every leaf: Id {
       if warning_for_leaf(certificates, leaf, thresholds, now) == warning { below.has(leaf) }
     } by {
       if chain_of(certificates, leaf) is some(chain) {
@@ -238,7 +237,7 @@ pub fn affected_leaves(
     certificates.all_with_key(it => it.owner, warning.owner).keys()
   }
 
-  prove every leaf: Text {
+  prove every leaf: Id {
     if warning_for_leaf(certificates, leaf, thresholds, now) == warning { candidates.has(leaf) }
   }
 

@@ -51,18 +51,18 @@ test "the warnings in force agree with a plain model" (registered: List<Row>) {
   for row in registered {
     rows[row.subject] = row
     expires_at = on_day(row.weeks * 7)
-    certificates.put("{row.subject}", Certificate {
-      issuer: "{row.issuer}",
-      expires_at,
-      owner: row.owner(),
-      kind: row.kind,
-    })
+    certificates.put(
+      Id { subject: "{row.subject}" },
+      Certificate { issuer: "{row.issuer}", expires_at, owner: row.owner(), kind: row.kind },
+    )
   }
 
   var lines = List<Text>()
   for warning in in_force(certificates, [30, 7], on_day(0)) {
     for leaf in affected_leaves(certificates, warning, [30, 7], on_day(0)) {
-      lines.push("{warning.owner} {leaf} {warning.subject} {warning.expires_at} {warning.days}")
+      lines.push(
+        "{warning.owner} {leaf.subject} {warning.subject} {warning.expires_at} {warning.days}"
+      )
     }
   }
 
