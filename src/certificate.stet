@@ -1,4 +1,5 @@
 // What's known of one certificate.
+import error
 import smtp
 import server/store
 
@@ -13,6 +14,17 @@ fn is_plain(text: Str) -> Bool {
 
 pub type Address = Text where smtp.Address.parse(it) is not none, "must be an email address"
 
+// A key identifier, in the one spelling that's stored and shown.
+pub type KeyId = Text where 1 <= it.size <= 128 and it.bytes.all(b => b is '0'..='9' | 'a'..='f')
+
+pub fn plain_key(sent: Str) -> Text { sent.replace(":", "").lower_ascii() }
+
+// Reads a key identifier that was sent in this field, or fails with 400.
+pub fn read_key_id(field: Str, sent: Text?) -> KeyId? {
+  key_id = KeyId.of(plain_key(try sent))
+  error.check_field(field, key_id, "must be 1 to 128 hex digits, apart from any colons")
+}
+
 // What a certificate was registered as.
 pub type Kind = leaf | issuer
 
@@ -20,8 +32,14 @@ pub type Kind = leaf | issuer
 pub data Id { subject: Text, key: Text = "" }
 pub Id is Ordered
 
+pub fn Id.new(subject: Str, key_id: Text?) -> Id { Id { subject, key: key_id else "" } }
+
+pub fn Id.key_id(self) -> Text? {
+  if @key == "" { none } else { @key }
+}
+
 // A certificate is stored under its Id. A root is its own issuer. `team` is the team whose key
-// first registered it, or none if the admin did.
+// first registered its subject, or none if the admin did.
 pub data Certificate {
   issuer: Name,
   expires_at: Moment,
@@ -30,30 +48,73 @@ pub data Certificate {
   kind: Kind? = none,
 }
 
-pub data CertificateIndexes { issuer: store.Index<Text>, owner: store.Index<Text> }
+pub data CertificateIndexes {
+  issuer: store.Index<Text>,
+  owner: store.Index<Text>,
+  // The subject, expiry and key of each that has a key. Most have none, and would only take room.
+  keyed: store.Index<(Text, Moment, Text)>,
+}
 
 pub CertificateIndexes is store.Indexes<Id, Certificate> {
   fn add_keys(edit self, id: Id, certificate: Certificate) {
-    if certificate.issuer != id.subject { @issuer.add(certificate.issuer) }
+    if id != Id { subject: certificate.issuer } { @issuer.add(certificate.issuer) }
     @owner.add(certificate.owner)
+    if id.key != "" { @keyed.add((id.subject, certificate.expires_at, id.key)) }
   }
 }
 
 pub type Certificates = store.Table<Id, Certificate, store.InMemory, CertificateIndexes>
 
-// A certificate's kind says whether it's a leaf. One that has no kind is a leaf if it has issued no
-// other.
+// Returns the subject's certificate that expires first, or on a tie is listed first. If it has
+// none, this is the id with no key, which isn't registered.
+pub fn first_of(certificates: Certificates, subject: Str) -> Id {
+  claim is_first_of(certificates, subject, result)
+
+  keyless = Id { subject }
+  keyed =
+    certificates.all_by(it => it.keyed).under(subject).limit(1).keys().first() else return keyless
+  keyless_expiry = certificates.get(keyless)?.expires_at else return keyed
+  keyed_expiry = certificates.get(keyed)?.expires_at else panic("an index has only stored rows")
+  if keyless_expiry <= keyed_expiry { keyless } else { keyed }
+}
+
+pub spec fn is_first_of(certificates: Certificates, subject: Str, first: Id) -> Bool {
+  first.subject == subject
+    and (certificates.row(first) is not none or first.key == "")
+    and every other: Id {
+      if other.subject == subject and certificates.row(other) is some(rival) {
+        certificates.row(first) is some(chosen)
+          and chosen.expires_at <= rival.expires_at
+          and (chosen.expires_at < rival.expires_at or first.key <= other.key)
+      }
+    }
+}
+
+// Returns the subject's certificates that expire at this moment, in the order they're listed.
+pub fn expiring_at(certificates: Certificates, subject: Str, expires_at: Moment) -> List<Id> {
+  claim every id: Id {
+    result.has(id) == (id.subject == subject and certificates.row(id)?.expires_at == expires_at)
+  }
+
+  var found = certificates.all_by(it => it.keyed).under((subject, expires_at)).keys()
+  keyless = Id { subject }
+  if certificates.get(keyless)?.expires_at == expires_at { found.insert(0, keyless) }
+  found
+}
+
+// A certificate's kind says whether it's a leaf. One that has no kind has no key either, and is a
+// leaf unless another names its subject as issuer.
 pub fn is_leaf(certificates: Certificates, id: Id) -> Bool {
   claim match certificates.row(id)?.kind {
     some(:leaf) => result
     some(:issuer) => not result
-    none => result == every other: Id { not has_issued(certificates, id, other) }
+    none => result == every other: Id { not is_named_by(certificates, id.subject, other) }
   }
 
   if certificates.get(id)?.kind is some(kind) { return kind is :leaf }
   certificates.count_by(it => it.issuer, id.subject) == 0
 }
 
-spec fn has_issued(certificates: Certificates, issuer: Id, other: Id) -> Bool {
-  other != issuer and certificates.row(other) is some(issued) and issued.issuer == issuer.subject
+spec fn is_named_by(certificates: Certificates, subject: Str, other: Id) -> Bool {
+  other != Id { subject } and certificates.row(other) is some(issued) and issued.issuer == subject
 }

@@ -1,6 +1,6 @@
 // Links certificates into chains. A chain is worked out whenever it's needed and never stored, so
 // it can't be out of date, and certificates can be registered in any order.
-import ./certificate { Certificate, Certificates, Id }
+import ./certificate { Certificate, Certificates, Id, first_of }
 
 pub data Link { id: Id, certificate: Certificate }
 
@@ -10,12 +10,17 @@ pub type End = root | missing_issuer | issuer_loop
 // A certificate, then its issuer, and so on upward.
 pub data Chain { links: List<Link>, end: End } where links.size > 0
 
-// Returns the id of the certificate that this one hangs from, whether or not that's registered.
-pub fn issuer_of(certificate: Certificate) -> Id { Id { subject: certificate.issuer } }
+// Returns the id of the certificate that this one hangs from, whether or not that's registered. A
+// root hangs from itself.
+pub fn issuer_of(certificates: Certificates, id: Id, certificate: Certificate) -> Id {
+  if certificate.issuer == id.subject { id } else { first_of(certificates, certificate.issuer) }
+}
 
-// Returns the certificates that hang from this one.
+// Returns the other certificates that hang from this one.
 fn issued_by(certificates: Certificates, issuer: Id) -> List<Id> {
-  certificates.all_with_key(it => it.issuer, issuer.subject).keys()
+  if first_of(certificates, issuer.subject) != issuer { return [] }
+  named = certificates.all_with_key(it => it.issuer, issuer.subject).keys()
+  named.filter(id => id.subject != issuer.subject)
 }
 
 // Returns none if no certificate has this id.
@@ -35,7 +40,7 @@ pub fn chain_of(certificates: Certificates, id: Id) -> Chain? {
     links.push(link)
     seen.add(link.id)
 
-    issuer = issuer_of(link.certificate)
+    issuer = issuer_of(certificates, link.id, link.certificate)
     if issuer == link.id { return Chain { links, end: :root } }
     if seen.has(issuer) { return Chain { links, end: :issuer_loop } }
     certificate = certificates.get(issuer) else return Chain { links, end: :missing_issuer }
@@ -48,13 +53,27 @@ pub fn chain_of_row(certificates: Certificates, id: Id) -> Chain {
   chain_of(certificates, id) else panic("a stored certificate has a chain")
 }
 
+// Any chain that a change to this certificate made longer goes through one of those returned.
+pub fn relinked_by(before: Certificates, after: Certificates, changed: Id) -> List<Id> {
+  var found = List<Id>()
+  if after.get(changed) is some(later) and before.get(changed)?.issuer != later.issuer {
+    found.push(changed)
+  }
+
+  // A renewal or a removal can move all that hangs from the subject to another of its keys.
+  first = first_of(after, changed.subject)
+  if first != first_of(before, changed.subject) and after.has(first) { found.push_unique(first) }
+  found
+}
+
 // Returns the number of certificates in the longest chain that has this stored one in it.
 pub fn longest_chain_through(certificates: Certificates, id: Id) -> Size {
   chain = chain_of_row(certificates, id)
   in_chain = Set.of(chain.links.map(link => copy link.id))
 
   // In a loop, a chain that comes in at any member goes through them all.
-  var level: List<Id> = if issuer_of(chain.top().certificate) == id {
+  top = chain.top()
+  var level: List<Id> = if issuer_of(certificates, top.id, top.certificate) == id {
     in_chain.keys()
   } else {
     [id]
@@ -70,15 +89,18 @@ pub fn longest_chain_through(certificates: Certificates, id: Id) -> Size {
   }
 }
 
-// Returns this id and every one below it, or none if that may be more than `most`.
-pub fn at_or_below(certificates: Certificates, id: Id, most: Int) -> Set<Id>? {
-  claim if result is some(found) { found.has(id) and has_all_issued(certificates, found) }
+// Returns these ids and every one below them, or none if that may be more than `most`.
+pub fn at_or_below(certificates: Certificates, tops: [Id], most: Int) -> Set<Id>? {
+  claim if result is some(found) {
+    tops.all(id => found.has(id)) and has_all_issued(certificates, found)
+  }
 
-  var found = Set<Id>(), to_visit: List<Id> = [id]
+  var found = Set<Id>(), to_visit: List<Id> = copy tops
   while to_visit.pop() is some(issuer) {
-    invariant found.has(id) or to_visit.has(id)
+    invariant every id in tops { found.has(id) or to_visit.has(id) }
     invariant every name: Id {
-      if certificates.row(name) is some(issued) and found.has(issuer_of(issued)) {
+      if certificates.row(name) is some(issued)
+          and found.has(issuer_of(certificates, name, issued)) {
         found.has(name) or to_visit.has(name)
       }
     }
@@ -131,7 +153,7 @@ pub fn Chain.effective_expiry(self) -> Moment? {
 
 pub fn Chain.missing_issuer(self) -> Id? {
   if @end is not :missing_issuer { return none }
-  issuer_of(@top().certificate)
+  Id { subject: @top().certificate.issuer }
 }
 
 // ## What's proved
@@ -142,7 +164,8 @@ spec fn follows_issuers(certificates: Certificates, id: Id, links: [Link]) -> Bo
     and links[0].id == id
     and every link in links { certificates.row(link.id) == some(link.certificate) }
     and every i in 1..links.size {
-      links[i].id == issuer_of(links[i - 1].certificate) and links[i].id != links[i - 1].id
+      links[i].id == issuer_of(certificates, links[i - 1].id, links[i - 1].certificate)
+        and links[i].id != links[i - 1].id
     }
 }
 
@@ -154,7 +177,7 @@ spec fn has_no_repeats(links: [Link]) -> Bool {
 
 spec fn is_chain_of(certificates: Certificates, id: Id, chain: Chain) -> Bool {
   top = chain.links[chain.links.size - 1]
-  issuer = issuer_of(top.certificate)
+  issuer = issuer_of(certificates, top.id, top.certificate)
   follows_issuers(certificates, id, chain.links)
     and has_no_repeats(chain.links)
     and match chain.end {
@@ -169,11 +192,11 @@ spec fn is_chain_of(certificates: Certificates, id: Id, chain: Chain) -> Bool {
 pub spec fn name_above(certificates: Certificates, id: Id, steps: Int) -> Id? {
   if steps <= 0 { return some(id) }
   below = try name_above(certificates, id, steps - 1)
-  issuer_of(try certificates.row(below))
+  issuer_of(certificates, below, try certificates.row(below))
 }
 
 pub spec fn is_root(certificates: Certificates, name: Id) -> Bool {
-  certificates.row(name) is some(certificate) and issuer_of(certificate) == name
+  certificates.row(name) is some(certificate) and issuer_of(certificates, name, certificate) == name
 }
 
 // However far above a leaf a certificate is, it's registered and doesn't expire before the leaf's
@@ -227,7 +250,9 @@ proof fn climb(certificates: Certificates, id: Id, chain: Chain, steps: Size) {
 
 pub spec fn has_all_issued(certificates: Certificates, ids: Set<Id>) -> Bool {
   every name: Id {
-    if certificates.row(name) is some(issued) and ids.has(issuer_of(issued)) { ids.has(name) }
+    if certificates.row(name) is some(issued) and ids.has(issuer_of(certificates, name, issued)) {
+      ids.has(name)
+    }
   }
 }
 
@@ -255,12 +280,14 @@ pub spec fn Link.is_unrenewed(self, was: Link) -> Bool {
     and @certificate.owner == was.certificate.owner
 }
 
-// None of the chain's certificates has been renewed or removed, though their kinds may have
-// changed.
+// None of the chain's certificates has been renewed, removed or moved to another key, though their
+// kinds may have changed.
 pub spec fn Chain.is_still_in(self, certificates: Certificates) -> Bool {
-  every link in @links {
+  every at, link in @links {
     certificates.row(link.id) is some(certificate)
       and Link { id: link.id, certificate }.is_unrenewed(link)
+      and (at == @links.size - 1
+        or issuer_of(certificates, link.id, certificate) == @links[at + 1].id)
   }
 }
 

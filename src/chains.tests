@@ -50,23 +50,51 @@ test "a loop breaks the chains in it and below it" {
 
 expect chain_of(table_of([("a", "b", 5)]), Id { subject: "b" }) is none
 
-type Few = Int where 0 <= it < 6
+// With so few values, rows often link up, loop, tie and share a subject.
+type Few = Int where 0 <= it < 5
+type Key = Int where 0 <= it < 3
+data Row { subject: Few, key: Key, issuer: Few, expiry: Key }
 
-test "the longest chain through a certificate is the longest that lists it" (
-  rows: List<(Few, Few)>,
-) {
+fn Row.id(self) -> Id { Id { subject: "{@subject}", key: "a".repeat(@key) } }
+
+fn Row.certificate(self) -> Certificate {
+  Certificate { issuer: "{@issuer}", expires_at: at(@expiry), owner: "a@example.com" }
+}
+
+fn table_with(rows: [Row]) -> Certificates {
   var certificates = Certificates.new()
-  for (subject, issuer) in rows {
-    certificates.put(
-      Id { subject: "{subject}" },
-      Certificate { issuer: "{issuer}", expires_at: at(0), owner: "a@example.com" },
-    )
+  for row in rows { certificates.put(row.id(), row.certificate()) }
+
+  certificates
+}
+
+fn all_chains(certificates: Certificates) -> List<Chain> {
+  certificates.all().keys().map(id => chain_of_row(certificates, id))
+}
+
+test "the longest chain through a certificate is the longest that lists it" (rows: List<Row>) {
+  certificates = table_with(rows)
+  for id in certificates.all().keys() {
+    through = all_chains(certificates).filter(chain => chain.links.any(link => link.id == id))
+    expect through.map(chain => chain.links.size).max() == longest_chain_through(certificates, id)
+  }
+}
+
+test "a chain that any change makes longer goes through a certificate that's measured" (
+  rows: List<Row>,
+  changed: Row,
+) {
+  before = table_with(rows)
+  var after = copy before
+  if each(false, true) {
+    after.put(changed.id(), changed.certificate())
+  } else {
+    after.remove(changed.id())
   }
 
-  ids = certificates.all().keys()
-  all_chains = ids.map(id => chain_of_row(certificates, id))
-  for id in ids {
-    through = all_chains.filter(chain => chain.links.any(link => link.id == id))
-    expect through.map(chain => chain.links.size).max() == longest_chain_through(certificates, id)
+  measured = relinked_by(before, after, changed.id())
+  for chain in all_chains(after) {
+    was = chain_of(before, chain.links[0].id)?.links.size else 0
+    expect chain.links.size <= was or chain.links.any(link => measured.has(link.id))
   }
 }

@@ -10,7 +10,6 @@ import server/saved_state { Tx }
 import server/store
 import server/verbs { Verbs }
 import ./certificate { Id }
-import ./chains
 import ./letter { Letter }
 import ./notices { Notices }
 import ./state { database, State }
@@ -165,8 +164,8 @@ fn compose(state: State, warning: Warning, thresholds: [Days], now: Moment) -> L
 
   leaves = warnings.affected_leaves(state.certificates, warning, thresholds, now)
   if leaves.is_empty() { return none }
-  chain = chains.chain_of_row(state.certificates, Id { subject: warning.subject })
-  letter.write(warning, leaves, chain, now)
+  expiring = warnings.named_certificates(state.certificates, warning, leaves)
+  letter.write(warning, leaves, expiring, state.certificates, now)
 }
 
 // This has to be saved even in a shutdown, or the notice would never be tried again.

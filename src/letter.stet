@@ -1,49 +1,70 @@
 // The words of a notice.
 import time
-import ./certificate { Id }
-import ./chains { Chain }
+import ./certificate { Certificates, Id }
+import ./chains { Chain, chain_of_row }
 import ./warnings { Warning }
 
 pub data Letter { subject: Text, text: Text }
 
-// `chain` begins at the certificate that's expiring.
-pub fn write(warning: Warning, leaves: [Id], chain: Chain, now: Moment) -> Letter {
+// `expiring` is one certificate, unless several keys of the warning's subject expire together.
+pub fn write(
+  warning: Warning,
+  leaves: [Id],
+  expiring: [Id],
+  certificates: Certificates,
+  now: Moment,
+) -> Letter {
   claim result.subject.contains(warning.subject)
   claim every leaf in leaves { result.text.contains("  {leaf.subject}\n") }
 
   verb = if warning.expires_at <= now { "expired" } else { "expires" }
-  var text = """
-    This certificate {verb} at {time.Timestamp.of(warning.expires_at)}:
+  var text = "This certificate {verb} at {time.Timestamp.of(warning.expires_at)}:\n\n"
+  for id in expiring { text.add("  {id.subject}{key_note(id)}\n") }
 
-      {warning.subject}
-
-    That's when these leaves of yours stop being valid, unless it's renewed:
-
-
-    """
+  text.add("\nThat's when these leaves of yours stop being valid, unless it's renewed:\n\n")
   for leaf in leaves { text.add("  {leaf.subject}\n") }
 
-  text.add("\nIts chain, with each certificate's expiry and owner:\n\n")
-  for link in chain.links {
-    expiry = time.Timestamp.of(link.certificate.expires_at)
-    text.add("  {link.id.subject} ({expiry}, {link.certificate.owner})\n")
-  }
-
-  if why_broken(chain) is some(reason) {
-    text.add("\nThe chain is broken, so your leaves may fail sooner. {reason}\n")
-  }
-
+  text.add(describe_chains(certificates, expiring))
   text.add("\nThis is your only {warning.days}-day notice about this expiry.")
   text.add(" It also goes for any leaf that you add below this certificate.\n")
+
+  key = if expiring is [only] { key_note(only) } else { Text() }
   Letter {
-    subject: "Certificate {verb} on {time.date(warning.expires_at)}: {warning.subject}",
+    subject: "Certificate {verb} on {time.date(warning.expires_at)}: {warning.subject}{key}",
     text,
   }
 }
 
+// This goes beside a subject.
+fn key_note(id: Id) -> Text {
+  if id.key_id() is some(key) { " (key {key})" } else { "" }
+}
+
+// What several chains share is said once, so the mail never has more lines than there are rows.
+fn describe_chains(certificates: Certificates, expiring: [Id]) -> Text {
+  var text: Text = "\nIts chain, with each certificate's expiry and owner:\n\n"
+  var listed = Set<Id>(), reasons = Set<Text>()
+  for id in expiring {
+    chain = chain_of_row(certificates, id)
+    if why_broken(chain) is some(reason) { reasons.add(reason) }
+    for link in chain.links {
+      if listed.has(link.id) { break }
+      listed.add(link.id)
+      expiry = time.Timestamp.of(link.certificate.expires_at)
+      text.add("  {link.id.subject}{key_note(link.id)} ({expiry}, {link.certificate.owner})\n")
+    }
+  }
+
+  for reason in reasons {
+    text.add("\nThe chain is broken, so your leaves may fail sooner. {reason}\n")
+  }
+
+  text
+}
+
 fn why_broken(chain: Chain) -> Text? {
   if chain.missing_issuer() is some(issuer) {
-    return "This issuer isn't registered: {issuer.subject}"
+    return "This issuer isn't registered: {issuer.subject}{key_note(issuer)}"
   }
 
   if chain.end is :issuer_loop { "Its issuers form a loop." } else { none }

@@ -1,15 +1,13 @@
 import ./certificate { Certificate }
-import ./chains { End, Link }
 
 fn on_day(number: Int) -> Moment { Moment.epoch() + 24h * number }
 
-fn letter_on(day: Int, top_issuer: Str, end: End) -> Letter {
+fn letter_on(day: Int, top_issuer: Str) -> Letter {
   issuing = Certificate { issuer: "root", expires_at: on_day(30), owner: "pki@example.com" }
   root = Certificate { issuer: top_issuer, expires_at: on_day(365), owner: "ca@example.com" }
-  links: List<Link> = [
-    Link { id: Id { subject: "issuing" }, certificate: issuing },
-    Link { id: Id { subject: "root" }, certificate: root },
-  ]
+  var certificates = Certificates.new()
+  certificates.put(Id("issuing", none), issuing)
+  certificates.put(Id("root", none), root)
   warning = Warning {
     expires_at: on_day(30),
     subject: "issuing",
@@ -17,11 +15,12 @@ fn letter_on(day: Int, top_issuer: Str, end: End) -> Letter {
     days: 30,
   }
 
-  write(warning, [Id { subject: "api" }, Id { subject: "jobs" }], Chain { links, end }, on_day(day))
+  leaves = [Id("api", none), Id("jobs", none)]
+  write(warning, leaves, [Id("issuing", none)], certificates, on_day(day))
 }
 
 test "a letter names the certificate, each leaf and the rest of the chain" {
-  letter = letter_on(0, "root", :root)
+  letter = letter_on(0, "root")
   expect letter.subject == "Certificate expires on 1970-01-31: issuing"
   expect letter.text == """
     This certificate expires at 1970-01-31T00:00:00Z:
@@ -43,9 +42,26 @@ test "a letter names the certificate, each leaf and the rest of the chain" {
     """
 }
 
-expect letter_on(30, "root", :root).subject == "Certificate expired on 1970-01-31: issuing"
+expect letter_on(30, "root").subject == "Certificate expired on 1970-01-31: issuing"
 
 test "a letter says why a chain is broken" {
-  expect letter_on(0, "gone", :missing_issuer).text.contains("This issuer isn't registered: gone")
-  expect letter_on(0, "issuing", :issuer_loop).text.contains("Its issuers form a loop.")
+  expect letter_on(0, "gone").text.contains("This issuer isn't registered: gone")
+  expect letter_on(0, "issuing").text.contains("Its issuers form a loop.")
+}
+
+test "a letter gives keys beside subjects, and what two chains share once" {
+  var certificates = Certificates.new()
+  issuing = Certificate { issuer: "root", expires_at: on_day(30), owner: "pki@example.com" }
+  both = [Id("int", "aa"), Id("int", "bb")]
+  for id in both { certificates.put(id, issuing) }
+  certificates.put(Id("root", "01"), issuing)
+  warning = Warning { expires_at: on_day(30), subject: "int", owner: "ann@example.com", days: 30 }
+
+  one = write(warning, [Id("api", none)], both[..1], certificates, on_day(0))
+  expect one.subject == "Certificate expires on 1970-01-31: int (key aa)"
+
+  two = write(warning, [Id("api", none)], both, certificates, on_day(0))
+  expect two.subject == "Certificate expires on 1970-01-31: int"
+  expect two.text.contains("\n\n  int (key aa)\n  int (key bb)\n\n")
+  expect two.text.count("  root (key 01) (1970-01-31T00:00:00Z, pki@example.com)\n") == 1
 }

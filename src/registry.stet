@@ -4,7 +4,7 @@ import json { Json }
 import server/http { Request, Response, SignedIn }
 import server/verbs { Verbs }
 import ./access
-import ./certificate { Address, Certificate, Id, Kind, Name }
+import ./certificate { Address, Certificate, Id, Kind, Name, plain_key, read_key_id }
 import ./reports { Named, Standing, is_true_of }
 import ./state { database, State }
 
@@ -19,27 +19,33 @@ data Registration is Json {
   expires_at: Moment,
   owner: Address,
   kind: Kind?,
+  key_id: Text?,
 }
 
 fn register(caller: SignedIn<Text>, request: Request, sent: Registration) -> Response {
   claim before State.register(_, _, stored_id, stored) {
-    stored_id == Id { subject: sent.subject }
+    stored_id == Id(sent.subject, sent.key_id.map(key => plain_key(key)))
       and stored.issuer == sent.issuer
       and stored.expires_at == sent.expires_at
       and stored.owner == sent.owner.lower_ascii()
-      and stored.kind == sent.kind
+      and stored.kind == if sent.key_id is none { sent.kind } else { some(:issuer) }
   }
 
   // With one spelling for each mailbox, an owner can't be taken for two people and mailed twice.
   // An IPv6 literal is only an address while it has its capitals, so that's refused.
   owner =
     error.check_field("owner", Address.of(sent.owner.lower_ascii()), "must be an email address")
-  id = Id { subject: sent.subject }
+  key_id = read_key_id("key_id", sent.key_id)
+  if key_id is not none and sent.kind is some(:leaf) {
+    fail error.with_field(error.bad_request("must be left out for a leaf"), "key_id")
+  }
+
+  id = Id(sent.subject, key_id)
   certificate = Certificate {
     issuer: sent.issuer,
     expires_at: sent.expires_at,
     owner,
-    kind: sent.kind,
+    kind: if key_id is none { sent.kind } else { :issuer },
   }
 
   database.write(request, caller, (state, tx) => {
@@ -60,12 +66,15 @@ fn register(caller: SignedIn<Text>, request: Request, sent: Registration) -> Res
 }
 
 fn remove(caller: SignedIn<Text>, request: Request, named: Named) -> Response {
-  claim before State.unregister(_, _, id) { id == named.id() }
+  claim before State.unregister(_, _, removed) {
+    removed == Id(named.subject, named.key_id.map(key => plain_key(key)))
+  }
 
+  id = named.id()
   database.write(request, caller, (state, tx) => {
     claim if succeeds { State.unregister returned _ }
 
-    state.unregister(access.registrar(tx, caller), named.id())
+    state.unregister(access.registrar(tx, caller), id)
     http.empty(204)
   })
 }

@@ -5,7 +5,7 @@ import json { Json }
 import server/http { Request, Response, SignedIn }
 import server/sheets
 import server/verbs { Verbs }
-import ./certificate { Certificates, Id, Kind, is_leaf }
+import ./certificate { Certificates, Id, Kind, is_leaf, read_key_id }
 import ./chains { Chain, End, chain_of, chain_of_row, is_root, name_above }
 import ./notices { Status }
 import ./state { database }
@@ -33,6 +33,7 @@ pub type Problem = missing_issuer | issuer_loop
 // the effective one.
 pub data Standing {
   subject: Text,
+  key_id: Text?,
   issuer: Text,
   expires_at: Moment,
   owner: Text,
@@ -41,13 +42,14 @@ pub data Standing {
   is_leaf: Bool,
   effective_expiry: Moment?,
   limited_by: Text?,
+  limited_by_key_id: Text?,
   broken: Problem?,
   missing_issuer: Text?,
 }
 
 pub Standing is Json { writes_null = true }
 
-pub fn Standing.id(self) -> Id { Id { subject: @subject } }
+pub fn Standing.id(self) -> Id { Id(@subject, @key_id) }
 
 table problem(end: End) -> Problem? {
   :root           => none
@@ -59,8 +61,10 @@ fn standing(certificates: Certificates, chain: Chain) -> Standing {
   claim shows(result, certificates, chain)
 
   own = chain.links[0]
+  limit = if chain.end is :root { some(chain.links[chain.first_to_expire()].id) } else { none }
   Standing {
     subject: own.id.subject,
+    key_id: own.id.key_id(),
     issuer: own.certificate.issuer,
     expires_at: own.certificate.expires_at,
     owner: own.certificate.owner,
@@ -68,11 +72,8 @@ fn standing(certificates: Certificates, chain: Chain) -> Standing {
     kind: own.certificate.kind,
     is_leaf: is_leaf(certificates, own.id),
     effective_expiry: chain.effective_expiry(),
-    limited_by: if chain.end is :root {
-      chain.links[chain.first_to_expire()].id.subject
-    } else {
-      none
-    },
+    limited_by: limit?.subject,
+    limited_by_key_id: limit?.key_id(),
     broken: problem(chain.end),
     missing_issuer: chain.missing_issuer()?.subject,
   }
@@ -85,15 +86,21 @@ pub fn standing_of_row(certificates: Certificates, id: Id) -> Standing {
 }
 
 // A subject goes in the query and not the path, where "." or a slash would mean something else.
-pub data Named is http.Query { subject: Text }
+pub data Named { subject: Text, key_id: Text? }
 
-pub fn Named.id(self) -> Id { Id { subject: @subject } }
+// A script whose key is empty by mistake mustn't remove the certificate that has none.
+pub Named is http.Query { null_is_none = false }
 
-data LinkView is Json { subject: Text, expires_at: Moment }
+pub fn Named.id(self) -> Id { Id(@subject, read_key_id("key_id", @key_id)) }
+
+data LinkView { subject: Text, key_id: Text?, expires_at: Moment }
+LinkView is Json { writes_null = true }
+
 data ChainView is Json { certificate: Standing, chain: List<LinkView> }
 
 fn show_chain(_: SignedIn<Text>, request: Request, named: Named) -> ChainView {
-  database.read(request, state => error.found(chain_view(state.certificates, named.id())))
+  id = named.id()
+  database.read(request, state => error.found(chain_view(state.certificates, id)))
 }
 
 fn chain_view(certificates: Certificates, id: Id) -> ChainView? {
@@ -104,7 +111,11 @@ fn chain_view(certificates: Certificates, id: Id) -> ChainView? {
 
   chain = try chain_of(certificates, id)
   links = chain.links.map(link => {
-    LinkView { subject: link.id.subject, expires_at: link.certificate.expires_at }
+    LinkView {
+      subject: link.id.subject,
+      key_id: link.id.key_id(),
+      expires_at: link.certificate.expires_at,
+    }
   })
 
   ChainView { certificate: standing(certificates, chain), chain: links }
@@ -255,7 +266,9 @@ pub spec fn is_true_of(certificates: Certificates, found: Standing) -> Bool {
 spec fn shows(found: Standing, certificates: Certificates, chain: Chain) -> Bool {
   own = chain.links[0]
   top = chain.links[chain.links.size - 1]
-  found.id() == own.id
+  limit = chain.links[chain.first_to_expire()]
+  found.subject == own.id.subject
+    and found.key_id == own.id.key_id()
     and found.issuer == own.certificate.issuer
     and found.expires_at == own.certificate.expires_at
     and found.owner == own.certificate.owner
@@ -266,13 +279,16 @@ spec fn shows(found: Standing, certificates: Certificates, chain: Chain) -> Bool
     and match chain.end {
       :root => found.broken is none
         and found.missing_issuer is none
-        and found.limited_by == chain.links[chain.first_to_expire()].id.subject
+        and found.limited_by == limit.id.subject
+        and found.limited_by_key_id == limit.id.key_id()
       :missing_issuer => found.broken == some(:missing_issuer)
         and found.missing_issuer == top.certificate.issuer
         and found.limited_by is none
+        and found.limited_by_key_id is none
       :issuer_loop => found.broken == some(:issuer_loop)
         and found.missing_issuer is none
         and found.limited_by is none
+        and found.limited_by_key_id is none
     }
 }
 

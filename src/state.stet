@@ -3,7 +3,7 @@ import error
 import server/saved_state { Tx }
 import server/store
 import ./access { Registrar }
-import ./certificate { Certificate, Certificates, Id }
+import ./certificate { Certificate, Certificates, Id, first_of }
 import ./chains
 import ./notices { Notices, may_become }
 
@@ -38,10 +38,9 @@ pub State is saved_state.Stored {
       message: "There are too many certificates. Remove some that are out of use.",
     )
 
-    chains_are_short = certificates.all_changes(before.certificates, (id, earlier, later) => {
-      later is none
-        or earlier?.issuer == later?.issuer
-        or chains.longest_chain_through(certificates, id) <= max_chain_length
+    chains_are_short = certificates.all_changes(before.certificates, (id, _, _) => {
+      relinked = chains.relinked_by(before.certificates, certificates, id)
+      relinked.all(each => chains.longest_chain_through(certificates, each) <= max_chain_length)
     })
 
     tx.guard_rule(
@@ -65,6 +64,14 @@ pub State is saved_state.Stored {
     kept_team = tx.keeps_rule("a certificate keeps its team", keeps_team)
     proved require kept_team
 
+    has_one_team = certificates.all_changes(before.certificates, (id, _, later) => {
+      later is none
+        or holder(before.certificates, id) is none
+        or later?.team == holder(before.certificates, id)?.team
+    })
+
+    tx.guard_rule("all of a subject's certificates belong to one team", has_one_team)
+
     // If one were forgotten, the next sweep would issue it again.
     remembers_mail = notices.rows.all_changes(before.notices.rows, (_, earlier, later) => {
       may_become(earlier, later)
@@ -79,8 +86,14 @@ pub State is saved_state.Stored {
   }
 }
 
-// Adds a certificate for the registrar's team, or replaces the one that has its id. That keeps
-// its team, even if the admin replaces it, and its kind, unless it's given another.
+// Returns the certificate that has this id, or else another of its subject. Its team is the one
+// that the id belongs to.
+fn holder(certificates: Certificates, id: Id) -> Certificate? {
+  certificates.get(id) else certificates.get(first_of(certificates, id.subject))
+}
+
+// Adds a certificate, or replaces the one that has its id. That keeps its kind, unless it's given
+// another. A new subject is the registrar's, and an old one keeps its team, even if the admin acts.
 pub fn State.register(edit self, by: Registrar, id: Id, take certificate: Certificate) {
   claim @certificates.differs_only_at(old @certificates, id)
   claim if fails or is_held_against(old self, by, id) {
@@ -97,8 +110,8 @@ pub fn State.register(edit self, by: Registrar, id: Id, take certificate: Certif
     @certificates.row(id)?.kind == (old @certificates).row(id)?.kind
   }
 
-  // A new certificate is the registrar's.
-  claim if succeeds and (old @certificates).row(id) is none {
+  // A new subject is the registrar's.
+  claim if succeeds and holder(old @certificates, id) is none {
     @certificates.row(id) is some(added) and match by {
       :admin => added.team is none
       :team(name) => added.team == some(name)
@@ -110,13 +123,17 @@ pub fn State.register(edit self, by: Registrar, id: Id, take certificate: Certif
     certificate.team = earlier.team
     certificate.kind = certificate.kind else earlier.kind
     if certificate == earlier { return }
-    if not by.may_change(earlier.team) { fail not_yours() }
+  }
+
+  if holder(@certificates, id) is some(held) {
+    if not by.may_change(held.team) { fail not_yours() }
+    certificate.team = held.team
   }
 
   @certificates.put(id, certificate)
 }
 
-// Whatever the certificate issued stays registered, in a broken chain.
+// Whatever the certificate issued stays registered, in a broken chain or below another key.
 pub fn State.unregister(edit self, by: Registrar, id: Id) {
   claim @certificates.differs_only_at(old @certificates, id)
   claim fails == ((old @certificates).row(id) is none or is_held_against(old self, by, id))
@@ -132,7 +149,7 @@ fn not_yours() -> error.Error {
 }
 
 spec fn is_held_against(state: State, by: Registrar, id: Id) -> Bool {
-  by is :team(name) and state.certificates.row(id) is some(held) and held.team != some(name)
+  by is :team(name) and holder(state.certificates, id) is some(held) and held.team != some(name)
 }
 
 spec fn is_stored(state: State, id: Id, sent: Certificate) -> Bool {

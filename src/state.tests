@@ -45,6 +45,29 @@ test "a chain has at most 100 certificates, whichever of them comes last" {
   expect is_allowed(state, after => link(edit after, last, last + 1)) == (length == 100)
 }
 
+test "a chain can't pass 100 by moving to another key, even on a removal" {
+  length = each(100, 101)
+  var state = State {}
+  for i in 2..length { link(edit state, i, i + 1) }
+
+  // 0 hangs from the key of 1 that expires first, which is a root.
+  link(edit state, 0, 1)
+  (short, long) = (Id("1", "aa"), Id("1", "bb"))
+  root = Certificate { issuer: "1", expires_at: Moment.epoch(), owner: "a@example.com" }
+  deep = Certificate { ..root, issuer: "2", expires_at: Moment.epoch() + 1h }
+  state.certificates.put(short, root)
+  state.certificates.put(long, deep)
+
+  is_allowed_now = is_allowed(state, after => match each(0..4) {
+    0 => after.certificates.remove(short)
+    1 => after.certificates.put(short, Certificate { ..root, expires_at: Moment.epoch() + 2h })
+    2 => after.certificates.put(long, Certificate { ..deep, expires_at: Moment.epoch() - 1h })
+    else => after.certificates.put(id_of("1"), Certificate { ..deep, expires_at: Moment.epoch() })
+  })
+
+  expect is_allowed_now == (length == 100)
+}
+
 test "no job, and no key that isn't its team's, adds, changes or removes a certificate" {
   tx = saved_state.fake_tx(each("", "key:other"), Moment.epoch())
   team: Text? = each(some("pay"), none)
@@ -59,7 +82,7 @@ test "no job, and no key that isn't its team's, adds, changes or removes a certi
   expect is_allowed_in(tx, state, after => after.certificates.put(id_of("a"), held))
 }
 
-test "a certificate keeps its team" {
+test "a certificate keeps its team, and another of its subject has the same" {
   ours = Certificate {
     issuer: "a",
     expires_at: Moment.epoch(),
@@ -72,7 +95,8 @@ test "a certificate keeps its team" {
 
   team: Text? = each(some("pay"), some("web"), none)
   renewed = Certificate { ..ours, issuer: "b", team }
-  expect is_allowed(state, after => after.certificates.put(id_of("a"), renewed)) == (team == "pay")
+  id = each(id_of("a"), Id("a", "01"))
+  expect is_allowed(state, after => after.certificates.put(id, renewed)) == (team == "pay")
 }
 
 test "a notice that may have been sent is never forgotten" {

@@ -1,14 +1,14 @@
 // Decides who has to be warned about what.
 import json { Json }
-import ./certificate { Address, Certificates, Id, is_leaf }
-import ./chains { Chain, chain_of }
+import ./certificate { Address, Certificates, Id, expiring_at, is_leaf }
+import ./chains { Chain, chain_of, chain_of_row }
 
 // A threshold, in days before an expiry. 0 is the expiry itself.
 pub type Days = Int where 0 <= it <= 36_500
 
 // What one notice is about. It leaves out the leaves, so that an owner gets one mail for all of
-// theirs, and renewing a leaf doesn't repeat a warning about its issuer. It has the expiry, so that
-// a renewed certificate is warned about afresh.
+// theirs, and renewing a leaf doesn't repeat a warning about its issuer. It leaves out the key too.
+// It has the expiry, so that a renewed certificate is warned about afresh.
 pub data Warning { expires_at: Moment, subject: Text, owner: Address, days: Days }
 pub Warning is Ordered
 pub Warning is Json  // for the mail queue
@@ -95,8 +95,8 @@ pub proof fn warning_is_new_just_when_its_news_is(
   }
 }
 
-// If nothing in a leaf's chain is renewed or removed, no other change gives it a second warning for
-// a threshold, except the arrival of a missing issuer. That warning is about a certificate that
+// If nothing in a leaf's chain is renewed, removed or moved, no change gives it a second warning
+// for a threshold, except the arrival of a missing issuer. That warning is about a certificate that
 // wasn't in the chain, and that expires no later. So a change of kind never does.
 pub proof fn only_a_new_issuer_warns_again(
   before: Certificates,
@@ -219,10 +219,10 @@ pub fn affected_leaves(
   // Nobody is told about another owner's leaf.
   claim every leaf in result { certificates.row(leaf)?.owner == warning.owner }
 
-  // They're all the owner's, and all below the certificate. Either of those can be huge and have
+  // They're all the owner's, and all below those that expire. Either of those can be huge and have
   // thousands of mails, so this searches the smaller.
   owned = certificates.count_by(it => it.owner, warning.owner)
-  expiring = Id { subject: warning.subject }
+  expiring = expiring_at(certificates, warning.subject, warning.expires_at)
   candidates = if chains.at_or_below(certificates, expiring, most: owned) is some(below) {
     prove every leaf: Id {
       if warning_for_leaf(certificates, leaf, thresholds, now) == warning { below.has(leaf) }
@@ -242,4 +242,18 @@ pub fn affected_leaves(
   }
 
   candidates.filter(leaf => warning_for_leaf(certificates, leaf, thresholds, now) == warning)
+}
+
+// Returns the certificates that a warning's mail names. Several keys of its subject may expire
+// together, so these are the ones that cut one of `leaves` short.
+pub fn named_certificates(certificates: Certificates, warning: Warning, leaves: [Id]) -> List<Id> {
+  expiring = expiring_at(certificates, warning.subject, warning.expires_at)
+  if expiring.size == 1 { return expiring }  // This saves following each chain again.
+
+  limits = Set.of(leaves.map(leaf => {
+    chain = chain_of_row(certificates, leaf)
+    copy chain.links[chain.first_to_expire()].id
+  }))
+
+  expiring.filter(id => limits.has(id))
 }

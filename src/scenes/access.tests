@@ -19,6 +19,12 @@ fn set_up_team(name: Str) -> Customer {
   for leaf in ["{name}-api", "{name}-old"] { _ = register(script, leaf, "{name}-root", 90) }
   _ = script.get("/chain?subject={name}-api")
   _ = script.delete("/certificates?subject={name}-old")
+  for key_id in ["01", "02"] {
+    _ = register(script, "{name}-int", "{name}-root", 90, key_id: key_id)
+  }
+
+  _ = script.get("/chain?subject={name}-int&key_id=01")
+  _ = script.delete("/certificates?subject={name}-int&key_id=02")
   _ = spare_session.post("/logout", "")
   wait(1m)  // for a notice
 
@@ -38,6 +44,7 @@ test "teams may read each other's certificates, and nothing more" {
     :shared("GET /certificates"),
     :shared("GET /leaves.csv"),
     :shared("GET /notices"),
+    :shared_reply("POST /certificates"),  // It's what /chain shows, up through anyone's issuers.
   ])
 }
 

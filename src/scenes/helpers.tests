@@ -39,6 +39,7 @@ pub fn registration(
   expiry_day: Int,
   owner: Str,
   kind: Str? = none,
+  key_id: Str? = none,
 ) -> Text {
   var body = json.object()
     .put("subject", subject)
@@ -46,6 +47,7 @@ pub fn registration(
     .put("expires_at", "{on_day(expiry_day)}")
     .put("owner", owner)
   if kind is some(name) { body = body.put("kind", name) }
+  if key_id is some(key) { body = body.put("key_id", key) }
   body.finish()
 }
 
@@ -56,8 +58,9 @@ pub fn register(
   expiry_day: Int,
   owner: Str = "pki@example.com",
   kind: Str? = none,
+  key_id: Str? = none,
 ) -> Reply {
-  client.post("/certificates", registration(subject, issuer, expiry_day, owner, kind))
+  client.post("/certificates", registration(subject, issuer, expiry_day, owner, kind, key_id))
 }
 
 pub fn between(text: Str, before: Str, after: Str) -> Text {

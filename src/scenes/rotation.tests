@@ -1,0 +1,195 @@
+// An intermediate is replaced by one that has the same subject and another key.
+import tasks
+import server/scenarios { Checkpoint, Reply, TestClient, checkpoint, wait }
+import ./helpers { between, deploy_script, log_in, on_day, register, registration, with_server }
+
+with scenarios
+
+data Teams { admin: TestClient, pki: TestClient, pay: TestClient }
+
+// Pki has registered Pat's root, which has no key and no kind.
+fn set_up(root_day: Int = 3_000) -> Teams {
+  admin = log_in()
+  pki = deploy_script(admin, "pki")
+  _ = register(pki, "root", "root", root_day, "pat@example.com")
+  Teams { admin, pki, pay: deploy_script(admin, "pay") }
+}
+
+// Registers Pat's `int` below the root.
+fn register_int(client: TestClient, key_id: Str?, expiry_day: Int) -> Reply {
+  register(client, "int", "root", expiry_day, "pat@example.com", key_id: key_id)
+}
+
+fn Teams.leaf(self, subject: Str, issuer: Str, expiry_day: Int, owner: Str = "ann") -> Reply {
+  register(@pay, subject, issuer, expiry_day, "{owner}@example.com", "leaf")
+}
+
+// Returns the subject and any key of each item in a reply's list.
+fn ids_in(reply: Reply, list: Str) -> List<Text> {
+  List.filled_by(reply.int_at("{list}.size"), i => {
+    (subject, key_path) = (reply.text_at("{list}.{i}.subject"), "{list}.{i}.key_id")
+    if reply.json_at(key_path) == "null" { subject } else { "{subject}/{reply.text_at(key_path)}" }
+  })
+}
+
+fn Teams.chain(self, subject: Str) -> List<Text> {
+  ids_in(@pay.get("/chain?subject={subject}"), "chain")
+}
+
+// Returns these fields of a certificate, as JSON with no quotes.
+fn Teams.shown(self, subject: Str, fields: Str) -> Text {
+  reply = @pay.get("/chain?subject={subject}")
+  fields.words().map(field => reply.json_at("certificate.{field}")).join(" ").replace(`"`, "")
+}
+
+fn Teams.expect_limit(self, subject: Str, expiry_day: Int, limit: Str) {
+  expect @shown(subject, "effective_expiry limited_by limited_by_key_id")
+    == "{on_day(expiry_day)} {limit}"
+}
+
+// Waits for a sweep, and returns a line for each mail that anyone has had.
+fn mails(since: Checkpoint) -> List<Text> {
+  wait(2m)
+  var lines = List<Text>()
+  for name in ["ann", "bo", "pat"] {
+    for mail in since.outgoing_calls("MAIL {name}@example.com") {
+      days = between(mail.body, "your only ", "-day")
+      about = between(mail.body, "Z:", "That's").words().list().join(" ")
+      leaves = between(mail.body, "renewed:", "Its chain").words().list().join(" and ")
+      lines.push("{name}: {days}-day about {about}, naming {leaves}")
+    }
+  }
+
+  expect since.outgoing_calls("MAIL").size == lines.size
+  lines
+}
+
+test "a subject's keys stand side by side, and each is found and removed by its own" {
+  with_server(() => {
+    pki = set_up().pki
+    added = register_int(pki, "BB:02", 900)
+    expect added.status() == 201 and added.text_at("key_id") == "bb02"
+    expect added.text_at("kind") == "issuer" and added.json_at("is_leaf") == "false"
+    expect register_int(pki, "b:B02", 950).status() == 200
+    expect pki.get("/chain?subject=int").status() == 404
+
+    for key_id in [some("aa01"), none, some("a")] {
+      expect register_int(pki, key_id, 900).status() == 201
+    }
+
+    first = pki.get("/certificates?limit=2")
+    expect ids_in(first, "certificates") == ["int", "int/a"]
+    expect ids_in(pki.get("/certificates?from={first.text_at("next")}"), "certificates")
+      == ["int/aa01", "int/bb02", "root"]
+    expect ids_in(pki.get("/chain?subject=int&key_id=AA:01"), "chain") == ["int/aa01", "root"]
+
+    for bad in ["", "::", "xyz"] {
+      path = "?subject=int&key_id={bad}"
+      for reply in [pki.get("/chain{path}"), pki.delete("/certificates{path}")] {
+        expect reply.status() == 400 and reply.text_at("field") == "key_id"
+      }
+    }
+
+    expect pki.delete("/certificates?subject=int&key_id=cc").status() == 404
+    expect pki.delete("/certificates?subject=int&key_id=BB02").status() == 204
+    expect pki.delete("/certificates?subject=int").status() == 204
+    expect ids_in(pki.get("/certificates"), "certificates") == ["int/a", "int/aa01", "root"]
+  })
+}
+
+test "a bad key is refused by name, and null is none" {
+  with_server(() => {
+    pki = set_up().pki
+    body = registration("int", "root", 90, "pat@example.com", key_id: "KEY")
+    for bad in [`""`, `"::"`, `"xyz"`, `"aa 01"`, "\"{"a".repeat(129)}\"", "1"] {
+      reply = pki.post("/certificates", body.replace(`"KEY"`, bad))
+      expect reply.status() == 400 and reply.text_at("field") == "key_id"
+    }
+
+    as_leaf = register(pki, "int", "root", 90, kind: "leaf", key_id: "aa")
+    expect as_leaf.status() == 400 and as_leaf.text_at("field") == "key_id"
+
+    expect pki.post("/certificates", body.replace(`"KEY"`, "null")).json_at("key_id") == "null"
+    expect register_int(pki, "A:".repeat(128), 90).text_at("key_id") == "a".repeat(128)
+  })
+}
+
+test "a leaf that names no key hangs from the one that expires first, or is listed first" {
+  with_server(() => {
+    teams = set_up()
+    _ = register_int(teams.pki, "bb02", 1_800)
+    _ = register_int(teams.pki, "aa01", 100)
+    _ = teams.leaf("c", "int", 300)
+    teams.expect_limit("c", 100, "int aa01")
+
+    _ = register_int(teams.pki, "aa01", 2_000)
+    expect teams.chain("c") == ["c", "int/bb02", "root"]
+    teams.expect_limit("c", 300, "c null")
+
+    _ = register_int(teams.pki, "aa01", 1_800)
+    expect teams.chain("c") == ["c", "int/aa01", "root"]
+    _ = register_int(teams.pki, none, 1_800)
+    expect teams.chain("c") == ["c", "int", "root"]
+    _ = register_int(teams.pki, none, 1_801)
+    expect teams.chain("c") == ["c", "int/aa01", "root"]
+  })
+}
+
+test "all of a subject's certificates belong to one team" {
+  with_server(() => {
+    Teams { admin, pki, pay } = set_up()
+    _ = register_int(pki, "bb02", 1_800)
+    expect register_int(pay, "cc03", 1_800).status() == 403
+    expect register_int(pay, none, 1_800).status() == 403
+    expect register_int(pay, "bb02", 1_800).status() == 200
+    expect pay.delete("/certificates?subject=int&key_id=bb02").status() == 403
+
+    by_admin = register_int(admin, "cc03", 1_800)
+    expect by_admin.status() == 201 and by_admin.text_at("team") == "pki"
+
+    for key_id in ["bb02", "cc03"] { _ = pki.delete("/certificates?subject=int&key_id={key_id}") }
+    expect register_int(admin, "aa01", 1_800).json_at("team") == "null"
+    expect register_int(pki, "bb02", 1_800).status() == 403
+  })
+}
+
+test "when two teams race to add keys of a new subject, just one gets it" {
+  with_server(() => {
+    teams = set_up()
+    scripts = [teams.pki, teams.pay]
+    replies =
+      simulate(only: [], () => tasks.map_index(2, i => register_int(scripts[i], "0{i}", 90)))
+    expect replies.map(reply => reply.status()).sorted() == [201, 403]
+  })
+}
+
+test "a certificate with no kind is no leaf while another names its subject, whichever it hangs from" {
+  with_server(() => {
+    teams = set_up()
+    expect register_int(teams.pki, none, 900).json_at("is_leaf") == "true"
+    _ = register_int(teams.pki, "aa01", 100)
+    _ = teams.leaf("a", "int", 80)
+    expect teams.shown("int", "is_leaf") == "false"
+
+    expect register(teams.pki, "R", "R", 900).json_at("is_leaf") == "true"
+    _ = register(teams.pki, "R", "R", 900, key_id: "02")
+    expect teams.shown("R", "is_leaf") == "false"
+  })
+}
+
+test "moving to a key that expires at the same time brings no second mail" {
+  with_server(() => {
+    (teams, since) = (set_up(), checkpoint())
+    _ = register_int(teams.pki, "aa01", 20)
+    _ = register_int(teams.pki, "bb02", 20)
+    _ = teams.leaf("a", "int", 80)
+    first = mails(since)
+    expect first == ["ann: 30-day about int (key aa01), naming a"]
+
+    _ = teams.pki.delete("/certificates?subject=int&key_id=aa01")
+    expect mails(since) == first
+
+    _ = register_int(teams.pki, "cc03", 19)
+    expect mails(since) == first + ["ann: 30-day about int (key cc03), naming a"]
+  })
+}
