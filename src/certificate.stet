@@ -46,10 +46,14 @@ pub data Certificate {
   owner: Address,
   team: Text? = none,
   kind: Kind? = none,
+  issuer_key_id: KeyId? = none,
 }
+
+pub fn Certificate.named_issuer(self) -> Id { Id(@issuer, @issuer_key_id) }
 
 pub data CertificateIndexes {
   issuer: store.Index<Text>,
+  issuer_key: store.Index<Id>,
   owner: store.Index<Text>,
   // The subject, expiry and key of each that has a key. Most have none, and would only take room.
   keyed: store.Index<(Text, Moment, Text)>,
@@ -58,6 +62,7 @@ pub data CertificateIndexes {
 pub CertificateIndexes is store.Indexes<Id, Certificate> {
   fn add_keys(edit self, id: Id, certificate: Certificate) {
     if id != Id { subject: certificate.issuer } { @issuer.add(certificate.issuer) }
+    if certificate.issuer_key_id is not none { @issuer_key.add(certificate.named_issuer()) }
     @owner.add(certificate.owner)
     if id.key != "" { @keyed.add((id.subject, certificate.expires_at, id.key)) }
   }

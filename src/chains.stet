@@ -1,6 +1,6 @@
 // Links certificates into chains. A chain is worked out whenever it's needed and never stored, so
 // it can't be out of date, and certificates can be registered in any order.
-import ./certificate { Certificate, Certificates, Id, first_of }
+import ./certificate { Certificate, Certificates, Id, first_of, is_first_of }
 
 pub data Link { id: Id, certificate: Certificate }
 
@@ -13,14 +13,36 @@ pub data Chain { links: List<Link>, end: End } where links.size > 0
 // Returns the id of the certificate that this one hangs from, whether or not that's registered. A
 // root hangs from itself.
 pub fn issuer_of(certificates: Certificates, id: Id, certificate: Certificate) -> Id {
+  // If I name my issuer's key, I never hang from another.
+  claim if certificate.issuer_key_id is some(key) {
+    result.subject == certificate.issuer and result.key == key
+  } else if certificate.issuer == id.subject {
+    result == id
+  } else {
+    is_first_of(certificates, certificate.issuer, result)
+  }
+
+  if certificate.issuer_key_id is not none { return certificate.named_issuer() }
   if certificate.issuer == id.subject { id } else { first_of(certificates, certificate.issuer) }
 }
 
 // Returns the other certificates that hang from this one.
 fn issued_by(certificates: Certificates, issuer: Id) -> List<Id> {
-  if first_of(certificates, issuer.subject) != issuer { return [] }
-  named = certificates.all_with_key(it => it.issuer, issuer.subject).keys()
-  named.filter(id => id.subject != issuer.subject)
+  claim every id: Id {
+    result.has(id)
+      == (id != issuer
+        and certificates.row(id) is some(issued)
+        and issuer_of(certificates, id, issued) == issuer)
+  }
+
+  by_key = certificates.all_with_key(it => it.issuer_key, issuer).keys().filter(id => id != issuer)
+  if first_of(certificates, issuer.subject) != issuer { return by_key }
+
+  by_subject = certificates.all_with_key(it => it.issuer, issuer.subject).keys().filter(id => {
+    id.subject != issuer.subject and certificates.get(id)?.issuer_key_id is none
+  })
+
+  by_key + by_subject
 }
 
 // Returns none if no certificate has this id.
@@ -56,7 +78,8 @@ pub fn chain_of_row(certificates: Certificates, id: Id) -> Chain {
 // Any chain that a change to this certificate made longer goes through one of those returned.
 pub fn relinked_by(before: Certificates, after: Certificates, changed: Id) -> List<Id> {
   var found = List<Id>()
-  if after.get(changed) is some(later) and before.get(changed)?.issuer != later.issuer {
+  if after.get(changed) is some(later)
+      and before.get(changed)?.named_issuer() != later.named_issuer() {
     found.push(changed)
   }
 
@@ -153,7 +176,7 @@ pub fn Chain.effective_expiry(self) -> Moment? {
 
 pub fn Chain.missing_issuer(self) -> Id? {
   if @end is not :missing_issuer { return none }
-  Id { subject: @top().certificate.issuer }
+  @top().certificate.named_issuer()
 }
 
 // ## What's proved
@@ -276,6 +299,7 @@ pub proof fn has_all_below(
 pub spec fn Link.is_unrenewed(self, was: Link) -> Bool {
   @id == was.id
     and @certificate.issuer == was.certificate.issuer
+    and @certificate.issuer_key_id == was.certificate.issuer_key_id
     and @certificate.expires_at == was.certificate.expires_at
     and @certificate.owner == was.certificate.owner
 }

@@ -1,4 +1,4 @@
-import ./certificate { is_leaf }
+import ./certificate { KeyId, is_leaf }
 
 fn at(second: Int) -> Moment { Moment.from_seconds(second) }
 
@@ -53,12 +53,17 @@ expect chain_of(table_of([("a", "b", 5)]), Id { subject: "b" }) is none
 // With so few values, rows often link up, loop, tie and share a subject.
 type Few = Int where 0 <= it < 5
 type Key = Int where 0 <= it < 3
-data Row { subject: Few, key: Key, issuer: Few, expiry: Key }
+data Row { subject: Few, key: Key, issuer: Few, issuer_key: Key, expiry: Key }
 
 fn Row.id(self) -> Id { Id { subject: "{@subject}", key: "a".repeat(@key) } }
 
 fn Row.certificate(self) -> Certificate {
-  Certificate { issuer: "{@issuer}", expires_at: at(@expiry), owner: "a@example.com" }
+  Certificate {
+    issuer: "{@issuer}",
+    issuer_key_id: KeyId.of("a".repeat(@issuer_key)),
+    expires_at: at(@expiry),
+    owner: "a@example.com",
+  }
 }
 
 fn table_with(rows: [Row]) -> Certificates {
@@ -96,5 +101,17 @@ test "a chain that any change makes longer goes through a certificate that's mea
   for chain in all_chains(after) {
     was = chain_of(before, chain.links[0].id)?.links.size else 0
     expect chain.links.size <= was or chain.links.any(link => measured.has(link.id))
+  }
+}
+
+test "adding a key that expires after the subject's others changes no unbroken chain" (
+  rows: List<Row>,
+  added: Row,
+) {
+  before = table_with(rows.filter(row => row.id() != added.id()))
+  var after = copy before
+  after.put(added.id(), Certificate { ..added.certificate(), expires_at: at(3) })
+  for chain in all_chains(before) {
+    if chain.end is :root { expect chain_of(after, chain.links[0].id) == chain }
   }
 }

@@ -20,12 +20,14 @@ data Registration is Json {
   owner: Address,
   kind: Kind?,
   key_id: Text?,
+  issuer_key_id: Text?,
 }
 
 fn register(caller: SignedIn<Text>, request: Request, sent: Registration) -> Response {
   claim before State.register(_, _, stored_id, stored) {
     stored_id == Id(sent.subject, sent.key_id.map(key => plain_key(key)))
       and stored.issuer == sent.issuer
+      and stored.issuer_key_id == sent.issuer_key_id.map(key => plain_key(key))
       and stored.expires_at == sent.expires_at
       and stored.owner == sent.owner.lower_ascii()
       and stored.kind == if sent.key_id is none { sent.kind } else { some(:issuer) }
@@ -46,6 +48,7 @@ fn register(caller: SignedIn<Text>, request: Request, sent: Registration) -> Res
     expires_at: sent.expires_at,
     owner,
     kind: if key_id is none { sent.kind } else { :issuer },
+    issuer_key_id: read_key_id("issuer_key_id", sent.issuer_key_id),
   }
 
   database.write(request, caller, (state, tx) => {

@@ -35,6 +35,7 @@ pub data Standing {
   subject: Text,
   key_id: Text?,
   issuer: Text,
+  issuer_key_id: Text?,
   expires_at: Moment,
   owner: Text,
   team: Text?,
@@ -45,6 +46,7 @@ pub data Standing {
   limited_by_key_id: Text?,
   broken: Problem?,
   missing_issuer: Text?,
+  missing_key_id: Text?,
 }
 
 pub Standing is Json { writes_null = true }
@@ -66,6 +68,7 @@ fn standing(certificates: Certificates, chain: Chain) -> Standing {
     subject: own.id.subject,
     key_id: own.id.key_id(),
     issuer: own.certificate.issuer,
+    issuer_key_id: own.certificate.issuer_key_id,
     expires_at: own.certificate.expires_at,
     owner: own.certificate.owner,
     team: own.certificate.team,
@@ -76,6 +79,7 @@ fn standing(certificates: Certificates, chain: Chain) -> Standing {
     limited_by_key_id: limit?.key_id(),
     broken: problem(chain.end),
     missing_issuer: chain.missing_issuer()?.subject,
+    missing_key_id: chain.missing_issuer()?.key_id(),
   }
 }
 
@@ -270,6 +274,7 @@ spec fn shows(found: Standing, certificates: Certificates, chain: Chain) -> Bool
   found.subject == own.id.subject
     and found.key_id == own.id.key_id()
     and found.issuer == own.certificate.issuer
+    and found.issuer_key_id == own.certificate.issuer_key_id
     and found.expires_at == own.certificate.expires_at
     and found.owner == own.certificate.owner
     and found.team == own.certificate.team
@@ -279,14 +284,17 @@ spec fn shows(found: Standing, certificates: Certificates, chain: Chain) -> Bool
     and match chain.end {
       :root => found.broken is none
         and found.missing_issuer is none
+        and found.missing_key_id is none
         and found.limited_by == limit.id.subject
         and found.limited_by_key_id == limit.id.key_id()
       :missing_issuer => found.broken == some(:missing_issuer)
         and found.missing_issuer == top.certificate.issuer
+        and found.missing_key_id == top.certificate.issuer_key_id
         and found.limited_by is none
         and found.limited_by_key_id is none
       :issuer_loop => found.broken == some(:issuer_loop)
         and found.missing_issuer is none
+        and found.missing_key_id is none
         and found.limited_by is none
         and found.limited_by_key_id is none
     }

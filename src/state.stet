@@ -110,6 +110,18 @@ pub fn State.register(edit self, by: Registrar, id: Id, take certificate: Certif
     @certificates.row(id)?.kind == (old @certificates).row(id)?.kind
   }
 
+  // One that knows nothing of keys leaves the issuer's key alone, unless it sends a renewal.
+  claim if succeeds and (old certificate).issuer_key_id is none {
+    @certificates.row(id)?.issuer_key_id
+      == if (old @certificates).row(id) is some(earlier)
+          and earlier.issuer == (old certificate).issuer
+          and earlier.expires_at == (old certificate).expires_at {
+            earlier.issuer_key_id
+          } else {
+            none
+          }
+  }
+
   // A new subject is the registrar's.
   claim if succeeds and holder(old @certificates, id) is none {
     @certificates.row(id) is some(added) and match by {
@@ -122,6 +134,10 @@ pub fn State.register(edit self, by: Registrar, id: Id, take certificate: Certif
   if @certificates.get(id) is some(earlier) {
     certificate.team = earlier.team
     certificate.kind = certificate.kind else earlier.kind
+    if certificate.issuer == earlier.issuer and certificate.expires_at == earlier.expires_at {
+      certificate.issuer_key_id = certificate.issuer_key_id else earlier.issuer_key_id
+    }
+
     if certificate == earlier { return }
   }
 
@@ -158,4 +174,5 @@ spec fn is_stored(state: State, id: Id, sent: Certificate) -> Bool {
     and stored.expires_at == sent.expires_at
     and stored.owner == sent.owner
     and (sent.kind is none or stored.kind == sent.kind)
+    and (sent.issuer_key_id is none or stored.issuer_key_id == sent.issuer_key_id)
 }

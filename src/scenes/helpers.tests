@@ -40,6 +40,7 @@ pub fn registration(
   owner: Str,
   kind: Str? = none,
   key_id: Str? = none,
+  issuer_key_id: Str? = none,
 ) -> Text {
   var body = json.object()
     .put("subject", subject)
@@ -48,6 +49,7 @@ pub fn registration(
     .put("owner", owner)
   if kind is some(name) { body = body.put("kind", name) }
   if key_id is some(key) { body = body.put("key_id", key) }
+  if issuer_key_id is some(key) { body = body.put("issuer_key_id", key) }
   body.finish()
 }
 
@@ -59,8 +61,12 @@ pub fn register(
   owner: Str = "pki@example.com",
   kind: Str? = none,
   key_id: Str? = none,
+  issuer_key_id: Str? = none,
 ) -> Reply {
-  client.post("/certificates", registration(subject, issuer, expiry_day, owner, kind, key_id))
+  client.post(
+    "/certificates",
+    registration(subject, issuer, expiry_day, owner, kind, key_id, issuer_key_id),
+  )
 }
 
 pub fn between(text: Str, before: Str, after: Str) -> Text {

@@ -1,6 +1,6 @@
 // An intermediate is replaced by one that has the same subject and another key.
 import tasks
-import server/scenarios { Checkpoint, Reply, TestClient, checkpoint, wait }
+import server/scenarios { Checkpoint, Reply, TestClient, checkpoint, kill, start, wait }
 import ./helpers { between, deploy_script, log_in, on_day, register, registration, with_server }
 
 with scenarios
@@ -20,8 +20,10 @@ fn register_int(client: TestClient, key_id: Str?, expiry_day: Int) -> Reply {
   register(client, "int", "root", expiry_day, "pat@example.com", key_id: key_id)
 }
 
+// Pay registers a leaf. An issuer such as "int/aa01" has a key.
 fn Teams.leaf(self, subject: Str, issuer: Str, expiry_day: Int, owner: Str = "ann") -> Reply {
-  register(@pay, subject, issuer, expiry_day, "{owner}@example.com", "leaf")
+  (name, key_id) = issuer.cut('/')
+  register(@pay, subject, name, expiry_day, "{owner}@example.com", "leaf", issuer_key_id: key_id)
 }
 
 // Returns the subject and any key of each item in a reply's list.
@@ -98,19 +100,22 @@ test "a subject's keys stand side by side, and each is found and removed by its 
 }
 
 test "a bad key is refused by name, and null is none" {
+  field = each("key_id", "issuer_key_id")
   with_server(() => {
     pki = set_up().pki
-    body = registration("int", "root", 90, "pat@example.com", key_id: "KEY")
+    body =
+      registration("int", "root", 90, "pat@example.com", key_id: "KEY").replace("key_id", field)
     for bad in [`""`, `"::"`, `"xyz"`, `"aa 01"`, "\"{"a".repeat(129)}\"", "1"] {
       reply = pki.post("/certificates", body.replace(`"KEY"`, bad))
-      expect reply.status() == 400 and reply.text_at("field") == "key_id"
+      expect reply.status() == 400 and reply.text_at("field") == field
     }
 
     as_leaf = register(pki, "int", "root", 90, kind: "leaf", key_id: "aa")
     expect as_leaf.status() == 400 and as_leaf.text_at("field") == "key_id"
 
-    expect pki.post("/certificates", body.replace(`"KEY"`, "null")).json_at("key_id") == "null"
-    expect register_int(pki, "A:".repeat(128), 90).text_at("key_id") == "a".repeat(128)
+    expect pki.post("/certificates", body.replace(`"KEY"`, "null")).json_at(field) == "null"
+    longest = pki.post("/certificates", body.replace("KEY", "A:".repeat(128)))
+    expect longest.text_at(field) == "a".repeat(128)
   })
 }
 
@@ -191,5 +196,104 @@ test "moving to a key that expires at the same time brings no second mail" {
 
     _ = register_int(teams.pki, "cc03", 19)
     expect mails(since) == first + ["ann: 30-day about int (key cc03), naming a"]
+  })
+}
+
+test "a rotation moves each leaf only once it's reissued" {
+  with_server(() => {
+    (teams, since) = (set_up(), checkpoint())
+    added = register_int(teams.pki, "AA:01", 20)
+    expect added.status() == 201 and added.text_at("key_id") == "aa01"
+    expect mails(since).is_empty()
+
+    _ = teams.leaf("a", "int/aa01", 80)
+    _ = teams.leaf("b", "int/AA:01", 80, "bo")
+    first = mails(since)
+    expect first
+      == ["ann: 30-day about int (key aa01), naming a", "bo: 30-day about int (key aa01), naming b"]
+
+    expect register_int(teams.pki, "bb02", 1_800).status() == 201
+    for leaf in ["a", "b"] { teams.expect_limit(leaf, 20, "int aa01") }
+
+    expect teams.leaf("a", "int/bb02", 90).status() == 200
+    teams.expect_limit("a", 90, "a null")
+    expect mails(since) == first
+
+    // The old key is removed before `b` has moved.
+    expect teams.pki.delete("/certificates?subject=int").status() == 404
+    expect teams.pki.delete("/certificates?subject=int&key_id=aa01").status() == 204
+    fields = "issuer_key_id broken missing_issuer missing_key_id effective_expiry"
+    expect teams.shown("b", fields) == "aa01 missing_issuer int aa01 null"
+
+    for script in [teams.pay, teams.pki] {
+      expect register(script, "b", "int", 80, "bo@example.com").status() == 200
+      expect teams.shown("b", fields) == "aa01 missing_issuer int aa01 null"
+    }
+
+    _ = register(teams.pay, "b", "int", 85, "bo@example.com")
+    expect teams.shown("b", fields) == "null null null null {on_day(85)}"
+    expect teams.chain("b") == ["b", "int/bb02", "root"]
+  })
+}
+
+test "an issuer's key outlasts a restart and a new owner, but not a new issuer" {
+  with_server(() => {
+    teams = set_up()
+    _ = teams.leaf("a", "int/aa01", 80)
+    kill()
+    start([])
+    expect teams.leaf("a", "int", 80, "bo").text_at("issuer_key_id") == "aa01"
+
+    moved = register(teams.pki, "a", "int", 80, "bo@example.com", issuer_key_id: "bb02")
+    expect moved.status() == 403
+    expect teams.leaf("a", "root", 80, "bo").json_at("issuer_key_id") == "null"
+  })
+}
+
+test "a root's new key can hang from its old one" {
+  with_server(() => {
+    teams = set_up()
+    _ = register(teams.pki, "R", "R", 100, key_id: "01")
+    _ = register(teams.pki, "R", "R", 900, key_id: "02", issuer_key_id: "01")
+    _ = teams.leaf("a", "R/02", 300)
+    expect teams.chain("a") == ["a", "R/02", "R/01"]
+    teams.expect_limit("a", 100, "R 01")
+
+    _ = register(teams.pki, "R", "R", 100, key_id: "01", issuer_key_id: "02")
+    expect teams.shown("a", "broken missing_key_id") == "issuer_loop null"
+
+    _ = register(teams.pki, "R", "R", 900, key_id: "02", issuer_key_id: "02")
+    expect teams.chain("a") == ["a", "R/02"]
+    teams.expect_limit("a", 300, "a null")
+  })
+}
+
+test "a mail names the key that's missing" {
+  with_server(() => {
+    (teams, since) = (set_up(), checkpoint())
+    _ = teams.leaf("a", "root/01", 20)
+    expect mails(since) == ["ann: 30-day about a, naming a"]
+    expect since.outgoing_calls("MAIL")[0].body.contains("isn't registered: root (key 01)")
+  })
+}
+
+test "a removal that would make a chain of more than 100 is refused" {
+  with_server(() => {
+    teams = set_up()
+    for i in 1..99 {
+      _ = register(teams.pki, "{i}", if i < 98 { "{i + 1}" } else { "root" }, 900)
+    }
+
+    _ = register_int(teams.pki, "aa01", 100)
+    expect register(teams.pki, "int", "1", 900, key_id: "bb02").status() == 201
+    expect teams.leaf("a", "int/bb02", 80).status() == 409
+    expect teams.leaf("a", "int", 80).status() == 201
+
+    expect teams.pki.delete("/certificates?subject=int&key_id=aa01").status() == 409
+    expect register_int(teams.pki, "aa01", 901).status() == 409
+    expect teams.chain("a") == ["a", "int/aa01", "root"]
+
+    _ = teams.leaf("a", "int/aa01", 80)
+    expect teams.pki.delete("/certificates?subject=int&key_id=aa01").status() == 204
   })
 }
