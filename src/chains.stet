@@ -1,6 +1,6 @@
 // Links certificates into chains. A chain is worked out whenever it's needed and never stored, so
 // it can't be out of date, and certificates can be registered in any order.
-import ./certificate { Certificate, Certificates, Id, first_of, is_first_of }
+import ./certificate { Certificate, Certificates, Id, first_of, is_first_of, is_leaf }
 
 pub data Link { id: Id, certificate: Certificate }
 
@@ -137,6 +137,13 @@ pub fn at_or_below(certificates: Certificates, tops: [Id], most: Int) -> Set<Id>
     to_visit.append(issued_by(certificates, issuer))
   }
 
+  found
+}
+
+// Returns each leaf whose chain goes through this stored certificate, other than itself.
+pub fn leaves_below(certificates: Certificates, top: Id) -> Set<Id> {
+  var found = at_or_below(certificates, [top], most: Int.max_value()) else panic("there's no limit")
+  found.retain(id => id != top and is_leaf(certificates, id))
   found
 }
 

@@ -85,6 +85,15 @@ test "the longest chain through a certificate is the longest that lists it" (row
   }
 }
 
+test "the leaves below a certificate are the others whose chains list it" (rows: List<Row>) {
+  certificates = table_with(rows)
+  for id in certificates.all().keys() {
+    through = all_chains(certificates).filter(chain => chain.links[1..].any(link => link.id == id))
+    leaves = through.map(chain => copy chain.links[0].id).filter(low => is_leaf(certificates, low))
+    expect leaves_below(certificates, id) == Set.of(leaves)
+  }
+}
+
 test "a chain that any change makes longer goes through a certificate that's measured" (
   rows: List<Row>,
   changed: Row,

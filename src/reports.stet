@@ -17,6 +17,7 @@ pub fn add_routes(edit router: http.Router<Text>) {
   // writes its response there.
   router.with(http.Options { slow: :finish }, group => {
     group.read("GET /certificates", list)
+    group.read("GET /below", list_below)
     group.read("GET /notices", list_notices)
 
     // The largest sheet is 170 MB, and takes a few times that while it grows.
@@ -150,10 +151,47 @@ fn listing(certificates: Certificates, wanted: Wanted) -> Listing {
     if is_wanted { some(copy id) } else { none }
   })
 
-  var found = List<Standing>()
-  for id in page.items { found.push(standing_of_row(certificates, id)) }
+  Listing { certificates: standings(certificates, page.items), next: page.next }
+}
 
-  Listing { certificates: found, next: page.next }
+data WantedPage is http.Query { from: Text = "", limit: PageSize = 100 }
+
+data ListingBelow { certificates: List<Standing>, next: Text?, total: Int }
+ListingBelow is Json { writes_null = true }
+
+fn list_below(_: SignedIn<Text>, request: Request, named: Named, wanted: WantedPage) -> Response {
+  id = named.id()
+  database.read(request, state => {
+    http.json_of(200, error.found(listing_below(state.certificates, id, wanted)))
+  })
+}
+
+fn listing_below(certificates: Certificates, top: Id, wanted: WantedPage) -> ListingBelow? {
+  claim (result is none) == (certificates.row(top) is none)
+  claim if result is some(listed) {
+    every shown in listed.certificates { is_true_of(certificates, shown) }
+  }
+
+  if not certificates.has(top) { return none }
+  leaves = chains.leaves_below(certificates, top)
+  page = certificates.all().page(wanted.from, wanted.limit, (id, _) => {
+    if leaves.has(id) { some(copy id) } else { none }
+  })
+
+  ListingBelow {
+    certificates: standings(certificates, page.items),
+    next: page.next,
+    total: leaves.size,
+  }
+}
+
+fn standings(certificates: Certificates, ids: [Id]) -> List<Standing> {
+  claim every shown in result { is_true_of(certificates, shown) and ids.has(shown.id()) }
+
+  var found = List<Standing>()
+  for id in ids { found.push(standing_of_row(certificates, id)) }
+
+  found
 }
 
 const columns: List<Text> = [

@@ -24,6 +24,7 @@ fn set_up_team(name: Str) -> Customer {
   }
 
   _ = script.get("/chain?subject={name}-int&key_id=01")
+  _ = script.get("/below?subject={name}-int&key_id=01&limit=5&from=first")
   _ = script.delete("/certificates?subject={name}-int&key_id=02")
   _ = spare_session.post("/logout", "")
   wait(1m)  // for a notice
@@ -41,6 +42,7 @@ test "teams may read each other's certificates, and nothing more" {
   set_time_limit(5m)
   access_test.run(with_server, set_up_team, [
     :shared("GET /chain"),
+    :shared("GET /below"),
     :shared("GET /certificates"),
     :shared("GET /leaves.csv"),
     :shared("GET /notices"),
@@ -64,7 +66,7 @@ test "a stranger or a revoked key can't tell that a certificate is registered" {
       () => register(script, "payroll", "payroll", 20),
     )
     wait(1m)  // for a notice
-    worlds.also_get(["/chain?subject=payroll"])
+    worlds.also_get(["/chain?subject=payroll", "/below?subject=payroll"])
   })
 }
 

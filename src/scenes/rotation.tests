@@ -1,6 +1,6 @@
 // An intermediate is replaced by one that has the same subject and another key.
 import tasks
-import server/scenarios { Checkpoint, Reply, TestClient, checkpoint, kill, start, wait }
+import server/scenarios { Checkpoint, Reply, TestClient, anonymous, checkpoint, kill, start, wait }
 import ./helpers { between, deploy_script, log_in, on_day, register, registration, with_server }
 
 with scenarios
@@ -36,6 +36,13 @@ fn ids_in(reply: Reply, list: Str) -> List<Text> {
 
 fn Teams.chain(self, subject: Str) -> List<Text> {
   ids_in(@pay.get("/chain?subject={subject}"), "chain")
+}
+
+// Returns the leaves that `/below` gives, which have to fit on one page.
+fn Teams.below(self, query: Str) -> List<Text> {
+  reply = @pay.get("/below?{query}")
+  expect reply.int_at("total") == reply.int_at("certificates.size")
+  ids_in(reply, "certificates")
 }
 
 // Returns these fields of a certificate, as JSON with no quotes.
@@ -87,7 +94,11 @@ test "a subject's keys stand side by side, and each is found and removed by its 
 
     for bad in ["", "::", "xyz"] {
       path = "?subject=int&key_id={bad}"
-      for reply in [pki.get("/chain{path}"), pki.delete("/certificates{path}")] {
+      for reply in [
+        pki.get("/chain{path}"),
+        pki.get("/below{path}"),
+        pki.delete("/certificates{path}"),
+      ] {
         expect reply.status() == 400 and reply.text_at("field") == "key_id"
       }
     }
@@ -217,6 +228,8 @@ test "a rotation moves each leaf only once it's reissued" {
 
     expect teams.leaf("a", "int/bb02", 90).status() == 200
     teams.expect_limit("a", 90, "a null")
+    expect teams.below("subject=int&key_id=aa01") == ["b"]
+    expect teams.below("subject=int&key_id=BB:02") == ["a"]
     expect mails(since) == first
 
     // The old key is removed before `b` has moved.
@@ -295,5 +308,32 @@ test "a removal that would make a chain of more than 100 is refused" {
 
     _ = teams.leaf("a", "int/aa01", 80)
     expect teams.pki.delete("/certificates?subject=int&key_id=aa01").status() == 204
+  })
+}
+
+test "the leaves below a certificate come in pages, each with their total" {
+  with_server(() => {
+    teams = set_up()
+    _ = register_int(teams.pki, none, 900)
+    for (leaf, issuer) in [("c", "int"), ("b", "int"), ("a", "root"), ("lost", "gone")] {
+      _ = teams.leaf(leaf, issuer, 80)
+    }
+
+    first = teams.pay.get("/below?subject=root&limit=2")
+    expect ids_in(first, "certificates") == ["a", "b"] and first.int_at("total") == 3
+    expect first.json_at("certificates")
+      == teams.pay.get("/certificates?limit=2").json_at("certificates")
+
+    second = teams.pay.get("/below?subject=root&limit=2&from={first.text_at("next")}")
+    expect ids_in(second, "certificates") == ["c"] and second.int_at("total") == 3
+    expect second.json_at("next") == "null"
+
+    expect teams.below("subject=a").is_empty()
+    for query in ["subject=gone", "subject=root&key_id=01", "subject={"a".repeat(9_000)}"] {
+      expect teams.pay.get("/below?{query}").status() == 404
+    }
+
+    expect teams.pay.get("/below?subject=root&limit=0").status() == 400
+    expect anonymous().get("/below?subject=root").status() == 401
   })
 }
