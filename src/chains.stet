@@ -140,9 +140,13 @@ pub fn at_or_below(certificates: Certificates, tops: [Id], most: Int) -> Set<Id>
   found
 }
 
+pub fn all_at_or_below(certificates: Certificates, tops: [Id]) -> Set<Id> {
+  at_or_below(certificates, tops, most: Int.max_value()) else panic("no table has that many rows")
+}
+
 // Returns each leaf whose chain goes through this stored certificate, other than itself.
 pub fn leaves_below(certificates: Certificates, top: Id) -> Set<Id> {
-  var found = at_or_below(certificates, [top], most: Int.max_value()) else panic("there's no limit")
+  var found = all_at_or_below(certificates, [top])
   found.retain(id => id != top and is_leaf(certificates, id))
   found
 }
@@ -167,6 +171,32 @@ pub fn Chain.first_to_expire(self) -> Size {
   }
 
   first
+}
+
+// Like `first_to_expire`, among one owner's certificates. Returns none if the chain has none.
+pub fn Chain.first_owned_to_expire(self, owner: Str) -> Size? {
+  claim if result is some(first) {
+    first < @links.size and @links[first].certificate.owner == owner
+  }
+
+  claim every at, link in @links {
+    if link.certificate.owner == owner {
+      result is some(first)
+        and @links[first].certificate.expires_at <= link.certificate.expires_at
+        and (at <= first or @links[first].certificate.expires_at < link.certificate.expires_at)
+    }
+  }
+
+  var found: Size? = none
+  for at, link in @links {
+    if found is some(first) and @links[first].certificate.expires_at < link.certificate.expires_at {
+      continue
+    }
+
+    if link.certificate.owner == owner { found = at }
+  }
+
+  found
 }
 
 // Returns none if the chain is broken.

@@ -150,20 +150,25 @@ fn hand_over(relay: mail.Relay, take email: smtp.Mail, warning: Warning, attempt
   panic("require_sent fails unless the mail was sent")
 }
 
-// A job may have waited for days, so this names the leaves that the warning is in force for now.
-// Returns none if there are none, as after a renewal.
+// A job may have waited for days, so this names the owner's leaves that the warning is in force for
+// now. Returns none if it's in force for nobody's leaf, as after a renewal.
 fn compose(state: State, warning: Warning, thresholds: [Days], now: Moment) -> Letter? {
   claim (result is not none) == warnings.is_in_force(state.certificates, warning, thresholds, now)
   claim if result is some(written) { last letter.write returned words and words == written }
   claim before letter.write(about, named) {
     about == warning and every leaf: Id {
-      is_affected = warnings.warning_for_leaf(state.certificates, leaf, thresholds, now) == warning
-      named.has(leaf) == is_affected
+      found = warnings.warning_for_leaf(state.certificates, leaf, warning.owner, thresholds, now)
+      is_own = state.certificates.row(leaf)?.owner == warning.owner
+      named.has(leaf) == (is_own and found == warning)
     }
   }
 
   leaves = warnings.affected_leaves(state.certificates, warning, thresholds, now)
-  if leaves.is_empty() { return none }
+  if leaves.is_empty()
+      and not warnings.is_in_force_below_own(state.certificates, warning, thresholds, now) {
+    return none
+  }
+
   expiring = warnings.named_certificates(state.certificates, warning, leaves)
   letter.write(warning, leaves, expiring, state.certificates, now)
 }

@@ -2,7 +2,7 @@
 import time
 import ./certificate { Certificates, Id }
 import ./chains { Chain, chain_of_row }
-import ./warnings { Warning }
+import ./warnings { Expiring, Warning }
 
 pub data Letter { subject: Text, text: Text }
 
@@ -10,7 +10,7 @@ pub data Letter { subject: Text, text: Text }
 pub fn write(
   warning: Warning,
   leaves: [Id],
-  expiring: [Id],
+  expiring: [Expiring],
   certificates: Certificates,
   now: Moment,
 ) -> Letter {
@@ -19,16 +19,26 @@ pub fn write(
 
   verb = if warning.expires_at <= now { "expired" } else { "expires" }
   var text = "This certificate {verb} at {time.Timestamp.of(warning.expires_at)}:\n\n"
-  for id in expiring { text.add("  {id.subject}{key_note(id)}\n") }
+  for each in expiring {
+    text.add("  {each.id.subject}{key_note(each.id)}\n")
+    if each.leaves_below > 0 {
+      text.add(
+        "    It's yours, and has {each.leaves_below.with_noun("leaf", "leaves")} below it.\n"
+      )
+    }
+  }
 
-  text.add("\nThat's when these leaves of yours stop being valid, unless it's renewed:\n\n")
+  if not leaves.is_empty() {
+    text.add("\nThat's when these leaves of yours stop being valid, unless it's renewed:\n\n")
+  }
+
   for leaf in leaves { text.add("  {leaf.subject}\n") }
 
   text.add(describe_chains(certificates, expiring))
   text.add("\nThis is your only {warning.days}-day notice about this expiry.")
   text.add(" It also goes for any leaf that you add below this certificate.\n")
 
-  key = if expiring is [only] { key_note(only) } else { Text() }
+  key = if expiring is [only] { key_note(only.id) } else { Text() }
   Letter {
     subject: "Certificate {verb} on {time.date(warning.expires_at)}: {warning.subject}{key}",
     text,
@@ -41,11 +51,11 @@ fn key_note(id: Id) -> Text {
 }
 
 // What several chains share is said once, so the mail never has more lines than there are rows.
-fn describe_chains(certificates: Certificates, expiring: [Id]) -> Text {
+fn describe_chains(certificates: Certificates, expiring: [Expiring]) -> Text {
   var text: Text = "\nIts chain, with each certificate's expiry and owner:\n\n"
   var listed = Set<Id>(), reasons = Set<Text>()
-  for id in expiring {
-    chain = chain_of_row(certificates, id)
+  for each in expiring {
+    chain = chain_of_row(certificates, each.id)
     if why_broken(chain) is some(reason) { reasons.add(reason) }
     for link in chain.links {
       if listed.has(link.id) { break }

@@ -16,7 +16,13 @@ fn letter_on(day: Int, top_issuer: Str) -> Letter {
   }
 
   leaves = [Id("api", none), Id("jobs", none)]
-  write(warning, leaves, [Id("issuing", none)], certificates, on_day(day))
+  write(
+    warning,
+    leaves,
+    [Expiring { id: Id("issuing", none), leaves_below: 0 }],
+    certificates,
+    on_day(day),
+  )
 }
 
 test "a letter names the certificate, each leaf and the rest of the chain" {
@@ -52,8 +58,8 @@ test "a letter says why a chain is broken" {
 test "a letter gives keys beside subjects, and what two chains share once" {
   var certificates = Certificates.new()
   issuing = Certificate { issuer: "root", expires_at: on_day(30), owner: "pki@example.com" }
-  both = [Id("int", "aa"), Id("int", "bb")]
-  for id in both { certificates.put(id, issuing) }
+  both = ["aa", "bb"].map(key => Expiring { id: Id("int", key), leaves_below: 0 })
+  for each in both { certificates.put(each.id, issuing) }
   certificates.put(Id("root", "01"), issuing)
   warning = Warning { expires_at: on_day(30), subject: "int", owner: "ann@example.com", days: 30 }
 
@@ -64,4 +70,26 @@ test "a letter gives keys beside subjects, and what two chains share once" {
   expect two.subject == "Certificate expires on 1970-01-31: int"
   expect two.text.contains("\n\n  int (key aa)\n  int (key bb)\n\n")
   expect two.text.count("  root (key 01) (1970-01-31T00:00:00Z, pki@example.com)\n") == 1
+}
+
+test "a letter to an issuer's owner counts the leaves below it, and may list none" {
+  var certificates = Certificates.new()
+  root = Certificate { issuer: "root", expires_at: on_day(30), owner: "pat@example.com" }
+  certificates.put(Id("root", "01"), root)
+  warning = Warning { expires_at: on_day(30), subject: "root", owner: "pat@example.com", days: 30 }
+
+  expiring = Expiring { id: Id("root", "01"), leaves_below: 2 }
+  expect write(warning, [], [expiring], certificates, on_day(0)).text == """
+    This certificate expires at 1970-01-31T00:00:00Z:
+
+      root (key 01)
+        It's yours, and has 2 leaves below it.
+
+    Its chain, with each certificate's expiry and owner:
+
+      root (key 01) (1970-01-31T00:00:00Z, pat@example.com)
+
+    This is your only 30-day notice about this expiry. It also goes for any leaf that you add below this certificate.
+
+    """
 }

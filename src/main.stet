@@ -1,6 +1,6 @@
-// A service that links certificates into chains, and warns the owners of the leaves before anything
-// in a chain expires. NOTES.md has the rules that must always hold, and README.md says what checks
-// each of them.
+// A service that links certificates into chains, and warns the owners of leaves and their issuers
+// before anything in a chain expires. NOTES.md has the rules that must always hold, and README.md
+// says what checks each of them.
 
 import cores
 import settings

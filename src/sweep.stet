@@ -5,7 +5,7 @@ import server/http
 import server/jobs
 import server/saved_state { Tx }
 import server/store
-import ./certificate { Id }
+import ./certificate { Address, Id }
 import ./delivery
 import ./state { database, State }
 import ./warnings { Days, Warning, is_in_force, warning_for_leaf }
@@ -45,8 +45,10 @@ fn new_warnings(state: State, thresholds: [Days], now: Moment) -> List<Warning> 
   }
 
   claim result.size == max_notices_per_change or every leaf: Id {
-    if warning_for_leaf(state.certificates, leaf, thresholds, now) is some(warning) {
-      state.notices.rows.row(warning) is not none or result.has(warning)
+    every owner: Address {
+      if warning_for_leaf(state.certificates, leaf, owner, thresholds, now) is some(warning) {
+        state.notices.rows.row(warning) is not none or result.has(warning)
+      }
     }
   }
 
@@ -78,17 +80,19 @@ fn issue(edit state: State, edit tx: Tx, _job: Text, found: List<Warning>) {
   if found.size == max_notices_per_change { Sweeps {}.add(edit tx, "", "") }
 }
 
-// After a sweep, every leaf's warning has a notice, unless the sweep was full and another follows.
+// After a sweep, each warning of every leaf's chain has a notice, unless the sweep was full and
+// another follows.
 pub fn sweep_misses_nobody(
   edit state: State,
   edit tx: Tx,
   thresholds: [Days],
   now: Moment,
   leaf: Id,
+  owner: Address,
 ) -> Bool {
   claim result
 
-  warning = warning_for_leaf(state.certificates, leaf, thresholds, now) else return true
+  warning = warning_for_leaf(state.certificates, leaf, owner, thresholds, now) else return true
   found = new_warnings(state, thresholds, now)
   issue(edit state, edit tx, "", found)
   state.notices.rows.has(warning) or found.size == max_notices_per_change

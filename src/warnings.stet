@@ -1,7 +1,7 @@
 // Decides who has to be warned about what.
 import json { Json }
 import ./certificate { Address, Certificates, Id, expiring_at, is_leaf }
-import ./chains { Chain, chain_of, chain_of_row }
+import ./chains { Chain, Link, chain_of, chain_of_row }
 
 // A threshold, in days before an expiry. 0 is the expiry itself.
 pub type Days = Int where 0 <= it <= 36_500
@@ -30,92 +30,114 @@ spec fn has_crossed(expires_at: Moment, days: Int, now: Moment) -> Bool {
   expires_at.micros() - now.micros() <= days * 86_400_000_000
 }
 
-// Returns the warning that's in force for a leaf's chain, whether or not that's broken.
-pub fn warning_for(chain: Chain, thresholds: [Days], now: Moment) -> Warning? {
-  // Once any certificate in the chain has crossed a threshold, there's a warning at least that
-  // urgent.
+// Returns the position of the certificate that a leaf's chain warns this owner about. For the
+// leaf's owner that's the first to expire, and for any other it's the first of their own.
+fn watched(chain: Chain, owner: Str) -> Size? {
+  if owner == chain.links[0].certificate.owner { return chain.first_to_expire() }
+  chain.first_owned_to_expire(owner)
+}
+
+spec fn concerns(chain: Chain, link: Link, owner: Str) -> Bool {
+  owner == chain.links[0].certificate.owner or owner == link.certificate.owner
+}
+
+// Returns the warning that a leaf's chain has in force for an owner, whether or not it's broken.
+pub fn warning_for(chain: Chain, owner: Address, thresholds: [Days], now: Moment) -> Warning? {
+  // Once any certificate in the chain has crossed a threshold, its owner and the leaf's each have a
+  // warning at least that urgent.
   claim every link in chain.links {
     every days in thresholds {
-      if has_crossed(link.certificate.expires_at, days, now) {
+      if concerns(chain, link, owner) and has_crossed(link.certificate.expires_at, days, now) {
         result is some(warning) and warning.days <= days
       }
     }
   }
 
-  // It's for the leaf's owner, is never early, and names the certificate that expires first.
+  // It's never early, and names the first to expire of the certificates that concern the owner.
   claim if result is some(warning) {
-    warning.owner == chain.links[0].certificate.owner
+    warning.owner == owner
       and thresholds.has(warning.days)
       and has_crossed(warning.expires_at, warning.days, now)
-      and chain.links.all(link => warning.expires_at <= link.certificate.expires_at)
-      and chain.links.any(link => {
-        link.id.subject == warning.subject and link.certificate.expires_at == warning.expires_at
-      })
+      and every link in chain.links {
+        if concerns(chain, link, owner) { warning.expires_at <= link.certificate.expires_at }
+      }
+      and any link in chain.links {
+        concerns(chain, link, owner)
+          and link.id.subject == warning.subject
+          and link.certificate.expires_at == warning.expires_at
+      }
   }
 
-  first = chain.links[chain.first_to_expire()]
+  first = chain.links[try watched(chain, owner)]
   expires_at = first.certificate.expires_at
   days = try latest_crossed(thresholds, expires_at, now)
-  Warning { expires_at, subject: first.id.subject, owner: chain.links[0].certificate.owner, days }
+  Warning { expires_at, subject: first.id.subject, owner, days }
 }
 
-// Whenever it's asked, a chain has only one warning for each threshold.
+// Whenever it's asked, a chain has only one warning for each owner and threshold, however much of
+// it they own.
 pub proof fn one_warning_per_threshold(
   chain: Chain,
+  owner: Address,
   thresholds: [Days],
   now: Moment,
   later: Moment,
 ) {
-  claim if warning_for(chain, thresholds, now) is some(first)
-      and warning_for(chain, thresholds, later) is some(second)
+  claim if warning_for(chain, owner, thresholds, now) is some(first)
+      and warning_for(chain, owner, thresholds, later) is some(second)
       and first.days == second.days {
     first == second
   }
 }
 
 // Certificates may be added, renewed and removed between two sweeps. At one threshold, the second
-// finds a new warning just when the leaf's owner, the certificate that expires first or that
-// certificate's expiry is different. That goes for the chains of two leaves as well.
+// finds a new warning just when the owner, or the subject or the expiry that they're warned about,
+// is different, whatever the keys. That goes for the chains of two leaves as well.
 pub proof fn warning_is_new_just_when_its_news_is(
   was: Chain,
   is_now: Chain,
+  old_owner: Address,
+  new_owner: Address,
   thresholds: [Days],
   earlier: Moment,
   now: Moment,
 ) {
-  claim if warning_for(was, thresholds, earlier) is some(first)
-      and warning_for(is_now, thresholds, now) is some(second)
+  claim if warning_for(was, old_owner, thresholds, earlier) is some(first)
+      and warning_for(is_now, new_owner, thresholds, now) is some(second)
       and first.days == second.days {
-    old_limit = was.links[was.first_to_expire()]
-    new_limit = is_now.links[is_now.first_to_expire()]
-    (first == second)
-      == (was.links[0].certificate.owner == is_now.links[0].certificate.owner
-        and old_limit.id.subject == new_limit.id.subject
-        and old_limit.certificate.expires_at == new_limit.certificate.expires_at)
+    watched(was, old_owner) is some(old_at)
+      and watched(is_now, new_owner) is some(new_at)
+      and (first == second)
+        == (old_owner == new_owner
+          and was.links[old_at].id.subject == is_now.links[new_at].id.subject
+          and was.links[old_at].certificate.expires_at
+            == is_now.links[new_at].certificate.expires_at)
   }
 }
 
-// If nothing in a leaf's chain is renewed, removed or moved, no change gives it a second warning
+// If nothing in a leaf's chain is renewed, removed or moved, no change makes it warn an owner twice
 // for a threshold, except the arrival of a missing issuer. That warning is about a certificate that
 // wasn't in the chain, and that expires no later. So a change of kind never does.
 pub proof fn only_a_new_issuer_warns_again(
   before: Certificates,
   after: Certificates,
   leaf: Id,
+  owner: Address,
   thresholds: [Days],
   earlier: Moment,
   now: Moment,
 ) {
   claim if chain_of(before, leaf) is some(was)
+      and chain_of(after, leaf) is some(grown)
       and was.is_still_in(after)
-      and warning_for_leaf(before, leaf, thresholds, earlier) is some(first)
-      and warning_for_leaf(after, leaf, thresholds, now) is some(second)
+      and warning_for_leaf(before, leaf, owner, thresholds, earlier) is some(first)
+      and warning_for_leaf(after, leaf, owner, thresholds, now) is some(second)
       and first.days == second.days
       and first != second {
-    was.missing_issuer() is some(issuer)
-      and after.row(issuer) is not none
+    was.end is :missing_issuer
       and second.expires_at <= first.expires_at
-      and was.links.all(link => link.id.subject != second.subject)
+      and watched(grown, owner) is some(at)
+      and was.links.all(link => link.id != grown.links[at].id)
   }
 
   if chain_of(before, leaf) is some(was)
@@ -139,7 +161,7 @@ pub proof fn nobody_can_silence_a_leaf(
     every link in chain.links {
       every days in thresholds {
         if has_crossed(link.certificate.expires_at, days, now) {
-          warning_for_leaf(certificates, id, thresholds, now) is some(warning)
+          warning_for_leaf(certificates, id, mine.owner, thresholds, now) is some(warning)
             and warning.owner == mine.owner
             and warning.days <= days
         }
@@ -148,30 +170,52 @@ pub proof fn nobody_can_silence_a_leaf(
   }
 }
 
-// Returns none unless this is a registered leaf with a warning in force.
+// Returns none unless this is a registered leaf, whose chain has a warning in force for the owner.
 pub fn warning_for_leaf(
   certificates: Certificates,
   id: Id,
+  owner: Address,
   thresholds: [Days],
   now: Moment,
 ) -> Warning? {
   claim if is_leaf(certificates, id) and chain_of(certificates, id) is some(chain) {
-    result == warning_for(chain, thresholds, now)
+    result == warning_for(chain, owner, thresholds, now)
   } else {
     result is none
   }
 
-  claim if result is some(warning) { certificates.row(id)?.owner == warning.owner }
+  claim if result is some(warning) { warning.owner == owner }
 
   if not is_leaf(certificates, id) { return none }
-  warning_for(try chain_of(certificates, id), thresholds, now)
+  warning_for(try chain_of(certificates, id), owner, thresholds, now)
 }
 
-// Returns each warning that's in force for some leaf.
+// Returns the warnings that a leaf's chain has in force, for all of its owners.
+fn warnings_for(chain: Chain, thresholds: [Days], now: Moment) -> Set<Warning> {
+  claim every warning: Warning {
+    result.has(warning) == (warning_for(chain, warning.owner, thresholds, now) == warning)
+  }
+
+  var found = Set<Warning>()
+  for at, link in chain.links {
+    // Most issuers are far from expiry, and this saves searching the chain for each of their
+    // owners.
+    if at > 0 and latest_crossed(thresholds, link.certificate.expires_at, now) is none { continue }
+    found.add(warning_for(chain, link.certificate.owner, thresholds, now) else continue)
+  }
+
+  found
+}
+
+// Returns each warning that some leaf's chain has in force.
 pub fn in_force(certificates: Certificates, thresholds: [Days], now: Moment) -> Set<Warning> {
-  // No leaf's warning is left out.
+  // No leaf's warning is left out, whoever it's for.
   claim every id: Id {
-    if warning_for_leaf(certificates, id, thresholds, now) is some(warning) { result.has(warning) }
+    every warning: Warning {
+      if warning_for_leaf(certificates, id, warning.owner, thresholds, now) == warning {
+        result.has(warning)
+      }
+    }
   }
 
   // Each warning is some leaf's, so it isn't early.
@@ -183,12 +227,16 @@ pub fn in_force(certificates: Certificates, thresholds: [Days], now: Moment) -> 
   ids = certificates.all().keys()
   for done, id in ids {
     invariant every earlier in ids[..done] {
-      if warning_for_leaf(certificates, earlier, thresholds, now) is some(warning) {
-        found.has(warning)
+      every warning: Warning {
+        if warning_for_leaf(certificates, earlier, warning.owner, thresholds, now) == warning {
+          found.has(warning)
+        }
       }
     }
 
-    found.add(warning_for_leaf(certificates, id, thresholds, now) else continue)
+    if is_leaf(certificates, id) {
+      found.add_all(warnings_for(chain_of_row(certificates, id), thresholds, now))
+    }
   }
 
   found
@@ -201,11 +249,23 @@ pub spec fn is_in_force(
   now: Moment,
 ) -> Bool {
   any leaf: Id {
-    warning_for_leaf(certificates, leaf, thresholds, now) == warning
+    warning_for_leaf(certificates, leaf, warning.owner, thresholds, now) == warning
   }
 }
 
-// Returns the leaves that a warning is in force for.
+// Whether this is a leaf of the warning's owner, which the warning is in force for.
+pub fn is_affected(
+  certificates: Certificates,
+  leaf: Id,
+  warning: Warning,
+  thresholds: [Days],
+  now: Moment,
+) -> Bool {
+  certificates.get(leaf)?.owner == warning.owner
+    and warning_for_leaf(certificates, leaf, warning.owner, thresholds, now) == warning
+}
+
+// Returns the owner's leaves that a warning is in force for.
 pub fn affected_leaves(
   certificates: Certificates,
   warning: Warning,
@@ -213,7 +273,7 @@ pub fn affected_leaves(
   now: Moment,
 ) -> List<Id> {
   claim every leaf: Id {
-    result.has(leaf) == (warning_for_leaf(certificates, leaf, thresholds, now) == warning)
+    result.has(leaf) == is_affected(certificates, leaf, warning, thresholds, now)
   }
 
   // Nobody is told about another owner's leaf.
@@ -225,7 +285,7 @@ pub fn affected_leaves(
   expiring = expiring_at(certificates, warning.subject, warning.expires_at)
   candidates = if chains.at_or_below(certificates, expiring, most: owned) is some(below) {
     prove every leaf: Id {
-      if warning_for_leaf(certificates, leaf, thresholds, now) == warning { below.has(leaf) }
+      if is_affected(certificates, leaf, warning, thresholds, now) { below.has(leaf) }
     } by {
       if chain_of(certificates, leaf) is some(chain) {
         chains.has_all_below(certificates, below, leaf, chain, chain.first_to_expire())
@@ -238,16 +298,52 @@ pub fn affected_leaves(
   }
 
   prove every leaf: Id {
-    if warning_for_leaf(certificates, leaf, thresholds, now) == warning { candidates.has(leaf) }
+    if is_affected(certificates, leaf, warning, thresholds, now) { candidates.has(leaf) }
   }
 
-  candidates.filter(leaf => warning_for_leaf(certificates, leaf, thresholds, now) == warning)
+  candidates.filter(leaf => is_affected(certificates, leaf, warning, thresholds, now))
 }
 
-// Returns the certificates that a warning's mail names. Several keys of its subject may expire
-// together, so these are the ones that cut one of `leaves` short.
-pub fn named_certificates(certificates: Certificates, warning: Warning, leaves: [Id]) -> List<Id> {
+// Whether a warning is in force for some leaf at or below a certificate of the warning's owner.
+pub fn is_in_force_below_own(
+  certificates: Certificates,
+  warning: Warning,
+  thresholds: [Days],
+  now: Moment,
+) -> Bool {
+  claim if result { is_in_force(certificates, warning, thresholds, now) }
+
+  // That's so whenever it's in force for somebody else's leaf.
+  claim result or every leaf: Id {
+    if warning_for_leaf(certificates, leaf, warning.owner, thresholds, now) == warning {
+      certificates.row(leaf)?.owner == warning.owner
+    }
+  }
+
   expiring = expiring_at(certificates, warning.subject, warning.expires_at)
+  own = expiring.filter(id => certificates.get(id)?.owner == warning.owner)
+  below = chains.all_at_or_below(certificates, own)
+  below.any(leaf => warning_for_leaf(certificates, leaf, warning.owner, thresholds, now) == warning)
+}
+
+// A certificate that a mail names. `leaves_below` is 0 unless it's the owner's own.
+pub data Expiring { id: Id, leaves_below: Size }
+
+// Several keys of a warning's subject may expire together. This returns each that cuts one of
+// `leaves` short, or that's the owner's and has a leaf below it.
+pub fn named_certificates(
+  certificates: Certificates,
+  warning: Warning,
+  leaves: [Id],
+) -> List<Expiring> {
+  expiring = expiring_at(certificates, warning.subject, warning.expires_at).map(id => {
+    is_own = certificates.get(id)?.owner == warning.owner
+    Expiring {
+      id,
+      leaves_below: if is_own { chains.leaves_below(certificates, id).size } else { 0 },
+    }
+  })
+
   if expiring.size == 1 { return expiring }  // This saves following each chain again.
 
   limits = Set.of(leaves.map(leaf => {
@@ -255,5 +351,5 @@ pub fn named_certificates(certificates: Certificates, warning: Warning, leaves: 
     copy chain.links[chain.first_to_expire()].id
   }))
 
-  expiring.filter(id => limits.has(id))
+  expiring.filter(each => each.leaves_below > 0 or limits.has(each.id))
 }

@@ -18,16 +18,15 @@ expect latest_crossed([36_500], on_day(2_932_896), on_day(0)) is none  // the ye
 
 // With so few values, rows often link up, loop, tie and share an owner.
 type Few = Int where 0 <= it < 6
-data Row { subject: Few, issuer: Few, weeks: Few, is_anns: Bool, kind: Kind? }
+type Owner = ann | bo | pat
+data Row { subject: Few, issuer: Few, weeks: Few, owner: Owner, kind: Kind? }
 
-fn Row.owner(self) -> Text {
-  if @is_anns { "ann@example.com" } else { "bo@example.com" }
-}
+fn Row.address(self) -> Text { "{@owner.name}@example.com" }
 
-// Lists each leaf that's owed a warning on day 0. It's written from the spec, and shares no code
-// with what it checks.
-fn modeled(rows: Map<Int, Row>) -> List<Text> {
-  var lines = List<Text>()
+// Lists each warning that's owed on day 0, and each leaf that its mail names. It's written from the
+// spec, and shares no code with what it checks.
+fn modeled(rows: Map<Int, Row>) -> Set<Text> {
+  var lines = Set<Text>()
   for _, leaf in rows {
     is_named = rows.any((_, row) => row.issuer == leaf.subject and row != leaf)
     if leaf.kind is some(:issuer) or (leaf.kind is none and is_named) { continue }
@@ -37,13 +36,18 @@ fn modeled(rows: Map<Int, Row>) -> List<Text> {
       path.push(issuer)
     }
 
-    first = path.reversed().sorted_by(row => row.weeks)[0]
-    if first.weeks * 7 > 30 { continue }
-    days = if first.weeks * 7 <= 7 { 7 } else { 30 }
-    lines.push("{leaf.owner()} {leaf.subject} {first.subject} {on_day(first.weeks * 7)} {days}")
+    for member in path {
+      theirs = path.filter(row => member.owner == leaf.owner or row.owner == member.owner)
+      first = theirs.reversed().sorted_by(row => row.weeks)[0]
+      if first.weeks * 7 > 30 { continue }
+      days = if first.weeks * 7 <= 7 { 7 } else { 30 }
+      news = "{member.address()} {first.subject} {on_day(first.weeks * 7)} {days}"
+      lines.add(news)
+      if member.owner == leaf.owner { lines.add("{news} {leaf.subject}") }
+    }
   }
 
-  lines.sorted()
+  lines
 }
 
 test "the warnings in force agree with a plain model" (registered: List<Row>) {
@@ -53,18 +57,18 @@ test "the warnings in force agree with a plain model" (registered: List<Row>) {
     expires_at = on_day(row.weeks * 7)
     certificates.put(
       Id { subject: "{row.subject}" },
-      Certificate { issuer: "{row.issuer}", expires_at, owner: row.owner(), kind: row.kind },
+      Certificate { issuer: "{row.issuer}", expires_at, owner: row.address(), kind: row.kind },
     )
   }
 
   var lines = List<Text>()
   for warning in in_force(certificates, [30, 7], on_day(0)) {
+    news = "{warning.owner} {warning.subject} {warning.expires_at} {warning.days}"
+    lines.push(news)
     for leaf in affected_leaves(certificates, warning, [30, 7], on_day(0)) {
-      lines.push(
-        "{warning.owner} {leaf.subject} {warning.subject} {warning.expires_at} {warning.days}"
-      )
+      lines.push("{news} {leaf.subject}")
     }
   }
 
-  expect lines.sorted() == modeled(rows)
+  expect lines.sorted() == modeled(rows).keys().sorted()
 }

@@ -26,7 +26,10 @@ start 1s
 call /leaves.csv | tr -d '"' |
   grep -q '^api,issuing,ann@example.com,2990-01-01T.*,2020-01-01T.*,issuing,,'
 eventually is_sent ann@example.com
+eventually is_sent pki@example.com
 
 kill $server
 wait $server
-[ "$(grep -c 'Certificate expired on 2020-01-01: issuing' server.log)" = 1 ]
+for owner in ann pki; do
+  [ "$(grep -c "to \"$owner@.*Certificate expired on 2020-01-01: issuing" server.log)" = 1 ]
+done

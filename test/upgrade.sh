@@ -18,9 +18,10 @@ call /leaves.csv | cmp - leaves.csv
 # Once a new owner has been mailed, a sweep has looked at Fay's leaves too.
 register c int 2990 gus@example.com
 eventually is_sent gus@example.com
+eventually is_sent pki@example.com
 [ "$(call /notices | grep -o fay@example.com | wc -l)" = 1 ]
 is_sent fay@example.com
 
 kill $server
 wait $server
-[ "$(grep -c 'mail: not sent, to' server.log)" = 1 ]
+[ "$(grep -c 'mail: not sent, to' server.log)" = 2 ]

@@ -24,7 +24,7 @@ fn set_up_team(name: Str) -> Customer {
   }
 
   _ = script.get("/chain?subject={name}-int&key_id=01")
-  _ = script.get("/below?subject={name}-int&key_id=01&limit=5&from=first")
+  _ = script.get("/below?subject={name}-int&key_id=01")
   _ = script.delete("/certificates?subject={name}-int&key_id=02")
   _ = spare_session.post("/logout", "")
   wait(1m)  // for a notice

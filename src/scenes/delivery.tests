@@ -40,7 +40,7 @@ test "each owner gets one mail at each threshold, which names just their leaves"
     expect ["api", "jobs", "www"].filter(leaf => last_text(since, "ann").contains(leaf))
       == ["api", "jobs"]
     expect ["api", "jobs", "www"].filter(leaf => last_text(since, "bo").contains(leaf)) == ["www"]
-    expect admin.get("/notices?status=sent").int_at("notices.size") == 2
+    expect admin.get("/notices?status=sent").int_at("notices.size") == 3
 
     // None of these makes it news again.
     register_fleet(admin, 31)
@@ -51,7 +51,7 @@ test "each owner gets one mail at each threshold, which names just their leaves"
     kill()
     start([])
     wait(2m)
-    expect since.outgoing_calls("MAIL").size == 2
+    expect since.outgoing_calls("MAIL").size == 3
 
     move_clock(day * 23)
     wait(2m)
@@ -59,8 +59,8 @@ test "each owner gets one mail at each threshold, which names just their leaves"
 
     move_clock(day * 30)
     wait(2m)
-    expect inbox(since, "ann").size == 2 and inbox(since, "bo").size == 2
-    expect since.outgoing_calls("MAIL").size == 4
+    expect ["ann", "bo", "pki"].all(name => inbox(since, name).size == 2)
+    expect since.outgoing_calls("MAIL").size == 6
   })
 }
 
@@ -148,15 +148,32 @@ test "mail outlasts a long outage, and leaves out what has changed meanwhile" {
     wait(2m)
     move_clock(day * 5)
     wait(2m)
-    expect admin.get("/notices?status=waiting").int_at("notices.size") == 2
+    expect admin.get("/notices?status=waiting").int_at("notices.size") == 3
 
     _ = admin.delete("/certificates?subject=jobs")
     _ = register(admin, "www", "root", 90, "bo@example.com")
     set_peer("smtp", :ok)
     wait(20m)
-    expect since.outgoing_calls("MAIL").size == 1
+    expect since.outgoing_calls("MAIL").size == 2
+    expect last_text(since, "pki").contains("has 1 leaf below it")
     expect last_text(since, "ann").contains("api") and not last_text(since, "ann").contains("jobs")
-    expect admin.get("/notices").int_at("notices.size") == 1
+    expect admin.get("/notices").int_at("notices.size") == 2
+  })
+}
+
+test "a mail to an issuer's owner is dropped if its last leaf moves while it's held up" {
+  with_server(() => {
+    (admin, since) = (log_in(), checkpoint())
+    set_peer("smtp", :down)
+    register_fleet(admin, 20)
+    wait(2m)
+
+    for leaf in ["api", "jobs", "www"] { _ = register(admin, leaf, "root", 90, "ann@example.com") }
+    _ = register(admin, "issuing", "root", 20, kind: "issuer")
+    set_peer("smtp", :ok)
+    wait(20m)
+    expect since.outgoing_calls("MAIL").is_empty()
+    expect admin.get("/notices").int_at("notices.size") == 0
   })
 }
 

@@ -72,3 +72,19 @@ pub fn register(
 pub fn between(text: Str, before: Str, after: Str) -> Text {
   (text.cut_text(before).1 else panic("a mail lacks {before}")).cut_text(after).0
 }
+
+// Returns the owner's leaves that a mail lists.
+pub fn leaves_in(body: Str) -> List<Text> {
+  if not body.contains("renewed:") { return [] }
+  between(body, "renewed:", "Its chain").words().map(word => copy word)
+}
+
+// Returns the certificates that a mail is about, as in "int (key aa01) over 2", where that's the
+// number of leaves below it.
+pub fn about_in(body: Str) -> Text {
+  lines = between(body, "Z:\n\n", "\n\n").lines().map(line => {
+    if line.contains("It's yours") { "over {between(line, "has ", " ")}" } else { copy line.trim() }
+  })
+
+  lines.join(" ")
+}

@@ -1,6 +1,8 @@
 import csv
 import server/scenarios { Checkpoint, Reply, TestClient, checkpoint, kill, start, wait }
-import ./helpers { between, deploy_script, log_in, on_day, register, registration, with_server }
+import ./helpers {
+  between, deploy_script, leaves_in, log_in, on_day, register, registration, with_server,
+}
 
 with scenarios
 
@@ -76,7 +78,7 @@ fn inbox(since: Checkpoint, name: Str) -> List<Text> {
   since.outgoing_calls("MAIL {name}@example.com").map(mail => {
     days = between(mail.body, "your only ", "-day")
     about = between(mail.header("subject"), ": ", "\n")
-    leaves = between(mail.body, "renewed:", "Its chain").words().list().join(" and ")
+    leaves = leaves_in(mail.body).join(" and ")
     "{days}-day about {about}, naming {leaves}"
   })
 }
@@ -113,12 +115,16 @@ test "a certificate that was taken for an issuer can be made a leaf, and is mail
     _ = register(teams.pay, "api", "root", 5, "ann@example.com")
     wait(2m)
     expect inbox(since, "ed") == ["7-day about api, naming stray"]
-    expect inbox(since, "ann").is_empty() and exported(teams.pay) == ["stray {on_day(5)}"]
+    expect exported(teams.pay) == ["stray {on_day(5)}"]
+
+    // Ann is told as the owner of an issuer, so the mail lists no leaf.
+    expect inbox(since, "ann") == ["7-day about api, naming "]
 
     for kind in ["leaf", "issuer", "leaf"] {
       expect register(teams.pay, "api", "root", 5, "ann@example.com", kind).status() == 200
       wait(2m)
-      expect inbox(since, "ann") == ["7-day about api, naming api"]
+      expect inbox(since, "ann") == ["7-day about api, naming "]
+      expect exported(teams.pay).has("api {on_day(5)}") == (kind == "leaf")
       expect since.outgoing_calls("MAIL").size == 2
     }
   })
@@ -136,6 +142,7 @@ test "an issuer is never a leaf, and a leaf is named along with one that hangs f
     _ = register(teams.pay, "sub", "api", 70, "ann@example.com")
     wait(2m)
     expect inbox(since, "ann") == ["30-day about int, naming api and sub"]
-    expect since.outgoing_calls("MAIL").size == 1
+    expect inbox(since, "pki") == ["30-day about int, naming "]
+    expect since.outgoing_calls("MAIL").size == 2
   })
 }

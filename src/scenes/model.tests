@@ -6,7 +6,7 @@ import json
 import server/scenarios {
   Checkpoint, Reply, TestClient, checkpoint, day, kill, move_clock, start, wait,
 }
-import ./helpers { between, deploy_script, log_in, on_day, register, with_server }
+import ./helpers { between, deploy_script, leaves_in, log_in, on_day, register, with_server }
 
 with scenarios
 
@@ -23,8 +23,10 @@ type Actions = List<Action> where it.size <= 16
 
 fn Row.expiry(self) -> Moment { on_day(@weeks * 7) }
 
-// A certificate, the one in its chain that expires first, and the top of that chain.
-data Traced { row: Row, first: Row, top: Row }
+// A certificate, the one in its chain that expires first, the top of that chain, and all of it.
+data Traced { row: Row, first: Row, top: Row, path: List<Row> }
+
+fn soonest(path: [Row]) -> Row { path.reversed().sorted_by(link => link.weeks)[0] }
 
 data Model { rows: Map<Subject, Row> = Map(), week: Int = 0, told: Set<Text> = Set() }
 
@@ -34,8 +36,7 @@ fn Model.trace_up(self, row: Row) -> Traced {
     path.push(issuer)
   }
 
-  first = path.reversed().sorted_by(link => link.weeks)[0]
-  Traced { row, first, top: path[path.size - 1] }
+  Traced { row, first: soonest(path), top: path[path.size - 1], path }
 }
 
 fn Model.is_leaf(self, row: Row) -> Bool {
@@ -52,11 +53,17 @@ fn Model.leaves(self) -> List<Traced> {
 fn Model.sweep(edit self) -> List<Text> {
   var mails = Map<Text, List<Text>>()
   for leaf in @leaves() {
-    days_left = (leaf.first.weeks - @week) * 7
-    if days_left > 30 { continue }
-    days = if days_left > 7 { 30 } else { 7 }
-    news = "{leaf.row.owner.name} {leaf.first.subject.name} {"{leaf.first.expiry()}"[..10]} {days}"
-    if not @told.has(news) { mails.get_or_insert(news, []).push(leaf.row.subject.name) }
+    for owner in Set.of(leaf.path.map(row => row.owner)) {
+      is_own = owner == leaf.row.owner
+      first = soonest(leaf.path.filter(row => is_own or row.owner == owner))
+      days_left = (first.weeks - @week) * 7
+      if days_left > 30 { continue }
+      days = if days_left > 7 { 30 } else { 7 }
+      news = "{owner.name} {first.subject.name} {"{first.expiry()}"[..10]} {days}"
+      if @told.has(news) { continue }
+      edit named = mails.get_or_insert(news, [])
+      if is_own { named.push(leaf.row.subject.name) }
+    }
   }
 
   @told.extend(mails.keys())
@@ -65,7 +72,7 @@ fn Model.sweep(edit self) -> List<Text> {
 
 // Returns what's said of a certificate, in the order of the export's columns.
 fn Model.line(self, traced: Traced) -> Text {
-  Traced { row, first, top } = traced
+  Traced { row, first, top, .. } = traced
   verdict = if top.issuer == top.subject {
     "{first.expiry()}|{first.subject.name}||"
   } else if @rows.has(top.issuer) {
@@ -94,7 +101,7 @@ fn mails_since(since: Checkpoint) -> List<Text> {
     for mail in since.outgoing_calls("MAIL {owner.name}@example.com") {
       (date, subject) = between(mail.header("subject"), " on ", "\n").cut_text(": ")
       days = between(mail.body, "your only ", "-day")
-      leaves = between(mail.body, "renewed:", "Its chain").words().list().join(",")
+      leaves = leaves_in(mail.body).join(",")
       lines.push("{owner.name} {subject else ""} {date} {days} {leaves}")
     }
   }

@@ -86,7 +86,8 @@ test "a late leaf brings no second mail, and its reply says what cuts it short" 
     expect repeat.status() == 200 and repeat.body == late.body
 
     wait(2m)
-    expect since.outgoing_calls("MAIL").size == 1
+    expect since.outgoing_calls("MAIL fay@example.com").size == 1
+    expect since.outgoing_calls("MAIL").size == 2  // The other is to the issuer's owner.
   })
 }
 

@@ -1,7 +1,9 @@
 // An intermediate is replaced by one that has the same subject and another key.
 import tasks
 import server/scenarios { Checkpoint, Reply, TestClient, anonymous, checkpoint, kill, start, wait }
-import ./helpers { between, deploy_script, log_in, on_day, register, registration, with_server }
+import ./helpers {
+  about_in, between, deploy_script, leaves_in, log_in, on_day, register, registration, with_server,
+}
 
 with scenarios
 
@@ -63,9 +65,9 @@ fn mails(since: Checkpoint) -> List<Text> {
   for name in ["ann", "bo", "pat"] {
     for mail in since.outgoing_calls("MAIL {name}@example.com") {
       days = between(mail.body, "your only ", "-day")
-      about = between(mail.body, "Z:", "That's").words().list().join(" ")
-      leaves = between(mail.body, "renewed:", "Its chain").words().list().join(" and ")
-      lines.push("{name}: {days}-day about {about}, naming {leaves}")
+      leaves = leaves_in(mail.body).join(" and ")
+      naming = if leaves.is_empty() { Text() } else { ", naming {leaves}" }
+      lines.push("{name}: {days}-day about {about_in(mail.body)}{naming}")
     }
   }
 
@@ -200,13 +202,15 @@ test "moving to a key that expires at the same time brings no second mail" {
     _ = register_int(teams.pki, "bb02", 20)
     _ = teams.leaf("a", "int", 80)
     first = mails(since)
-    expect first == ["ann: 30-day about int (key aa01), naming a"]
+    expect first
+      == ["ann: 30-day about int (key aa01), naming a", "pat: 30-day about int (key aa01) over 1"]
 
     _ = teams.pki.delete("/certificates?subject=int&key_id=aa01")
     expect mails(since) == first
 
     _ = register_int(teams.pki, "cc03", 19)
-    expect mails(since) == first + ["ann: 30-day about int (key cc03), naming a"]
+    expect mails(since).filter(line => not first.has(line))
+      == ["ann: 30-day about int (key cc03), naming a", "pat: 30-day about int (key cc03) over 1"]
   })
 }
 
@@ -220,8 +224,11 @@ test "a rotation moves each leaf only once it's reissued" {
     _ = teams.leaf("a", "int/aa01", 80)
     _ = teams.leaf("b", "int/AA:01", 80, "bo")
     first = mails(since)
-    expect first
-      == ["ann: 30-day about int (key aa01), naming a", "bo: 30-day about int (key aa01), naming b"]
+    expect first == [
+      "ann: 30-day about int (key aa01), naming a",
+      "bo: 30-day about int (key aa01), naming b",
+      "pat: 30-day about int (key aa01) over 2",
+    ]
 
     expect register_int(teams.pki, "bb02", 1_800).status() == 201
     for leaf in ["a", "b"] { teams.expect_limit(leaf, 20, "int aa01") }
@@ -335,5 +342,60 @@ test "the leaves below a certificate come in pages, each with their total" {
 
     expect teams.pay.get("/below?subject=root&limit=0").status() == 400
     expect anonymous().get("/below?subject=root").status() == 401
+  })
+}
+
+test "an issuer's owner is warned about the first of their own to expire in each chain" {
+  with_server(() => {
+    (teams, since) = (set_up(root_day: 25), checkpoint())
+    _ = register_int(teams.pki, none, 20)
+    _ = teams.leaf("a", "int", 1)
+    first = mails(since)
+    expect first == ["ann: 7-day about a, naming a", "pat: 30-day about int over 1"]
+
+    _ = teams.leaf("b", "root", 80)
+    expect mails(since)
+      == [first[0], "ann: 30-day about root, naming b", first[1], "pat: 30-day about root over 2"]
+  })
+}
+
+test "an owner of both a leaf and its issuer gets one mail, and none when the issuer gains a key" {
+  with_server(() => {
+    (teams, since) = (set_up(), checkpoint())
+    _ = register_int(teams.pki, none, 20)
+    _ = teams.leaf("p", "int", 80, "pat")
+    _ = teams.leaf("a", "int", 80)
+    first = mails(since)
+    expect first == ["ann: 30-day about int, naming a", "pat: 30-day about int over 2, naming p"]
+
+    expect register_int(teams.pki, "aa01", 20).status() == 201
+    expect teams.below("subject=int&key_id=aa01").is_empty()
+    expect teams.pki.delete("/certificates?subject=int").status() == 204
+    expect teams.below("subject=int&key_id=aa01") == ["a", "p"]
+    expect mails(since) == first
+  })
+}
+
+test "one mail names each of the keys that expire together, if it matters to its owner" {
+  with_server(() => {
+    (teams, since) = (set_up(), checkpoint())
+    for key_id in ["aa", "bb", "cc"] { _ = register_int(teams.pki, key_id, 20) }
+    for (leaf, issuer) in [("a", "int/bb"), ("b", "int/cc")] { _ = teams.leaf(leaf, issuer, 80) }
+    _ = teams.leaf("c", "int/cc", 80, "bo")
+    expect mails(since) == [
+      "ann: 30-day about int (key bb) int (key cc), naming a and b",
+      "bo: 30-day about int (key cc), naming c",
+      "pat: 30-day about int (key bb) over 1 int (key cc) over 2",
+    ]
+  })
+}
+
+test "a broken chain warns its issuers' owners too" {
+  with_server(() => {
+    (teams, since) = (set_up(), checkpoint())
+    _ = register(teams.pki, "int", each("gone", "a"), 20, "pat@example.com")
+    _ = teams.leaf("a", "int", 80)
+    expect mails(since) == ["ann: 30-day about int, naming a", "pat: 30-day about int over 1"]
+    expect since.outgoing_calls("MAIL").all(mail => mail.body.contains("The chain is broken"))
   })
 }

@@ -23,7 +23,7 @@ test "each owner is issued one notice for each threshold, even across a restart"
     expect notices_after_sweep(admin).is_empty()
 
     move_clock(day)
-    first: List<Text> = ["issuing bo@example.com 30", "issuing ann@example.com 30"]
+    first = ["pki", "bo", "ann"].map(name => "issuing {name}@example.com 30")
     expect notices_after_sweep(admin) == first
 
     kill()
@@ -32,7 +32,7 @@ test "each owner is issued one notice for each threshold, even across a restart"
 
     move_clock(day * 23)
     expect notices_after_sweep(admin).filter(line => not first.has(line))
-      == ["issuing bo@example.com 7", "issuing ann@example.com 7"]
+      == ["pki", "bo", "ann"].map(name => "issuing {name}@example.com 7")
   })
 }
 
@@ -75,6 +75,6 @@ test "one turn of the sweep serves more owners than one change can" {
     move_clock(1h)
     wait(10s)
     next = admin.get("/notices?limit=1000").text_at("next")
-    expect admin.get("/notices?from={next}").int_at("notices.size") == 1
+    expect admin.get("/notices?from={next}").int_at("notices.size") == 2  // with the root's owner
   })
 }
