@@ -1,97 +1,149 @@
-// Runs generated changes on the server and on a plain model, and compares the reply, the mail and
-// the export after each. The model is written from SPEC.md and NOTES.md, and shares no code with
-// the server.
+// Runs generated changes on the server and on a plain model, and compares the reply, the mail,
+// the export and what's below each certificate after each. The model is written from SPEC.md and
+// NOTES.md, and shares no code with the server.
 import csv
 import json
 import server/scenarios {
   Checkpoint, Reply, TestClient, checkpoint, day, kill, move_clock, start, wait,
 }
-import ./helpers { between, deploy_script, leaves_in, log_in, on_day, register, with_server }
+import ./helpers {
+  about_in, between, deploy_script, leaves_in, log_in, on_day, register, with_server,
+}
 
 with scenarios
 
-// With so few values, certificates often link up, loop, tie and share an owner.
+// With so few values, certificates often link up, loop, tie and share an owner or a subject.
 type Subject = a | b | c | d
+type Key = aa | bb
 type Owner = ann | bo
 type Kind = leaf | issuer
 type Weeks = Int where 0 <= it <= 6
 
-data Row { subject: Subject, issuer: Subject, weeks: Weeks, owner: Owner, kind: Kind? }
+data Id { subject: Subject, key: Key? }
+data Row { id: Id, issuer: Id, weeks: Weeks, owner: Owner, kind: Kind? }
 
-type Action = put(Row) | set_kind(Subject, Kind) | remove(Subject) | skip_week | crash
+// `resend` sends a stored row again with no issuer's key, and perhaps with a kind.
+type Action = put(Row) | resend(Id, Kind?) | remove(Id) | skip_week | crash
 type Actions = List<Action> where it.size <= 16
+
+fn Id.key_text(self) -> Text { @key?.name else "" }
+fn Id.order(self) -> Text { "{@subject.name} {@key_text()}" }
+
+fn Id.query(self) -> Text {
+  "subject={@subject.name}" + (@key.map(key => "&key_id={key.name}") else "")
+}
+
+fn Id.label(self) -> Text {
+  "{@subject.name}" + (@key.map(key => " (key {key.name})") else "")
+}
 
 fn Row.expiry(self) -> Moment { on_day(@weeks * 7) }
 
-// A certificate, the one in its chain that expires first, the top of that chain, and all of it.
-data Traced { row: Row, first: Row, top: Row, path: List<Row> }
+fn Row.is_root(self) -> Bool {
+  @issuer.subject == @id.subject and (@issuer.key is none or @issuer.key == @id.key)
+}
 
 fn soonest(path: [Row]) -> Row { path.reversed().sorted_by(link => link.weeks)[0] }
 
-data Model { rows: Map<Subject, Row> = Map(), week: Int = 0, told: Set<Text> = Set() }
+data Model { rows: Map<Id, Row> = Map(), week: Int = 0, told: Set<Text> = Set() }
 
-fn Model.trace_up(self, row: Row) -> Traced {
+fn Model.listed(self) -> List<Row> { @rows.values().sorted_by(row => row.id.order()) }
+
+fn Model.parent(self, row: Row) -> Row? {
+  if row.is_root() { return none }
+  if row.issuer.key is not none { return @rows.get(row.issuer) }
+  named = @listed().filter(other => other.id.subject == row.issuer.subject)
+  named.sorted_by(other => other.weeks).first()
+}
+
+fn Model.path(self, row: Row) -> List<Row> {
   var path: List<Row> = [row]
-  while @rows.get(path[path.size - 1].issuer) is some(issuer) and not path.has(issuer) {
-    path.push(issuer)
-  }
+  while @parent(path[path.size - 1]) is some(issuer) and not path.has(issuer) { path.push(issuer) }
 
-  Traced { row, first: soonest(path), top: path[path.size - 1], path }
+  path
 }
 
 fn Model.is_leaf(self, row: Row) -> Bool {
   if row.kind is some(kind) { return kind is :leaf }
-  not @rows.any((_, other) => other.issuer == row.subject and other != row)
+  not @rows.any((_, other) => other.issuer.subject == row.id.subject and other != row)
 }
 
-fn Model.leaves(self) -> List<Traced> {
-  rows = @rows.values().sorted_by(row => row.subject.name)
-  rows.filter(row => @is_leaf(row)).map(row => @trace_up(row))
+fn Model.leaves(self) -> List<Row> { @listed().filter(row => @is_leaf(row)) }
+
+fn Model.below(self, top: Row) -> List<Row> {
+  @leaves().filter(leaf => leaf != top and @path(leaf).has(top))
+}
+
+data Mail { owner: Owner, about: Row, leaves: List<Row> = [] }
+
+// Returns the certificates that a mail names, and the leaves that it lists.
+fn Model.words(self, mail: Mail) -> Text {
+  var named = List<Text>()
+  for row in @listed() {
+    if row.id.subject != mail.about.id.subject or row.weeks != mail.about.weeks { continue }
+    count = if row.owner == mail.owner { @below(row).size } else { 0 }
+    if count > 0 {
+      named.push("{row.id.label()} over {count}")
+    } else if mail.leaves.any(leaf => soonest(@path(leaf)) == row) {
+      named.push(row.id.label())
+    }
+  }
+
+  "{named.join(" ")}: {mail.leaves.map(leaf => leaf.id.label()).join(",")}"
 }
 
 // Returns a line for each mail that a sweep should send now.
 fn Model.sweep(edit self) -> List<Text> {
-  var mails = Map<Text, List<Text>>()
+  var mails = Map<Text, Mail>()
   for leaf in @leaves() {
-    for owner in Set.of(leaf.path.map(row => row.owner)) {
-      is_own = owner == leaf.row.owner
-      first = soonest(leaf.path.filter(row => is_own or row.owner == owner))
-      days_left = (first.weeks - @week) * 7
+    path = @path(leaf)
+    for owner in Set.of(path.map(row => row.owner)) {
+      about = soonest(path.filter(row => owner == leaf.owner or owner == row.owner))
+      days_left = (about.weeks - @week) * 7
       if days_left > 30 { continue }
       days = if days_left > 7 { 30 } else { 7 }
-      news = "{owner.name} {first.subject.name} {"{first.expiry()}"[..10]} {days}"
+      news = "{owner.name} {about.id.subject.name} {"{about.expiry()}"[..10]} {days}"
       if @told.has(news) { continue }
-      edit named = mails.get_or_insert(news, [])
-      if is_own { named.push(leaf.row.subject.name) }
+      edit mail = mails.get_or_insert(news, Mail { owner, about })
+      if owner == leaf.owner { mail.leaves.push(leaf) }
     }
   }
 
   @told.extend(mails.keys())
-  mails.map((news, leaves) => "{news} {leaves.join(",")}").sorted()
+  mails.map((news, mail) => "{news} {@words(mail)}").sorted()
 }
 
-// Returns what's said of a certificate, in the order of the export's columns.
-fn Model.line(self, traced: Traced) -> Text {
-  Traced { row, first, top, .. } = traced
-  verdict = if top.issuer == top.subject {
-    "{first.expiry()}|{first.subject.name}||"
-  } else if @rows.has(top.issuer) {
-    "||issuer_loop|"
+// Returns what's said of a certificate: the export's columns, and then the keys.
+fn Model.cells(self, row: Row) -> List<Text> {
+  path = @path(row)
+  (first, top) = (soonest(path), path[path.size - 1])
+  (verdict, keys): (Text, Text) = if top.is_root() {
+    ("{first.expiry()}|{first.id.subject.name}||", "{first.id.key_text()}|")
+  } else if @parent(top) is not none {
+    ("||issuer_loop|", "|")
   } else {
-    "||missing_issuer|{top.issuer.name}"
+    ("||missing_issuer|{top.issuer.subject.name}", "|{top.issuer.key_text()}")
   }
 
-  "{row.subject.name}|{row.issuer.name}|{row.owner.name}@example.com|{row.expiry()}|{verdict}"
+  own =
+    "{row.id.subject.name}|{row.issuer.subject.name}|{row.owner.name}@example.com|{row.expiry()}"
+  ["{own}|{verdict}", "{row.id.key_text()}|{row.issuer.key_text()}|{keys}"]
 }
 
-fn Model.export(self) -> List<Text> { @leaves().map(leaf => @line(leaf)) }
+// Returns the same as `Model.cells`, for the certificate at this path in a reply.
+fn cells_of(reply: Reply, path: Str = "") -> List<Text> {
+  groups: List<Text> = [
+    "subject issuer owner expires_at effective_expiry limited_by broken missing_issuer",
+    "key_id issuer_key_id limited_by_key_id missing_key_id",
+  ]
 
-// Returns the same line as `Model.line`.
-fn line_of(reply: Reply) -> Text {
-  fields = "subject issuer owner expires_at effective_expiry limited_by broken missing_issuer"
-  fields.words()
-    .map(field => if reply.json_at(field) == "null" { Text() } else { reply.text_at(field) })
-    .join("|")
+  groups.map(fields => {
+    fields.words()
+      .map(field => reply.json_at("{path}{field}"))
+      .join("|")
+      .replace("null", "")
+      .replace(`"`, "")
+  })
 }
 
 // Returns the same line as `Model.sweep`, for each mail that arrived.
@@ -99,10 +151,11 @@ fn mails_since(since: Checkpoint) -> List<Text> {
   var lines = List<Text>()
   for owner in Owner.all {
     for mail in since.outgoing_calls("MAIL {owner.name}@example.com") {
-      (date, subject) = between(mail.header("subject"), " on ", "\n").cut_text(": ")
+      header = mail.header("subject")
+      (date, subject) = (between(header, " on ", ":"), between(header, ": ", " ("))
       days = between(mail.body, "your only ", "-day")
       leaves = leaves_in(mail.body).join(",")
-      lines.push("{owner.name} {subject else ""} {date} {days} {leaves}")
+      lines.push("{owner.name} {subject} {date} {days} {about_in(mail.body)}: {leaves}")
     }
   }
 
@@ -111,14 +164,35 @@ fn mails_since(since: Checkpoint) -> List<Text> {
 }
 
 fn put(script: TestClient, edit model: Model, sent: Row) {
-  owner = "{sent.owner.name}@example.com"
-  reply =
-    register(script, sent.subject.name, sent.issuer.name, sent.weeks * 7, owner, sent.kind?.name)
-  expect reply.status() == if model.rows.has(sent.subject) { 200 } else { 201 }
+  reply = register(
+    script,
+    sent.id.subject.name,
+    sent.issuer.subject.name,
+    sent.weeks * 7,
+    "{sent.owner.name}@example.com",
+    sent.kind?.name,
+    sent.id.key?.name,
+    sent.issuer.key?.name,
+  )
 
-  row = Row { ..sent, kind: sent.kind else model.rows.get(sent.subject)?.kind }
-  model.rows[row.subject] = row
-  expect line_of(reply) == model.line(model.trace_up(row))
+  if sent.id.key is not none and sent.kind is some(:leaf) {
+    expect reply.status() == 400
+    return
+  }
+
+  expect reply.status() == if model.rows.has(sent.id) { 200 } else { 201 }
+
+  var row = sent
+  if row.id.key is not none { row.kind = :issuer }
+  if model.rows.get(row.id) is some(stored) {
+    row.kind = row.kind else stored.kind
+    if stored.issuer.subject == row.issuer.subject and stored.weeks == row.weeks {
+      row.issuer.key = row.issuer.key else stored.issuer.key
+    }
+  }
+
+  model.rows[row.id] = row
+  expect cells_of(reply) == model.cells(row)
   expect reply.json_at("is_leaf") == "{model.is_leaf(row)}"
   expect reply.json_at("kind") == json.encode(row.kind?.name)
 }
@@ -126,12 +200,12 @@ fn put(script: TestClient, edit model: Model, sent: Row) {
 fn act(script: TestClient, edit model: Model, action: Action) {
   match action {
     :put(row) => put(script, edit model, row)
-    :set_kind(subject, kind) => if model.rows.get(subject) is some(row) {
-      put(script, edit model, Row { ..row, kind })
+    :resend(id, kind) => if model.rows.get(id) is some(row) {
+      put(script, edit model, Row { ..row, issuer: Id { ..row.issuer, key: none }, kind })
     }
-    :remove(subject) => {
-      reply = script.delete("/certificates?subject={subject.name}")
-      expect reply.status() == if model.rows.swap_remove(subject) is none { 404 } else { 204 }
+    :remove(id) => {
+      reply = script.delete("/certificates?{id.query()}")
+      expect reply.status() == if model.rows.swap_remove(id) is none { 404 } else { 204 }
     }
     :skip_week => {
       move_clock(day * 7)
@@ -144,8 +218,21 @@ fn act(script: TestClient, edit model: Model, action: Action) {
   }
 }
 
+fn expect_same_reports(script: TestClient, model: Model) {
+  sheet = csv.rows(script.get("/leaves.csv").body, ',')
+  expect sheet[1..].map(row => row.join("|"))
+    == model.leaves().map(leaf => copy model.cells(leaf)[0])
+
+  for row in model.listed() {
+    reply = script.get("/below?{row.id.query()}")
+    listed = List.filled_by(reply.int_at("total"), i => cells_of(reply, "certificates.{i}."))
+    expect listed == model.below(row).map(leaf => model.cells(leaf))
+    expect reply.int_at("certificates.size") == listed.size
+  }
+}
+
 test "as certificates are added, renewed and removed, the server agrees with a plain model" (
-  first_rows: [Row; 3],
+  first_rows: [Row; 5],
   actions: Actions,
 ) {
   set_time_limit(5m)
@@ -157,9 +244,7 @@ test "as certificates are added, renewed and removed, the server agrees with a p
       act(script, edit model, action)
       wait(70s)
       expect mails_since(since) == model.sweep()
-
-      sheet = csv.rows(script.get("/leaves.csv").body, ',')
-      expect sheet[1..].map(row => row.join("|")) == model.export()
+      expect_same_reports(script, model)
     }
   })
 }
