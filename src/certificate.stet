@@ -53,7 +53,7 @@ pub fn Certificate.named_issuer(self) -> Id { Id(@issuer, @issuer_key_id) }
 
 pub data CertificateIndexes {
   issuer: store.Index<Text>,
-  issuer_key: store.Index<Id>,
+  issuer_key: store.Index<(Text, Text)>,
   owner: store.Index<Text>,
   // The subject, expiry and key of each that has a key. Most have none, and would only take room.
   keyed: store.Index<(Text, Moment, Text)>,
@@ -62,7 +62,7 @@ pub data CertificateIndexes {
 pub CertificateIndexes is store.Indexes<Id, Certificate> {
   fn add_keys(edit self, id: Id, certificate: Certificate) {
     if id != Id { subject: certificate.issuer } { @issuer.add(certificate.issuer) }
-    if certificate.issuer_key_id is not none { @issuer_key.add(certificate.named_issuer()) }
+    if certificate.issuer_key_id is some(key) { @issuer_key.add((certificate.issuer, key)) }
     @owner.add(certificate.owner)
     if id.key != "" { @keyed.add((id.subject, certificate.expires_at, id.key)) }
   }

@@ -35,14 +35,19 @@ fn issued_by(certificates: Certificates, issuer: Id) -> List<Id> {
         and issuer_of(certificates, id, issued) == issuer)
   }
 
-  by_key = certificates.all_with_key(it => it.issuer_key, issuer).keys().filter(id => id != issuer)
-  if first_of(certificates, issuer.subject) != issuer { return by_key }
+  // This runs for every leaf below an issuer, so it reads no rows, and no index that it needn't.
+  var found = List<Id>()
+  if issuer.key != "" {
+    found = certificates.all_with_key(it => it.issuer_key, (issuer.subject, issuer.key)).keys()
+    found.retain(id => id != issuer)
+  }
 
-  by_subject = certificates.all_with_key(it => it.issuer, issuer.subject).keys().filter(id => {
-    id.subject != issuer.subject and certificates.get(id)?.issuer_key_id is none
-  })
+  if certificates.count_by(it => it.issuer, issuer.subject) == 0 { return found }
+  if first_of(certificates, issuer.subject) != issuer { return found }
 
-  by_key + by_subject
+  by_key = Set.of(certificates.all_by(it => it.issuer_key).under(issuer.subject).keys())
+  by_subject = certificates.all_with_key(it => it.issuer, issuer.subject).keys()
+  found + by_subject.filter(id => id.subject != issuer.subject and not by_key.has(id))
 }
 
 // Returns none if no certificate has this id.
