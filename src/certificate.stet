@@ -83,6 +83,37 @@ pub fn first_of(certificates: Certificates, subject: Str) -> Id {
   if keyless_expiry <= keyed_expiry { keyless } else { keyed }
 }
 
+// The same for proofs, by looking at every row.
+pub spec fn first_by_search(certificates: Certificates, subject: Text) -> Id {
+  opaque
+
+  claim is_first_of(certificates, subject, result)
+
+  soonest(certificates.entries(), subject)?.0 else Id { subject }
+}
+
+spec fn soonest(rows: [(Id, Certificate)], subject: Str) -> (Id, Certificate)? {
+  claim if result is some(first) {
+    first.0.subject == subject and any row in rows { identical(row, first) }
+  }
+
+  claim every row in rows {
+    if row.0.subject == subject {
+      result is some(first)
+        and first.1.expires_at <= row.1.expires_at
+        and (first.1.expires_at < row.1.expires_at or first.0.key <= row.0.key)
+    }
+  }
+
+  last = try rows.last()
+  found = soonest(rows[..rows.size - 1], subject)
+  if last.0.subject != subject { return found }
+  first = found else return last
+  is_sooner = last.1.expires_at < first.1.expires_at
+    or (last.1.expires_at == first.1.expires_at and last.0.key < first.0.key)
+  if is_sooner { last } else { first }
+}
+
 pub spec fn is_first_of(certificates: Certificates, subject: Str, first: Id) -> Bool {
   first.subject == subject
     and (certificates.row(first) is not none or first.key == "")

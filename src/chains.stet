@@ -1,6 +1,6 @@
 // Links certificates into chains. A chain is worked out whenever it's needed and never stored, so
 // it can't be out of date, and certificates can be registered in any order.
-import ./certificate { Certificate, Certificates, Id, first_of, is_first_of, is_leaf }
+import ./certificate { Certificate, Certificates, Id, first_by_search, first_of, is_leaf }
 
 pub data Link { id: Id, certificate: Certificate }
 
@@ -13,14 +13,7 @@ pub data Chain { links: List<Link>, end: End } where links.size > 0
 // Returns the id of the certificate that this one hangs from, whether or not that's registered. A
 // root hangs from itself.
 pub fn issuer_of(certificates: Certificates, id: Id, certificate: Certificate) -> Id {
-  // If I name my issuer's key, I never hang from another.
-  claim if certificate.issuer_key_id is some(key) {
-    result.subject == certificate.issuer and result.key == key
-  } else if certificate.issuer == id.subject {
-    result == id
-  } else {
-    is_first_of(certificates, certificate.issuer, result)
-  }
+  claim result == hangs_from(certificates, id, certificate)
 
   if certificate.issuer_key_id is not none { return certificate.named_issuer() }
   if certificate.issuer == id.subject { id } else { first_of(certificates, certificate.issuer) }
@@ -32,7 +25,7 @@ fn issued_by(certificates: Certificates, issuer: Id) -> List<Id> {
     result.has(id)
       == (id != issuer
         and certificates.row(id) is some(issued)
-        and issuer_of(certificates, id, issued) == issuer)
+        and hangs_from(certificates, id, issued) == issuer)
   }
 
   // This runs for every leaf below an issuer, so it reads no rows, and no index that it needn't.
@@ -42,11 +35,31 @@ fn issued_by(certificates: Certificates, issuer: Id) -> List<Id> {
     found.retain(id => id != issuer)
   }
 
+  prove every id: Id {
+    found.has(id)
+      == (id != issuer
+        and certificates.row(id) is some(issued)
+        and issued.issuer == issuer.subject
+        and issued.issuer_key_id == issuer.key)
+  }
+
   if certificates.count_by(it => it.issuer, issuer.subject) == 0 { return found }
   if first_of(certificates, issuer.subject) != issuer { return found }
 
   by_key = Set.of(certificates.all_by(it => it.issuer_key).under(issuer.subject).keys())
   by_subject = certificates.all_with_key(it => it.issuer, issuer.subject).keys()
+  prove first_by_search(certificates, issuer.subject) == issuer
+  prove every id: Id {
+    if certificates.row(id) is some(issued) and issued.issuer == issuer.subject {
+      by_key.has(id) == (issued.issuer_key_id is not none)
+    }
+  }
+
+  prove every id: Id {
+    by_subject.has(id)
+      == (id != Id { subject: issuer.subject } and certificates.row(id)?.issuer == issuer.subject)
+  }
+
   found + by_subject.filter(id => id.subject != issuer.subject and not by_key.has(id))
 }
 
@@ -54,6 +67,15 @@ fn issued_by(certificates: Certificates, issuer: Id) -> List<Id> {
 pub fn chain_of(certificates: Certificates, id: Id) -> Chain? {
   claim (result is none) == (certificates.row(id) is none)
   claim if result is some(chain) { is_chain_of(certificates, id, chain) }
+
+  // If I name my issuer's key, I never hang from another.
+  claim if result is some(chain) {
+    every i in 1..chain.links.size {
+      issued = chain.links[i - 1].certificate
+      chain.links[i].id.subject == issued.issuer
+        and (issued.issuer_key_id is none or issued.issuer_key_id == chain.links[i].id.key)
+    }
+  }
 
   var links = List<Link>(), seen = Set<Id>()
   var link = Link { id, certificate: try certificates.get(id) }
@@ -119,16 +141,22 @@ pub fn longest_chain_through(certificates: Certificates, id: Id) -> Size {
 
 // Returns these ids and every one below them, or none if that may be more than `most`.
 pub fn at_or_below(certificates: Certificates, tops: [Id], most: Int) -> Set<Id>? {
-  claim if result is some(found) {
-    tops.all(id => found.has(id)) and has_all_issued(certificates, found)
+  claim if result is some(found) { is_all_under(certificates, tops, found) }
+
+  prove every top in tops { is_under(certificates, top, tops) } by {
+    prove reaches(certificates, top, Steps { count: 0 }, tops)
   }
 
   var found = Set<Id>(), to_visit: List<Id> = copy tops
   while to_visit.pop() is some(issuer) {
     invariant every id in tops { found.has(id) or to_visit.has(id) }
     invariant every name: Id {
+      if found.has(name) or to_visit.has(name) { is_under(certificates, name, tops) }
+    }
+
+    invariant every name: Id {
       if certificates.row(name) is some(issued)
-          and found.has(issuer_of(certificates, name, issued)) {
+          and found.has(hangs_from(certificates, name, issued)) {
         found.has(name) or to_visit.has(name)
       }
     }
@@ -136,6 +164,15 @@ pub fn at_or_below(certificates: Certificates, tops: [Id], most: Int) -> Set<Id>
     if found.has(issuer) { continue }  // in a loop
     if certificates.count_by(it => it.issuer, issuer.subject) >= most - found.size - to_visit.size {
       return none
+    }
+
+    prove every name: Id {
+      if certificates.row(name) is some(issued)
+          and hangs_from(certificates, name, issued) == issuer {
+        is_under(certificates, name, tops)
+      }
+    } by {
+      is_under_too(certificates, name, issuer, tops)
     }
 
     found.add(issuer)
@@ -146,12 +183,25 @@ pub fn at_or_below(certificates: Certificates, tops: [Id], most: Int) -> Set<Id>
 }
 
 pub fn all_at_or_below(certificates: Certificates, tops: [Id]) -> Set<Id> {
+  claim is_all_under(certificates, tops, result)
+
   at_or_below(certificates, tops, most: Int.max_value()) else panic("no table has that many rows")
 }
 
 // Returns each leaf whose chain goes through this stored certificate, other than itself.
 pub fn leaves_below(certificates: Certificates, top: Id) -> Set<Id> {
+  claim every id: Id {
+    result.has(id)
+      == (id != top and is_under(certificates, id, [top]) and is_leaf(certificates, id))
+  }
+
   var found = all_at_or_below(certificates, [top])
+  prove every id: Id {
+    if is_under(certificates, id, [top]) { found.has(id) }
+  } by {
+    has_all_under(certificates, [top], found, id)
+  }
+
   found.retain(id => id != top and is_leaf(certificates, id))
   found
 }
@@ -223,13 +273,22 @@ pub fn Chain.missing_issuer(self) -> Id? {
 
 // ## What's proved
 
+pub spec fn hangs_from(certificates: Certificates, id: Id, certificate: Certificate) -> Id {
+  if certificate.issuer_key_id is some(key) { return Id { subject: certificate.issuer, key } }
+  if certificate.issuer == id.subject {
+    id
+  } else {
+    first_by_search(certificates, certificate.issuer)
+  }
+}
+
 // The links are stored certificates. They start at the id, and each is issued by the next.
 spec fn follows_issuers(certificates: Certificates, id: Id, links: [Link]) -> Bool {
   links.size > 0
     and links[0].id == id
     and every link in links { certificates.row(link.id) == some(link.certificate) }
     and every i in 1..links.size {
-      links[i].id == issuer_of(certificates, links[i - 1].id, links[i - 1].certificate)
+      links[i].id == hangs_from(certificates, links[i - 1].id, links[i - 1].certificate)
         and links[i].id != links[i - 1].id
     }
 }
@@ -242,7 +301,7 @@ spec fn has_no_repeats(links: [Link]) -> Bool {
 
 spec fn is_chain_of(certificates: Certificates, id: Id, chain: Chain) -> Bool {
   top = chain.links[chain.links.size - 1]
-  issuer = issuer_of(certificates, top.id, top.certificate)
+  issuer = hangs_from(certificates, top.id, top.certificate)
   follows_issuers(certificates, id, chain.links)
     and has_no_repeats(chain.links)
     and match chain.end {
@@ -257,11 +316,12 @@ spec fn is_chain_of(certificates: Certificates, id: Id, chain: Chain) -> Bool {
 pub spec fn name_above(certificates: Certificates, id: Id, steps: Int) -> Id? {
   if steps <= 0 { return some(id) }
   below = try name_above(certificates, id, steps - 1)
-  issuer_of(certificates, below, try certificates.row(below))
+  hangs_from(certificates, below, try certificates.row(below))
 }
 
 pub spec fn is_root(certificates: Certificates, name: Id) -> Bool {
-  certificates.row(name) is some(certificate) and issuer_of(certificates, name, certificate) == name
+  certificates.row(name) is some(certificate)
+    and hangs_from(certificates, name, certificate) == name
 }
 
 // However far above a leaf a certificate is, it's registered and doesn't expire before the leaf's
@@ -296,7 +356,7 @@ pub proof fn only_broken_chains_have_no_expiry(certificates: Certificates, leaf:
 }
 
 // Going up follows the links, and never leaves them except for a missing issuer.
-proof fn climb(certificates: Certificates, id: Id, chain: Chain, steps: Size) {
+pub proof fn climb(certificates: Certificates, id: Id, chain: Chain, steps: Size) {
   require is_chain_of(certificates, id, chain)
 
   claim if steps < chain.links.size {
@@ -313,9 +373,69 @@ proof fn climb(certificates: Certificates, id: Id, chain: Chain, steps: Size) {
   if steps > 0 { climb(certificates, id, chain, steps - 1) }
 }
 
+// Whether going up from this id ever reaches one of `tops`.
+pub spec fn is_under(certificates: Certificates, id: Id, tops: [Id]) -> Bool {
+  any steps: Steps { reaches(certificates, id, steps, tops) }
+}
+
+spec data Steps { count: Int }
+
+spec fn reaches(certificates: Certificates, id: Id, steps: Steps, tops: [Id]) -> Bool {
+  steps.count >= 0 and name_above(certificates, id, steps.count) is some(name) and tops.has(name)
+}
+
+spec fn is_all_under(certificates: Certificates, tops: [Id], ids: Set<Id>) -> Bool {
+  every top in tops { ids.has(top) } and has_all_issued(certificates, ids) and every id: Id {
+    if ids.has(id) { is_under(certificates, id, tops) }
+  }
+}
+
+proof fn is_under_too(certificates: Certificates, id: Id, issuer: Id, tops: [Id]) {
+  require certificates.row(id) is some(issued) and hangs_from(certificates, id, issued) == issuer
+  require is_under(certificates, issuer, tops)
+
+  claim is_under(certificates, id, tops)
+
+  prove every steps: Steps {
+    if reaches(certificates, issuer, steps, tops) { is_under(certificates, id, tops) }
+  } by {
+    one_step_more(certificates, id, issuer, steps.count)
+    prove reaches(certificates, id, Steps { count: steps.count + 1 }, tops)
+  }
+}
+
+proof fn one_step_more(certificates: Certificates, id: Id, issuer: Id, steps: Int) {
+  require certificates.row(id) is some(issued) and hangs_from(certificates, id, issued) == issuer
+  require steps >= 0
+
+  claim name_above(certificates, id, steps + 1) == name_above(certificates, issuer, steps)
+
+  if steps > 0 { one_step_more(certificates, id, issuer, steps - 1) }
+}
+
+proof fn has_all_under(certificates: Certificates, tops: [Id], ids: Set<Id>, id: Id) {
+  require is_all_under(certificates, tops, ids) and is_under(certificates, id, tops)
+
+  claim ids.has(id)
+
+  prove every steps: Steps {
+    if reaches(certificates, id, steps, tops) { ids.has(id) }
+  } by {
+    come_down(certificates, ids, id, steps.count)
+  }
+}
+
+proof fn come_down(certificates: Certificates, ids: Set<Id>, id: Id, steps: Int) {
+  require has_all_issued(certificates, ids)
+
+  claim if name_above(certificates, id, steps) is some(name) and ids.has(name) { ids.has(id) }
+
+  if steps > 0 { come_down(certificates, ids, id, steps - 1) }
+}
+
 pub spec fn has_all_issued(certificates: Certificates, ids: Set<Id>) -> Bool {
   every name: Id {
-    if certificates.row(name) is some(issued) and ids.has(issuer_of(certificates, name, issued)) {
+    if certificates.row(name) is some(issued) and ids.has(hangs_from(certificates, name, issued)) {
       ids.has(name)
     }
   }
@@ -348,12 +468,12 @@ pub spec fn Link.is_unrenewed(self, was: Link) -> Bool {
 
 // None of the chain's certificates has been renewed, removed or moved to another key, though their
 // kinds may have changed.
-pub spec fn Chain.is_still_in(self, certificates: Certificates) -> Bool {
-  every at, link in @links {
-    certificates.row(link.id) is some(certificate)
+pub spec fn Chain.is_still_in(self, before: Certificates, after: Certificates) -> Bool {
+  every link in @links {
+    issuer = hangs_from(before, link.id, link.certificate)
+    after.row(link.id) is some(certificate)
       and Link { id: link.id, certificate }.is_unrenewed(link)
-      and (at == @links.size - 1
-        or issuer_of(certificates, link.id, certificate) == @links[at + 1].id)
+      and (before.row(issuer) is none or hangs_from(after, link.id, certificate) == issuer)
   }
 }
 
@@ -365,12 +485,15 @@ pub proof fn only_grows(
   was: Chain,
   now: Chain,
 ) {
-  require chain_of(before, leaf) == was and chain_of(after, leaf) == now and was.is_still_in(after)
+  require chain_of(before, leaf) == was
+    and chain_of(after, leaf) == now
+    and was.is_still_in(before, after)
 
   claim was.links.size <= now.links.size
   claim every i in 0..was.links.size { now.links[i].is_unrenewed(was.links[i]) }
   claim now.links.size == was.links.size
-    or (was.missing_issuer() is some(issuer) and after.row(issuer) is not none)
+    or (was.missing_issuer() is some(issuer)
+      and now.links[was.links.size].id.subject == issuer.subject)
 
   start_alike(before, after, leaf, was, now, was.links.size - 1)
 }
@@ -384,9 +507,41 @@ proof fn start_alike(
   last: Size,
 ) {
   require is_chain_of(before, leaf, was) and is_chain_of(after, leaf, now)
-  require was.is_still_in(after) and last < was.links.size
+  require was.is_still_in(before, after) and last < was.links.size
 
   claim last < now.links.size and every i in 0..=last { now.links[i].is_unrenewed(was.links[i]) }
 
   if last > 0 { start_alike(before, after, leaf, was, now, last - 1) }
+}
+
+// Adding a key that expires after the subject's others changes no unbroken chain.
+pub proof fn a_later_key_moves_nothing(
+  before: Certificates,
+  after: Certificates,
+  added: Id,
+  leaf: Id,
+  was: Chain,
+  now: Chain,
+) {
+  require after.differs_only_at(before, added) and before.row(added) is none
+  require every other: Id {
+    if other.subject == added.subject and before.row(other) is some(older) {
+      after.row(added) is some(newer) and older.expires_at < newer.expires_at
+    }
+  }
+
+  require chain_of(before, leaf) == was and was.end is :root and chain_of(after, leaf) == now
+
+  claim now.end is :root and now.links.size == was.links.size
+  claim every i in 0..was.links.size { now.links[i] == was.links[i] }
+
+  prove every link in was.links {
+    before.row(hangs_from(before, link.id, link.certificate)) is not none
+  }
+
+  prove every link in was.links {
+    hangs_from(after, link.id, link.certificate) == hangs_from(before, link.id, link.certificate)
+  }
+
+  only_grows(before, after, leaf, was, now)
 }

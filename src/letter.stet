@@ -39,10 +39,13 @@ pub fn write(
   text.add(" It also goes for any leaf that you add below this certificate.\n")
 
   key = if expiring is [only] { key_note(only.id) } else { Text() }
-  Letter {
-    subject: "Certificate {verb} on {time.date(warning.expires_at)}: {warning.subject}{key}",
-    text,
-  }
+  Letter { subject: headline(verb, "{time.date(warning.expires_at)}", warning.subject, key), text }
+}
+
+fn headline(verb: Str, date: Str, subject: Str, key: Str) -> Text {
+  claim result.contains(subject)
+
+  "Certificate {verb} on {date}: {subject}{key}"
 }
 
 // This goes beside a subject.

@@ -169,7 +169,12 @@ fn list_below(_: SignedIn<Text>, request: Request, named: Named, wanted: WantedP
 fn listing_below(certificates: Certificates, top: Id, wanted: WantedPage) -> ListingBelow? {
   claim (result is none) == (certificates.row(top) is none)
   claim if result is some(listed) {
-    every shown in listed.certificates { is_true_of(certificates, shown) }
+    every shown in listed.certificates {
+      is_true_of(certificates, shown)
+        and shown.is_leaf
+        and shown.id() != top
+        and chains.is_under(certificates, shown.id(), [top])
+    } and listed.total == chains.leaves_below(certificates, top).size
   }
 
   if not certificates.has(top) { return none }

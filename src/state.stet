@@ -83,6 +83,10 @@ pub State is saved_state.Stored {
     )
 
     proved require kept_mail
+
+    if not tx.skips_proof {
+      proved require if before.has_one_team_per_subject() { after.has_one_team_per_subject() }
+    }
   }
 }
 
@@ -176,3 +180,17 @@ spec fn is_stored(state: State, id: Id, sent: Certificate) -> Bool {
     and (sent.kind is none or stored.kind == sent.kind)
     and (sent.issuer_key_id is none or stored.issuer_key_id == sent.issuer_key_id)
 }
+
+spec fn State.has_one_team_per_subject(self) -> Bool {
+  every one: Id {
+    every other: Id {
+      if one.subject == other.subject
+          and @certificates.row(one) is some(first)
+          and @certificates.row(other) is some(second) {
+        first.team == second.team
+      }
+    }
+  }
+}
+
+pub proof fn a_new_state_has_one_team_per_subject() { claim State {}.has_one_team_per_subject() }

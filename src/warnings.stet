@@ -129,12 +129,14 @@ pub proof fn only_a_new_issuer_warns_again(
 ) {
   claim if chain_of(before, leaf) is some(was)
       and chain_of(after, leaf) is some(grown)
-      and was.is_still_in(after)
+      and was.is_still_in(before, after)
       and warning_for_leaf(before, leaf, owner, thresholds, earlier) is some(first)
       and warning_for_leaf(after, leaf, owner, thresholds, now) is some(second)
       and first.days == second.days
       and first != second {
-    was.end is :missing_issuer
+    was.missing_issuer() is some(issuer)
+      and grown.links.size > was.links.size
+      and grown.links[was.links.size].id.subject == issuer.subject
       and second.expires_at <= first.expires_at
       and watched(grown, owner) is some(at)
       and was.links.all(link => link.id != grown.links[at].id)
@@ -142,7 +144,7 @@ pub proof fn only_a_new_issuer_warns_again(
 
   if chain_of(before, leaf) is some(was)
       and chain_of(after, leaf) is some(grown)
-      and was.is_still_in(after) {
+      and was.is_still_in(before, after) {
     chains.only_grows(before, after, leaf, was, grown)
   }
 }
@@ -168,6 +170,35 @@ pub proof fn nobody_can_silence_a_leaf(
       }
     }
   }
+}
+
+// While a leaf hangs below my certificate, however far, I'm warned as it nears expiry, about it or
+// one in that chain that expires no later.
+pub proof fn an_issuers_owner_is_warned(
+  certificates: Certificates,
+  leaf: Id,
+  steps: Size,
+  thresholds: [Days],
+  now: Moment,
+) {
+  claim if is_leaf(certificates, leaf)
+      and chain_of(certificates, leaf) is some(chain)
+      and chains.name_above(certificates, leaf, steps) is some(issuer)
+      and certificates.row(issuer) is some(mine) {
+    every days in thresholds {
+      if has_crossed(mine.expires_at, days, now) {
+        warning_for_leaf(certificates, leaf, mine.owner, thresholds, now) is some(warning)
+          and warning.owner == mine.owner
+          and warning.days <= days
+          and warning.expires_at <= mine.expires_at
+          and any link in chain.links {
+            link.id.subject == warning.subject and link.certificate.expires_at == warning.expires_at
+          }
+      }
+    }
+  }
+
+  if chain_of(certificates, leaf) is some(chain) { chains.climb(certificates, leaf, chain, steps) }
 }
 
 // Returns none unless this is a registered leaf, whose chain has a warning in force for the owner.
@@ -198,6 +229,20 @@ fn warnings_for(chain: Chain, thresholds: [Days], now: Moment) -> Set<Warning> {
 
   var found = Set<Warning>()
   for at, link in chain.links {
+    invariant every warning: Warning {
+      if found.has(warning) {
+        warning_for(chain, warning.owner, thresholds, now) == warning
+      }
+    }
+
+    invariant every i in 0..at {
+      earlier = chain.links[i].certificate
+      if (i == 0 or latest_crossed(thresholds, earlier.expires_at, now) is not none)
+          and warning_for(chain, earlier.owner, thresholds, now) is some(warning) {
+        found.has(warning)
+      }
+    }
+
     // Most issuers are far from expiry, and this saves searching the chain for each of their
     // owners.
     if at > 0 and latest_crossed(thresholds, link.certificate.expires_at, now) is none { continue }
@@ -288,6 +333,7 @@ pub fn affected_leaves(
       if is_affected(certificates, leaf, warning, thresholds, now) { below.has(leaf) }
     } by {
       if chain_of(certificates, leaf) is some(chain) {
+        prove expiring.has(chain.links[chain.first_to_expire()].id)
         chains.has_all_below(certificates, below, leaf, chain, chain.first_to_expire())
       }
     }
@@ -323,6 +369,18 @@ pub fn is_in_force_below_own(
   expiring = expiring_at(certificates, warning.subject, warning.expires_at)
   own = expiring.filter(id => certificates.get(id)?.owner == warning.owner)
   below = chains.all_at_or_below(certificates, own)
+  prove every leaf: Id {
+    if warning_for_leaf(certificates, leaf, warning.owner, thresholds, now) == warning
+        and certificates.row(leaf)?.owner != warning.owner {
+      below.has(leaf)
+    }
+  } by {
+    if chain_of(certificates, leaf) is some(chain) and watched(chain, warning.owner) is some(at) {
+      prove own.has(chain.links[at].id)
+      chains.has_all_below(certificates, below, leaf, chain, at)
+    }
+  }
+
   below.any(leaf => warning_for_leaf(certificates, leaf, warning.owner, thresholds, now) == warning)
 }
 
