@@ -3,9 +3,10 @@
 chains of 100.
 
 All the leaves hang from one intermediate that's about to expire. Half of them have one owner, for
-the longest mail, and the rest are spread over more owners than one sweep can serve.
+the longest mail, and the rest are spread over more owners than one sweep can serve. Then each
+issuer is replaced by one that has the longest key and an owner of its own, and all are about to expire.
 
-It takes about three minutes. Run it in an empty folder, with PROGRAM and PORT set.
+It takes about ten minutes. Run it in an empty folder, with PROGRAM and PORT set.
 """
 import csv
 import datetime
@@ -72,10 +73,11 @@ def in_days(days):
     return moment.strftime("%Y-%m-%dT%H:%M:%S.000Z")
 
 
-SOON, LATER = in_days(20), in_days(900)
+SOONER, SOON, LATER = in_days(19), in_days(20), in_days(900)
+KEY_ID = "f" * 128
 
 
-def register(key, subject, issuer, expiry=LATER, owner="pki", kind=None, **options):
+def register(key, subject, issuer, expiry=LATER, owner="pki", kind=None, keys={}, **options):
     body = {
         "subject": name(subject),
         "issuer": name(issuer),
@@ -83,7 +85,7 @@ def register(key, subject, issuer, expiry=LATER, owner="pki", kind=None, **optio
         "owner": address(owner),
         "kind": kind,
     }
-    return json.loads(call("POST", "/certificates", body, key, **{"status": 201} | options))
+    return json.loads(call("POST", "/certificates", body | keys, key, **{"status": 201} | options))
 
 
 def register_leaves(key, check, **options):
@@ -113,17 +115,30 @@ def set_kinds(key):
     register_leaves(key, lambda reply: reply["effective_expiry"] == SOON, kind="leaf", status=200)
 
 
+def rotate(key):
+    """No certificate names its issuer's key, so that each link takes a search."""
+    call("DELETE", f"/certificates?subject={quote(name('leaf0'))}", token=key, status=204)
+    root = CHAIN_LENGTH - 1
+    for level in range(1, root + 1):
+        subject, issuer = f"ca{level}", f"ca{min(level + 1, root)}"
+        register(key, subject, issuer, SOONER, owner=subject, keys={"key_id": KEY_ID})
+        call("DELETE", f"/certificates?subject={quote(name(subject))}", token=key, status=204)
+
+    reply = register(key, "leaf0", "ca1", owner="small0", keys={"issuer_key_id": KEY_ID})
+    assert (reply["limited_by"], reply["limited_by_key_id"]) == (name(f"ca{root}"), KEY_ID)
+
+
 def count(key, route, query):
     total, cursor = 0, ""
     while cursor is not None:
         page = json.loads(call("GET", f"/{route}?{query}&limit=1000&from={cursor}", token=key))
-        total, cursor = total + len(page[route]), page["next"]
+        total, cursor = total + len(page["notices" if route == "notices" else "certificates"]), page["next"]
     return total
 
 
-def check_reports(key):
+def check_reports(key, expiry):
     rows = list(csv.DictReader(io.StringIO(call("GET", "/leaves.csv", token=key))))
-    assert len(rows) == LEAVES and all(row["effective_expiry"] == SOON for row in rows)
+    assert len(rows) == LEAVES and all(row["effective_expiry"] == expiry for row in rows)
 
     assert count(key, "certificates", "only=broken") == 0
     chain = json.loads(call("GET", f"/chain?subject={quote(name('leaf0'))}", token=key))["chain"]
@@ -137,17 +152,33 @@ def check_pages(key):
         assert set(counts) == {LEAVES}
 
 
-def check_mail(key):
-    deadline = time.monotonic() + 240
-    while count(key, "notices", "status=sent") != SMALL_OWNERS + 1:
+def check_below(key):
+    query = f"subject={quote(name(f'ca{CHAIN_LENGTH - 1}'))}&key_id={KEY_ID}"
+    assert json.loads(call("GET", f"/below?{query}", token=key))["total"] == LEAVES
+    assert count(key, "below", query) == LEAVES
+
+
+def check_mail(key, total):
+    deadline = time.monotonic() + 400
+    while count(key, "notices", "status=sent") != total:
         assert time.monotonic() < deadline, "the mail wasn't sent"
         time.sleep(0.5)
 
 
-def timed(check, key):
+def timed(check, *arguments):
     began = time.monotonic()
-    check(key)
+    check(*arguments)
     print(f"{check.__name__}: {time.monotonic() - began:.1f} s", flush=True)
+
+
+def restart(server, check_every):
+    server.kill()
+    server.wait()
+    return start(check_every)
+
+
+def print_peak_memory(server):
+    print(*[line for line in open(f"/proc/{server.pid}/status") if "VmHWM" in line], end="")
 
 
 server = start(check_every="24h")
@@ -159,13 +190,20 @@ try:
     register(key, "one too many", "ca1", status=409)
     register(key, "leaf0", "leaf1", status=409)  # too long a chain
 
-    server.kill()
-    server.wait()
-    server = start(check_every="10s")
-    timed(check_mail, key)
-    timed(check_reports, key)
+    server = restart(server, check_every="10s")
+    leaf_owners = SMALL_OWNERS + 1
+    timed(check_mail, key, leaf_owners + 1)
+    timed(check_reports, key, SOON)
     timed(check_pages, key)
-    print(*[line for line in open(f"/proc/{server.pid}/status") if "VmHWM" in line], end="")
+    print_peak_memory(server)
+
+    server = restart(server, check_every="24h")
+    timed(rotate, key)
+    server = restart(server, check_every="10s")
+    timed(check_mail, key, leaf_owners + 1 + leaf_owners + CHAIN_LENGTH - 1)
+    timed(check_reports, key, SOONER)
+    timed(check_below, key)
+    print_peak_memory(server)
 
     server.terminate()
     assert server.wait(60) == 0, "the server didn't stop cleanly"

@@ -2,6 +2,7 @@
 import codec
 import json { Json }
 import smtp
+import tasks
 import server/http { Request, Response, Staff }
 import server/jobs
 import server/mail
@@ -29,9 +30,17 @@ Mails is jobs.Queue {
   Value = Order
 }
 
+// A sweep or a mail may follow every leaf's chain. That takes half a minute at the largest size,
+// and one that's stopped for it would fail at every try.
+pub const search_limits = tasks.Limits { cpu: :total(5m) }
+
 // However long the relay is down, a notice is worth sending for as long as it's true. A busy relay
 // can take longer than a job's usual minute, at every try.
-const options = jobs.Options { give_up: :not_ever, try_timeout: mail.try_timeout }
+const options = jobs.Options {
+  give_up: :not_ever,
+  try_timeout: mail.try_timeout,
+  limits: search_limits,
+}
 
 // Does nothing if the warning already has a notice.
 pub fn issue(edit state: State, edit tx: Tx, warning: Warning) {

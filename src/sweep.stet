@@ -16,7 +16,7 @@ pub data Schedule { thresholds: List<Days>, period: Duration } where period >= 1
 data Sweeps {}
 Sweeps is jobs.Queue { name = "sweeps" }
 
-const options = jobs.Options { waits: [1m], limits: tasks.Limits { cpu: :total(60s) } }
+const options = jobs.Options { waits: [1m], try_timeout: 15m, limits: delivery.search_limits }
 
 // Other writers do wait while the results are saved.
 const max_notices_per_change = 1_000
