@@ -93,6 +93,17 @@ pub State is saved_state.Stored {
 // Returns the certificate that has this id, or else another of its subject. Its team is the one
 // that the id belongs to.
 fn holder(certificates: Certificates, id: Id) -> Certificate? {
+  claim certificates.row(id) is none or result == certificates.row(id)
+  claim if result is some(held) {
+    any other: Id {
+      other.subject == id.subject and certificates.row(other) == held
+    }
+  } else {
+    every other: Id {
+      other.subject != id.subject or certificates.row(other) is none
+    }
+  }
+
   certificates.get(id) else certificates.get(first_of(certificates, id.subject))
 }
 
