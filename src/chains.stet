@@ -400,6 +400,8 @@ proof fn is_under_too(certificates: Certificates, id: Id, issuer: Id, tops: [Id]
     if reaches(certificates, issuer, steps, tops) { is_under(certificates, id, tops) }
   } by {
     one_step_more(certificates, id, issuer, steps.count)
+
+    // The same top is one step further away.
     prove reaches(certificates, id, Steps { count: steps.count + 1 }, tops)
   }
 }

@@ -70,11 +70,7 @@ fn issue(edit state: State, edit tx: Tx, _job: Text, found: List<Warning>) {
 
   claim if found.size == max_notices_per_change { jobs.Queue.add<Sweeps> called }
 
-  for done, warning in found {
-    invariant every earlier in found[..done] { state.notices.rows.row(earlier) is not none }
-
-    delivery.issue(edit state, edit tx, warning)
-  }
+  for warning in found { delivery.issue(edit state, edit tx, warning) }
 
   // There may be more.
   if found.size == max_notices_per_change { Sweeps {}.add(edit tx, "", "") }

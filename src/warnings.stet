@@ -376,7 +376,6 @@ pub fn is_in_force_below_own(
     }
   } by {
     if chain_of(certificates, leaf) is some(chain) and watched(chain, warning.owner) is some(at) {
-      prove own.has(chain.links[at].id)
       chains.has_all_below(certificates, below, leaf, chain, at)
     }
   }
