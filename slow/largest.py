@@ -132,7 +132,8 @@ def count(key, route, query):
     total, cursor = 0, ""
     while cursor is not None:
         page = json.loads(call("GET", f"/{route}?{query}&limit=1000&from={cursor}", token=key))
-        total, cursor = total + len(page["notices" if route == "notices" else "certificates"]), page["next"]
+        rows = page["notices" if route == "notices" else "certificates"]
+        total, cursor = total + len(rows), page["next"]
     return total
 
 

@@ -243,8 +243,7 @@ fn warnings_for(chain: Chain, thresholds: [Days], now: Moment) -> Set<Warning> {
       }
     }
 
-    // Most issuers are far from expiry, and this saves searching the chain for each of their
-    // owners.
+    // Most issuers are far from expiry, and this saves searching the chain for their owners.
     if at > 0 and latest_crossed(thresholds, link.certificate.expires_at, now) is none { continue }
     found.add(warning_for(chain, link.certificate.owner, thresholds, now) else continue)
   }
