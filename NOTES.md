@@ -2,13 +2,16 @@
 
 ## Open questions
 
-None.
+- Should marking or unmarking a leaf, with no renewal, make a new chain? Rule 4 doesn't list it, so for
+  now it doesn't. If Ann has had her 7-day mail about an issuer, and then unmarks a leaf below it that
+  expires sooner, she gets no 7-day mail about that leaf until one of them is renewed.
 
 ## Rules that must always hold
 
 1. My leaf is never said to last longer than any certificate in its chain.
 2. A chain with a missing issuer or a loop is reported as broken, and has no effective expiry.
 3. When my leaf's chain nears expiry, I get a mail that names the certificate and my affected leaves.
+   A marked leaf's own expiry only counts at a threshold of 0.
 4. I never get two notices for the same chain and threshold. A chain that gains its missing issuer,
    moves to another key, or has a certificate renewed or removed, is a new chain.
 5. Another team's deploy script can't change or remove my certificate, and a stranger can't see it.
@@ -22,6 +25,10 @@ None.
 10. While a leaf hangs below my certificate, I'm warned as it nears expiry, about it or one in that
     chain that expires no later.
 11. No chain brings me two notices for one threshold, however much of it I own.
+12. However often my marked leaf is renewed, its chain never mails me about that leaf before it has
+    expired.
+13. Only my team or the admin can mark or unmark my certificate.
+14. Where nothing has ever been marked, marks make no difference to any mail.
 
 ## Other rules
 
@@ -51,6 +58,15 @@ None.
   kind never repeats a notice that was sent.
 - A registration that leaves `kind` out, or sends null, keeps the stored kind. Any value but "leaf" or
   "issuer" gets 400. Only removing a certificate forgets its kind.
+- A leaf whose `auto_renew` is true is *marked*. A new certificate's is false unless it says otherwise.
+  A registration that leaves it out, or sends null, keeps the stored value, even in a renewal. Any value
+  but true or false gets 400. Only removing a certificate forgets it.
+- A marked leaf's owner is warned about the first to expire of the certificates above it, and that mail
+  lists the leaf. If 0 is a threshold, a marked leaf that has expired is treated like any other.
+- `auto_renew` has no effect on a certificate that isn't a leaf, or on the chain of one below it. So while
+  another leaf hangs from a marked leaf, that chain still warns both owners about the marked one.
+- Marking or unmarking a leaf, with no renewal, brings its owner no second notice for a threshold. Once
+  they've had one about the leaf, none follows about an issuer that outlasts it, and the other way round.
 - Subjects and issuers are compared exactly. They're 1 to 512 bytes, with no control characters and no
   spaces at their ends. An owner's address is ASCII, and is kept in lower case. One at an IPv6
   literal gets 400.
