@@ -47,6 +47,7 @@ pub data Certificate {
   team: Text? = none,
   kind: Kind? = none,
   issuer_key_id: KeyId? = none,
+  auto_renew: Bool = false,
 }
 
 pub fn Certificate.named_issuer(self) -> Id { Id(@issuer, @issuer_key_id) }

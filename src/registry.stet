@@ -21,16 +21,18 @@ data Registration is Json {
   kind: Kind?,
   key_id: Text?,
   issuer_key_id: Text?,
+  auto_renew: Bool?,
 }
 
 fn register(caller: SignedIn<Text>, request: Request, sent: Registration) -> Response {
-  claim before State.register(_, _, stored_id, stored) {
+  claim before State.register(_, _, stored_id, stored, auto_renew) {
     stored_id == Id(sent.subject, sent.key_id.map(key => plain_key(key)))
       and stored.issuer == sent.issuer
       and stored.issuer_key_id == sent.issuer_key_id.map(key => plain_key(key))
       and stored.expires_at == sent.expires_at
       and stored.owner == sent.owner.lower_ascii()
       and stored.kind == if sent.key_id is none { sent.kind } else { some(:issuer) }
+      and auto_renew == sent.auto_renew
   }
 
   // With one spelling for each mailbox, an owner can't be taken for two people and mailed twice.
@@ -62,7 +64,7 @@ fn register(caller: SignedIn<Text>, request: Request, sent: Registration) -> Res
     }
 
     is_new = not state.certificates.has(id)
-    state.register(access.registrar(tx, caller), id, certificate)
+    state.register(access.registrar(tx, caller), id, certificate, sent.auto_renew)
     standing = reports.standing_of_row(state.certificates, id)
     http.json_of(if is_new { 201 } else { 200 }, standing)
   })

@@ -41,6 +41,7 @@ pub data Standing {
   owner: Text,
   team: Text?,
   kind: Kind?,
+  auto_renew: Bool,
   is_leaf: Bool,
   effective_expiry: Moment?,
   limited_by: Text?,
@@ -74,6 +75,7 @@ fn standing(certificates: Certificates, chain: Chain) -> Standing {
     owner: own.certificate.owner,
     team: own.certificate.team,
     kind: own.certificate.kind,
+    auto_renew: own.certificate.auto_renew,
     is_leaf: is_leaf(certificates, own.id),
     effective_expiry: chain.effective_expiry(),
     limited_by: limit?.subject,
@@ -322,6 +324,7 @@ spec fn shows(found: Standing, certificates: Certificates, chain: Chain) -> Bool
     and found.owner == own.certificate.owner
     and found.team == own.certificate.team
     and found.kind == own.certificate.kind
+    and found.auto_renew == own.certificate.auto_renew
     and found.is_leaf == is_leaf(certificates, own.id)
     and found.effective_expiry == chain.effective_expiry()
     and match chain.end {

@@ -107,9 +107,16 @@ fn holder(certificates: Certificates, id: Id) -> Certificate? {
   certificates.get(id) else certificates.get(first_of(certificates, id.subject))
 }
 
-// Adds a certificate, or replaces the one that has its id. That keeps its kind, unless it's given
-// another. A new subject is the registrar's, and an old one keeps its team, even if the admin acts.
-pub fn State.register(edit self, by: Registrar, id: Id, take certificate: Certificate) {
+// Adds a certificate, or replaces the one that has its id. That keeps its kind and `auto_renew`,
+// unless it's given others. A new subject is the registrar's, and an old one keeps its team, even
+// if the admin acts.
+pub fn State.register(
+  edit self,
+  by: Registrar,
+  id: Id,
+  take certificate: Certificate,
+  auto_renew: Bool?,
+) {
   claim @certificates.differs_only_at(old @certificates, id)
   claim if fails or is_held_against(old self, by, id) {
     @certificates.row(id) == (old @certificates).row(id)
@@ -117,12 +124,18 @@ pub fn State.register(edit self, by: Registrar, id: Id, take certificate: Certif
 
   // It's refused just when it would change a certificate that isn't the registrar's to change.
   claim fails
-    == (is_held_against(old self, by, id) and not is_stored(old self, id, old certificate))
-  claim if succeeds { is_stored(self, id, old certificate) }
+    == (is_held_against(old self, by, id)
+      and not is_stored(old self, id, old certificate, auto_renew))
+  claim if succeeds { is_stored(self, id, old certificate, auto_renew) }
 
   // A script that knows nothing of kinds never changes one.
   claim if (old certificate).kind is none {
     @certificates.row(id)?.kind == (old @certificates).row(id)?.kind
+  }
+
+  // Nor does one that knows nothing of `auto_renew` ever mark or unmark a certificate.
+  claim if auto_renew is none {
+    (@certificates.row(id)?.auto_renew == true) == ((old @certificates).row(id)?.auto_renew == true)
   }
 
   // One that knows nothing of keys leaves the issuer's key alone, unless it sends a renewal.
@@ -146,9 +159,11 @@ pub fn State.register(edit self, by: Registrar, id: Id, take certificate: Certif
   }
 
   certificate.team = by.own_team()
+  certificate.auto_renew = auto_renew else false
   if @certificates.get(id) is some(earlier) {
     certificate.team = earlier.team
     certificate.kind = certificate.kind else earlier.kind
+    certificate.auto_renew = auto_renew else earlier.auto_renew
     if certificate.issuer == earlier.issuer and certificate.expires_at == earlier.expires_at {
       certificate.issuer_key_id = certificate.issuer_key_id else earlier.issuer_key_id
     }
@@ -183,13 +198,14 @@ spec fn is_held_against(state: State, by: Registrar, id: Id) -> Bool {
   by is :team(name) and holder(state.certificates, id) is some(held) and held.team != some(name)
 }
 
-spec fn is_stored(state: State, id: Id, sent: Certificate) -> Bool {
+spec fn is_stored(state: State, id: Id, sent: Certificate, auto_renew: Bool?) -> Bool {
   state.certificates.row(id) is some(stored)
     and stored.issuer == sent.issuer
     and stored.expires_at == sent.expires_at
     and stored.owner == sent.owner
     and (sent.kind is none or stored.kind == sent.kind)
     and (sent.issuer_key_id is none or stored.issuer_key_id == sent.issuer_key_id)
+    and (auto_renew is none or stored.auto_renew == auto_renew)
 }
 
 spec fn State.has_one_team_per_subject(self) -> Bool {

@@ -75,7 +75,12 @@ test "no job, and no key that isn't its team's, adds, changes or removes a certi
   var state = State {}
   state.certificates.put(id_of("a"), held)
 
-  changed = each(Certificate { ..held, issuer: "b" }, Certificate { ..held, kind: :issuer })
+  changed = each(
+    Certificate { ..held, issuer: "b" },
+    Certificate { ..held, kind: :issuer },
+    Certificate { ..held, auto_renew: true },
+  )
+
   expect not is_allowed_in(copy tx, state, after => after.certificates.put(id_of("b"), held))
   expect not is_allowed_in(copy tx, state, after => after.certificates.put(id_of("a"), changed))
   expect not is_allowed_in(copy tx, state, after => after.certificates.remove(id_of("a")))

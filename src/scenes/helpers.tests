@@ -41,6 +41,7 @@ pub fn registration(
   kind: Str? = none,
   key_id: Str? = none,
   issuer_key_id: Str? = none,
+  auto_renew: Bool? = none,
 ) -> Text {
   var body = json.object()
     .put("subject", subject)
@@ -50,6 +51,7 @@ pub fn registration(
   if kind is some(name) { body = body.put("kind", name) }
   if key_id is some(key) { body = body.put("key_id", key) }
   if issuer_key_id is some(key) { body = body.put("issuer_key_id", key) }
+  if auto_renew is some(is_marked) { body = body.put("auto_renew", is_marked) }
   body.finish()
 }
 
@@ -62,10 +64,11 @@ pub fn register(
   kind: Str? = none,
   key_id: Str? = none,
   issuer_key_id: Str? = none,
+  auto_renew: Bool? = none,
 ) -> Reply {
   client.post(
     "/certificates",
-    registration(subject, issuer, expiry_day, owner, kind, key_id, issuer_key_id),
+    registration(subject, issuer, expiry_day, owner, kind, key_id, issuer_key_id, auto_renew),
   )
 }
 
