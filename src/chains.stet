@@ -228,6 +228,26 @@ pub fn Chain.first_to_expire(self) -> Size {
   first
 }
 
+// Like `first_to_expire`, above the first link. Returns none if there's no other.
+pub fn Chain.first_issuer_to_expire(self) -> Size? {
+  claim (result is none) == (@links.size == 1)
+  claim if result is some(first) {
+    0 < first < @links.size and every at in 1..@links.size {
+      @links[first].certificate.expires_at <= @links[at].certificate.expires_at
+        and (at <= first
+          or @links[first].certificate.expires_at < @links[at].certificate.expires_at)
+    }
+  }
+
+  if @links.size == 1 { return none }
+  var first = 1
+  for at in 2..@links.size {
+    if @links[at].certificate.expires_at <= @links[first].certificate.expires_at { first = at }
+  }
+
+  first
+}
+
 // Like `first_to_expire`, among one owner's certificates. Returns none if the chain has none.
 pub fn Chain.first_owned_to_expire(self, owner: Str) -> Size? {
   claim if result is some(first) {

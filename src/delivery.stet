@@ -178,7 +178,7 @@ fn compose(state: State, warning: Warning, thresholds: [Days], now: Moment) -> L
     return none
   }
 
-  expiring = warnings.named_certificates(state.certificates, warning, leaves)
+  expiring = warnings.named_certificates(state.certificates, warning, leaves, thresholds, now)
   letter.write(warning, leaves, expiring, state.certificates, now)
 }
 

@@ -31,23 +31,34 @@ spec fn has_crossed(expires_at: Moment, days: Int, now: Moment) -> Bool {
 }
 
 // Returns the position of the certificate that a leaf's chain warns this owner about. For the
-// leaf's owner that's the first to expire, and for any other it's the first of their own.
-fn watched(chain: Chain, owner: Str) -> Size? {
-  if owner == chain.links[0].certificate.owner { return chain.first_to_expire() }
-  chain.first_owned_to_expire(owner)
+// leaf's owner that's the first to expire, and for any other it's the first of their own. A marked
+// leaf is passed over, since it would nearly always be first, and hide an issuer that's expiring.
+fn watched(chain: Chain, owner: Str, thresholds: [Days], now: Moment) -> Size? {
+  leaf = chain.links[0].certificate
+  if owner != leaf.owner { return chain.first_owned_to_expire(owner) }
+  if leaf.auto_renew and latest_crossed(thresholds, leaf.expires_at, now) != 0 {
+    return chain.first_issuer_to_expire()
+  }
+
+  chain.first_to_expire()
 }
 
-spec fn concerns(chain: Chain, link: Link, owner: Str) -> Bool {
-  owner == chain.links[0].certificate.owner or owner == link.certificate.owner
+// Whether the owner should hear about the certificate at this position in a leaf's chain.
+spec fn concerns(chain: Chain, at: Size, owner: Str, thresholds: [Days], now: Moment) -> Bool {
+  leaf = chain.links[0].certificate
+  has_failed_to_renew = thresholds.has(0) and has_crossed(leaf.expires_at, 0, now)
+  (owner == leaf.owner or owner == chain.links[at].certificate.owner)
+    and (at > 0 or not leaf.auto_renew or has_failed_to_renew)
 }
 
 // Returns the warning that a leaf's chain has in force for an owner, whether or not it's broken.
 pub fn warning_for(chain: Chain, owner: Address, thresholds: [Days], now: Moment) -> Warning? {
   // Once any certificate in the chain has crossed a threshold, its owner and the leaf's each have a
-  // warning at least that urgent.
-  claim every link in chain.links {
+  // warning at least that urgent. A marked leaf only counts once it has crossed a threshold of 0.
+  claim every at, link in chain.links {
     every days in thresholds {
-      if concerns(chain, link, owner) and has_crossed(link.certificate.expires_at, days, now) {
+      if concerns(chain, at, owner, thresholds, now)
+          and has_crossed(link.certificate.expires_at, days, now) {
         result is some(warning) and warning.days <= days
       }
     }
@@ -58,17 +69,19 @@ pub fn warning_for(chain: Chain, owner: Address, thresholds: [Days], now: Moment
     warning.owner == owner
       and thresholds.has(warning.days)
       and has_crossed(warning.expires_at, warning.days, now)
-      and every link in chain.links {
-        if concerns(chain, link, owner) { warning.expires_at <= link.certificate.expires_at }
+      and every at, link in chain.links {
+        if concerns(chain, at, owner, thresholds, now) {
+          warning.expires_at <= link.certificate.expires_at
+        }
       }
-      and any link in chain.links {
-        concerns(chain, link, owner)
+      and any at, link in chain.links {
+        concerns(chain, at, owner, thresholds, now)
           and link.id.subject == warning.subject
           and link.certificate.expires_at == warning.expires_at
       }
   }
 
-  first = chain.links[try watched(chain, owner)]
+  first = chain.links[try watched(chain, owner, thresholds, now)]
   expires_at = first.certificate.expires_at
   days = try latest_crossed(thresholds, expires_at, now)
   Warning { expires_at, subject: first.id.subject, owner, days }
@@ -105,8 +118,8 @@ pub proof fn warning_is_new_just_when_its_news_is(
   claim if warning_for(was, old_owner, thresholds, earlier) is some(first)
       and warning_for(is_now, new_owner, thresholds, now) is some(second)
       and first.days == second.days {
-    watched(was, old_owner) is some(old_at)
-      and watched(is_now, new_owner) is some(new_at)
+    watched(was, old_owner, thresholds, earlier) is some(old_at)
+      and watched(is_now, new_owner, thresholds, now) is some(new_at)
       and (first == second)
         == (old_owner == new_owner
           and was.links[old_at].id.subject == is_now.links[new_at].id.subject
@@ -138,7 +151,7 @@ pub proof fn only_a_new_issuer_warns_again(
       and grown.links.size > was.links.size
       and grown.links[was.links.size].id.subject == issuer.subject
       and second.expires_at <= first.expires_at
-      and watched(grown, owner) is some(at)
+      and watched(grown, owner, thresholds, now) is some(at)
       and was.links.all(link => link.id != grown.links[at].id)
   }
 
@@ -150,7 +163,8 @@ pub proof fn only_a_new_issuer_warns_again(
 }
 
 // Whatever else is registered, once anything in the chain of a certificate that's registered as a
-// leaf has crossed a threshold, there's a warning for its owner that's at least that urgent.
+// leaf has crossed a threshold, there's a warning for its owner that's at least that urgent. Its
+// mark only silences its own expiry, and only above 0.
 pub proof fn nobody_can_silence_a_leaf(
   certificates: Certificates,
   id: Id,
@@ -160,9 +174,10 @@ pub proof fn nobody_can_silence_a_leaf(
   claim if certificates.row(id) is some(mine)
       and mine.kind is some(:leaf)
       and chain_of(certificates, id) is some(chain) {
-    every link in chain.links {
+    every at, link in chain.links {
       every days in thresholds {
-        if has_crossed(link.certificate.expires_at, days, now) {
+        if has_crossed(link.certificate.expires_at, days, now)
+            and (at > 0 or days == 0 or not mine.auto_renew) {
           warning_for_leaf(certificates, id, mine.owner, thresholds, now) is some(warning)
             and warning.owner == mine.owner
             and warning.days <= days
@@ -184,7 +199,8 @@ pub proof fn an_issuers_owner_is_warned(
   claim if is_leaf(certificates, leaf)
       and chain_of(certificates, leaf) is some(chain)
       and chains.name_above(certificates, leaf, steps) is some(issuer)
-      and certificates.row(issuer) is some(mine) {
+      and certificates.row(issuer) is some(mine)
+      and (issuer != leaf or not mine.auto_renew) {
     every days in thresholds {
       if has_crossed(mine.expires_at, days, now) {
         warning_for_leaf(certificates, leaf, mine.owner, thresholds, now) is some(warning)
@@ -331,9 +347,10 @@ pub fn affected_leaves(
     prove every leaf: Id {
       if is_affected(certificates, leaf, warning, thresholds, now) { below.has(leaf) }
     } by {
-      if chain_of(certificates, leaf) is some(chain) {
-        prove expiring.has(chain.links[chain.first_to_expire()].id)
-        chains.has_all_below(certificates, below, leaf, chain, chain.first_to_expire())
+      if chain_of(certificates, leaf) is some(chain)
+          and watched(chain, warning.owner, thresholds, now) is some(at) {
+        prove expiring.has(chain.links[at].id)
+        chains.has_all_below(certificates, below, leaf, chain, at)
       }
     }
 
@@ -374,7 +391,8 @@ pub fn is_in_force_below_own(
       below.has(leaf)
     }
   } by {
-    if chain_of(certificates, leaf) is some(chain) and watched(chain, warning.owner) is some(at) {
+    if chain_of(certificates, leaf) is some(chain)
+        and watched(chain, warning.owner, thresholds, now) is some(at) {
       chains.has_all_below(certificates, below, leaf, chain, at)
     }
   }
@@ -391,6 +409,8 @@ pub fn named_certificates(
   certificates: Certificates,
   warning: Warning,
   leaves: [Id],
+  thresholds: [Days],
+  now: Moment,
 ) -> List<Expiring> {
   expiring = expiring_at(certificates, warning.subject, warning.expires_at).map(id => {
     is_own = certificates.get(id)?.owner == warning.owner
@@ -404,7 +424,8 @@ pub fn named_certificates(
 
   limits = Set.of(leaves.map(leaf => {
     chain = chain_of_row(certificates, leaf)
-    copy chain.links[chain.first_to_expire()].id
+    at = watched(chain, warning.owner, thresholds, now) else panic("an affected leaf has a warning")
+    copy chain.links[at].id
   }))
 
   expiring.filter(each => each.leaves_below > 0 or limits.has(each.id))

@@ -1,6 +1,9 @@
 // Leaves that are marked as renewing themselves.
-import server/scenarios { Reply, TestClient, kill, start }
-import ./helpers { deploy_script, log_in, register, registration, with_server }
+import csv
+import server/scenarios {
+  Reply, TestClient, checkpoint, day, kill, move_clock, set_peer, start, wait,
+}
+import ./helpers { deploy_script, log_in, mails, on_day, register, registration, with_server }
 
 with scenarios
 
@@ -81,5 +84,139 @@ test "only the admin and a certificate's own team can mark or unmark it" {
     expect outcome(leaf(web, "c", 300)) == "200 true"
     expect outcome(leaf(web, "c", 300, true)) == "200 true"
     expect outcome(leaf(pay, "c", 300, false)) == "200 false"
+  })
+}
+
+fn notice_count(client: TestClient) -> Int { client.get("/notices").int_at("notices.size") }
+
+fn restart(settings: [Text] = []) {
+  kill()
+  start(settings)
+}
+
+test "renewing a marked leaf brings no mail, until it's unmarked or registered afresh" {
+  with_server(() => {
+    (pay, since) = (set_up().pay, checkpoint())
+    added = leaf(pay, "a", 1, true)
+    expect outcome(added) == "201 true" and added.text_at("limited_by") == "a"
+    expect added.text_at("effective_expiry") == "{on_day(1)}" and mails(since).is_empty()
+    expect outcome(leaf(pay, "a", 2)) == "200 true" and mails(since).is_empty()
+    expect outcome(leaf_with_json(pay, "a", 3, "null")) == "200 true" and mails(since).is_empty()
+    restart()
+    expect shown(pay, "a") == "true" and mails(since).is_empty() and notice_count(pay) == 0
+
+    expect outcome(leaf(pay, "b", 5)) == "201 false"
+    expect mails(since) == ["ann: 7-day about b, naming b"]
+    for listing in [pay.get("/certificates"), pay.get("/below?subject=root")] {
+      expect listing.json_at("certificates.0.auto_renew") == "true"
+      expect listing.json_at("certificates.1.auto_renew") == "false"
+    }
+
+    sheet = csv.rows(pay.get("/leaves.csv").body, ',')
+    expect sheet.map(row => "{row[0]} {row.size}") == ["subject 8", "a 8", "b 8"]
+
+    about_a = "ann: 7-day about a, naming a"
+    expect outcome(leaf(pay, "a", 4, false)) == "200 false" and mails(since)[1..] == [about_a]
+    expect outcome(leaf(pay, "a", 6, true)) == "200 true" and mails(since)[2..].is_empty()
+    expect pay.delete("/certificates?subject=a").status() == 204
+    expect outcome(leaf(pay, "a", 2)) == "201 false" and mails(since)[2..] == [about_a]
+  })
+}
+
+test "a marked leaf that has expired brings a mail just when 0 is a threshold" {
+  has_zero = each(true, false)
+  with_server(() => {
+    if has_zero { restart(["WARN_DAYS=30,7,0"]) }
+    (pay, since) = (set_up().pay, checkpoint())
+    _ = leaf(pay, "a", 1, true)
+    expect mails(since).is_empty()
+
+    body = registration("d", "root", 0, "ann@example.com", "leaf", auto_renew: true)
+    expect pay.post("/certificates", body.replace("T00:", "T08:")).status() == 201  // an hour ago
+    expect mails(since).join("") == if has_zero { "ann: 0-day about d, naming d" } else { "" }
+
+    move_clock(day)
+    expect mails(since).size == if has_zero { 2 } else { 0 }
+  })
+}
+
+test "auto_renew has no effect on an issuer" {
+  kind: Str? = each(some("issuer"), none)
+  with_server(() => {
+    (teams, since) = (set_up(), checkpoint())
+    added = register(teams.pki, "int", "root", 20, "pat@example.com", kind, auto_renew: true)
+    expect outcome(added) == "201 true" and mails(since).is_empty()
+
+    _ = leaf(teams.pay, "e", 80, issuer: "int")
+    expect mails(since) == ["ann: 30-day about int, naming e", "pat: 30-day about int over 1"]
+  })
+}
+
+test "a mark has no effect on the chain of a leaf below it" {
+  with_server(() => {
+    (teams, since) = (set_up(), checkpoint())
+    _ = leaf(teams.pay, "a", 1, true)
+    _ = register(teams.web, "sub", "a", 80, "bo@example.com")
+    expect mails(since) == ["ann: 7-day about a over 1", "bo: 7-day about a, naming sub"]
+  })
+}
+
+test "a marked leaf doesn't hide its issuer, which is mailed about once for each threshold" {
+  with_server(() => {
+    (teams, since) = (set_up(), checkpoint())
+    _ = register(teams.pki, "int", "root", 20, "pat@example.com", "issuer")
+    for expiry_day in 1..=3 {
+      _ = leaf(teams.pay, "a", expiry_day, true, "int")
+      expect mails(since) == ["ann: 30-day about int, naming a", "pat: 30-day about int over 1"]
+    }
+
+    later = checkpoint()
+    move_clock(day * 13)
+    _ = leaf(teams.pay, "a", 14, issuer: "int")
+    expect mails(later) == ["ann: 7-day about int, naming a", "pat: 7-day about int over 1"]
+  })
+}
+
+test "a marked leaf's mail names its issuer's key, when two keys expire together" {
+  with_server(() => {
+    (teams, since) = (set_up(), checkpoint())
+    for key_id in ["aa", "bb"] {
+      _ = register(teams.pki, "int", "root", 20, "pat@example.com", key_id: key_id)
+    }
+
+    _ = register(teams.pay, "a", "int", 1, "ann@example.com", issuer_key_id: "bb", auto_renew: true)
+    expect mails(since)
+      == ["ann: 30-day about int (key bb), naming a", "pat: 30-day about int (key bb) over 1"]
+  })
+}
+
+test "a marked leaf and its issuer bring one 0-day mail, about the first to expire" {
+  (leaf_day, issuer_day, first) = each((1, 2, "a"), (2, 1, "int"), (1, 1, "int"))
+  with_server(() => {
+    restart(["WARN_DAYS=30,7,0"])
+    (pay, since) = (set_up().pay, checkpoint())
+    _ = register(pay, "int", "root", issuer_day, "ann@example.com", "issuer")
+    _ = leaf(pay, "a", leaf_day, true, "int")
+    expect mails(since) == ["ann: 7-day about int over 1, naming a"]
+
+    for _ in 0..2 {
+      move_clock(day)
+      expect mails(since)[1..] is [mail] and mail.starts_with("ann: 0-day about {first}")
+    }
+  })
+}
+
+test "a mail that's held up is dropped if its leaf is marked meanwhile" {
+  with_server(() => {
+    (pay, since) = (set_up().pay, checkpoint())
+    set_peer("smtp", :down)
+    _ = leaf(pay, "a", 1)
+    wait(2m)
+    expect notice_count(pay) == 1
+
+    _ = leaf(pay, "a", 1, true)
+    set_peer("smtp", :ok)
+    wait(20m)
+    expect mails(since).is_empty() and notice_count(pay) == 0
   })
 }

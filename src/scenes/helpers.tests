@@ -1,6 +1,8 @@
 // Helpers for the tests that run the real server on a simulated network, disk and clock.
 import json
-import server/scenarios { Reply, TestClient, anonymous, as_user, day, mail_relay_address }
+import server/scenarios {
+  Checkpoint, Reply, TestClient, anonymous, as_user, day, mail_relay_address, wait,
+}
 import ../main
 
 pub fn with_server(scene: fn()) {
@@ -90,4 +92,21 @@ pub fn about_in(body: Str) -> Text {
   })
 
   lines.join(" ")
+}
+
+// Waits for a sweep, and returns a line for each mail that anyone has had.
+pub fn mails(since: Checkpoint) -> List<Text> {
+  wait(2m)
+  var lines = List<Text>()
+  for name in ["ann", "bo", "pat"] {
+    for mail in since.outgoing_calls("MAIL {name}@example.com") {
+      days = between(mail.body, "your only ", "-day")
+      leaves = leaves_in(mail.body).join(" and ")
+      naming = if leaves.is_empty() { Text() } else { ", naming {leaves}" }
+      lines.push("{name}: {days}-day about {about_in(mail.body)}{naming}")
+    }
+  }
+
+  expect since.outgoing_calls("MAIL").size == lines.size
+  lines
 }

@@ -2,7 +2,8 @@
 import tasks
 import server/scenarios { Checkpoint, Reply, TestClient, anonymous, checkpoint, kill, start, wait }
 import ./helpers {
-  about_in, between, deploy_script, leaves_in, log_in, on_day, register, registration, with_server,
+  about_in, between, deploy_script, leaves_in, log_in, mails, on_day, register, registration,
+  with_server,
 }
 
 with scenarios
@@ -56,23 +57,6 @@ fn Teams.shown(self, subject: Str, fields: Str) -> Text {
 fn Teams.expect_limit(self, subject: Str, expiry_day: Int, limit: Str) {
   expect @shown(subject, "effective_expiry limited_by limited_by_key_id")
     == "{on_day(expiry_day)} {limit}"
-}
-
-// Waits for a sweep, and returns a line for each mail that anyone has had.
-fn mails(since: Checkpoint) -> List<Text> {
-  wait(2m)
-  var lines = List<Text>()
-  for name in ["ann", "bo", "pat"] {
-    for mail in since.outgoing_calls("MAIL {name}@example.com") {
-      days = between(mail.body, "your only ", "-day")
-      leaves = leaves_in(mail.body).join(" and ")
-      naming = if leaves.is_empty() { Text() } else { ", naming {leaves}" }
-      lines.push("{name}: {days}-day about {about_in(mail.body)}{naming}")
-    }
-  }
-
-  expect since.outgoing_calls("MAIL").size == lines.size
-  lines
 }
 
 test "a subject's keys stand side by side, and each is found and removed by its own" {
