@@ -67,6 +67,7 @@
   another leaf hangs from a marked leaf, that chain still warns both owners about the marked one.
 - Marking or unmarking a leaf, with no renewal, brings its owner no second notice for a threshold. Once
   they've had one about the leaf, none follows about an issuer that outlasts it, and the other way round.
+  A mail that another of their leaves brings still goes, and lists this one too.
 - Subjects and issuers are compared exactly. They're 1 to 512 bytes, with no control characters and no
   spaces at their ends. An owner's address is ASCII, and is kept in lower case. One at an IPv6
   literal gets 400.

@@ -48,6 +48,7 @@ pub data Certificate {
   kind: Kind? = none,
   issuer_key_id: KeyId? = none,
   auto_renew: Bool = false,
+  has_mark_changed: Bool = false,  // whether `auto_renew` has, since its issuer or expiry last did
 }
 
 pub fn Certificate.named_issuer(self) -> Id { Id(@issuer, @issuer_key_id) }

@@ -150,6 +150,16 @@ pub fn State.register(
           }
   }
 
+  // A change of mark with no renewal is remembered until the next one, and nothing else is.
+  claim if succeeds {
+    @certificates.row(id) is some(stored)
+      and stored.has_mark_changed
+        == ((old @certificates).row(id) is some(earlier)
+          and earlier.issuer == stored.issuer
+          and earlier.expires_at == stored.expires_at
+          and (earlier.has_mark_changed or earlier.auto_renew != stored.auto_renew))
+  }
+
   // A new subject is the registrar's.
   claim if succeeds and holder(old @certificates, id) is none {
     @certificates.row(id) is some(added) and match by {
@@ -160,12 +170,15 @@ pub fn State.register(
 
   certificate.team = by.own_team()
   certificate.auto_renew = auto_renew else false
+  certificate.has_mark_changed = false
   if @certificates.get(id) is some(earlier) {
     certificate.team = earlier.team
     certificate.kind = certificate.kind else earlier.kind
     certificate.auto_renew = auto_renew else earlier.auto_renew
     if certificate.issuer == earlier.issuer and certificate.expires_at == earlier.expires_at {
       certificate.issuer_key_id = certificate.issuer_key_id else earlier.issuer_key_id
+      certificate.has_mark_changed =
+        earlier.has_mark_changed or certificate.auto_renew != earlier.auto_renew
     }
 
     if certificate == earlier { return }

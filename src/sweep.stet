@@ -5,10 +5,10 @@ import server/http
 import server/jobs
 import server/saved_state { Tx }
 import server/store
-import ./certificate { Address, Id }
+import ./certificate { Id }
 import ./delivery
 import ./state { database, State }
-import ./warnings { Days, Warning, is_in_force, warning_for_leaf }
+import ./warnings { Days, Warning, is_due, is_in_force }
 
 pub data Schedule { thresholds: List<Days>, period: Duration } where period >= 1s
 
@@ -36,24 +36,27 @@ fn find_new(thresholds: [Days]) -> List<Warning> {
   store.read_state(database.state(), state => new_warnings(state, thresholds, now))
 }
 
-// Returns the warnings that are in force and have no notice, or as many as one change may save.
+// Returns the warnings that are due and have no notice, or as many as one change may save.
 fn new_warnings(state: State, thresholds: [Days], now: Moment) -> List<Warning> {
   claim result.size <= max_notices_per_change
   claim every warning in result {
     state.notices.rows.row(warning) is none
       and is_in_force(state.certificates, warning, thresholds, now)
+      and any leaf: Id {
+        is_due(state.certificates, state.notices, leaf, warning, thresholds, now)
+      }
   }
 
   claim result.size == max_notices_per_change or every leaf: Id {
-    every owner: Address {
-      if warning_for_leaf(state.certificates, leaf, owner, thresholds, now) is some(warning) {
+    every warning: Warning {
+      if is_due(state.certificates, state.notices, leaf, warning, thresholds, now) {
         state.notices.rows.row(warning) is not none or result.has(warning)
       }
     }
   }
 
-  in_force = warnings.in_force(state.certificates, thresholds, now)
-  var found = in_force.keys().filter(warning => not state.notices.rows.has(warning))
+  due = warnings.all_due(state.certificates, state.notices, thresholds, now)
+  var found = due.keys().filter(warning => not state.notices.rows.has(warning))
   found.truncate(max_notices_per_change)
   found
 }
@@ -76,19 +79,20 @@ fn issue(edit state: State, edit tx: Tx, _job: Text, found: List<Warning>) {
   if found.size == max_notices_per_change { Sweeps {}.add(edit tx, "", "") }
 }
 
-// After a sweep, each warning of every leaf's chain has a notice, unless the sweep was full and
-// another follows.
+// After a sweep, each warning that any leaf's chain had due has a notice, unless the sweep was full
+// and another follows.
 pub fn sweep_misses_nobody(
   edit state: State,
   edit tx: Tx,
   thresholds: [Days],
   now: Moment,
   leaf: Id,
-  owner: Address,
+  warning: Warning,
 ) -> Bool {
-  claim result
+  claim if is_due(old state.certificates, old state.notices, leaf, warning, thresholds, now) {
+    result
+  }
 
-  warning = warning_for_leaf(state.certificates, leaf, owner, thresholds, now) else return true
   found = new_warnings(state, thresholds, now)
   issue(edit state, edit tx, "", found)
   state.notices.rows.has(warning) or found.size == max_notices_per_change

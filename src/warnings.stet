@@ -2,6 +2,7 @@
 import json { Json }
 import ./certificate { Address, Certificates, Id, expiring_at, is_leaf }
 import ./chains { Chain, Link, chain_of, chain_of_row }
+import ./notices { Notices }
 
 // A threshold, in days before an expiry. 0 is the expiry itself.
 pub type Days = Int where 0 <= it <= 36_500
@@ -267,20 +268,54 @@ fn warnings_for(chain: Chain, thresholds: [Days], now: Moment) -> Set<Warning> {
   found
 }
 
-// Returns each warning that some leaf's chain has in force.
-pub fn in_force(certificates: Certificates, thresholds: [Days], now: Moment) -> Set<Warning> {
+// Marking or unmarking a leaf that expires first moves its owner's warning between it and an
+// issuer, but doesn't make a new chain. This is whether they've had this threshold's notice about
+// the other.
+fn is_repeat(chain: Chain, warning: Warning, notices: Notices) -> Bool {
+  leaf = chain.links[0].certificate
+  if not leaf.has_mark_changed or warning.owner != leaf.owner { return false }
+  if warning.days == 0 or chain.first_to_expire() != 0 { return false }
+
+  others = if leaf.auto_renew { chain.links[..1] } else { chain.links[1..] }
+  others.any(link => {
+    expires_at = link.certificate.expires_at
+    notices.rows.has(Warning { ..warning, subject: link.id.subject, expires_at })
+  })
+}
+
+// Whether a leaf's chain calls for a notice of this warning.
+pub spec fn is_due(
+  certificates: Certificates,
+  notices: Notices,
+  leaf: Id,
+  warning: Warning,
+  thresholds: [Days],
+  now: Moment,
+) -> Bool {
+  warning_for_leaf(certificates, leaf, warning.owner, thresholds, now) == warning
+    and chain_of(certificates, leaf) is some(chain)
+    and not is_repeat(chain, warning, notices)
+}
+
+// Returns each warning that some leaf's chain has in force, unless it's a repeat in that chain.
+pub fn all_due(
+  certificates: Certificates,
+  notices: Notices,
+  thresholds: [Days],
+  now: Moment,
+) -> Set<Warning> {
   // No leaf's warning is left out, whoever it's for.
   claim every id: Id {
     every warning: Warning {
-      if warning_for_leaf(certificates, id, warning.owner, thresholds, now) == warning {
-        result.has(warning)
-      }
+      if is_due(certificates, notices, id, warning, thresholds, now) { result.has(warning) }
     }
   }
 
   // Each warning is some leaf's, so it isn't early.
   claim every warning: Warning {
-    if result.has(warning) { is_in_force(certificates, warning, thresholds, now) }
+    if result.has(warning) {
+      any id: Id { is_due(certificates, notices, id, warning, thresholds, now) }
+    }
   }
 
   var found = Set<Warning>()
@@ -288,15 +323,15 @@ pub fn in_force(certificates: Certificates, thresholds: [Days], now: Moment) -> 
   for done, id in ids {
     invariant every earlier in ids[..done] {
       every warning: Warning {
-        if warning_for_leaf(certificates, earlier, warning.owner, thresholds, now) == warning {
-          found.has(warning)
-        }
+        if is_due(certificates, notices, earlier, warning, thresholds, now) { found.has(warning) }
       }
     }
 
-    if is_leaf(certificates, id) {
-      found.add_all(warnings_for(chain_of_row(certificates, id), thresholds, now))
-    }
+    if not is_leaf(certificates, id) { continue }
+    chain = chain_of_row(certificates, id)
+    var due = warnings_for(chain, thresholds, now)
+    due.retain(warning => not is_repeat(chain, warning, notices))
+    found.add_all(due)
   }
 
   found

@@ -62,7 +62,7 @@ test "the warnings in force agree with a plain model" (registered: List<Row>) {
   }
 
   var lines = List<Text>()
-  for warning in in_force(certificates, [30, 7], on_day(0)) {
+  for warning in all_due(certificates, Notices(), [30, 7], on_day(0)) {
     news = "{warning.owner} {warning.subject} {warning.expires_at} {warning.days}"
     lines.push(news)
     for leaf in affected_leaves(certificates, warning, [30, 7], on_day(0)) {

@@ -1,7 +1,7 @@
 // Leaves that are marked as renewing themselves.
 import csv
 import server/scenarios {
-  Reply, TestClient, checkpoint, day, kill, move_clock, set_peer, start, wait,
+  Checkpoint, Reply, TestClient, checkpoint, day, kill, move_clock, set_peer, start, wait,
 }
 import ./helpers { deploy_script, log_in, mails, on_day, register, registration, with_server }
 
@@ -218,5 +218,70 @@ test "a mail that's held up is dropped if its leaf is marked meanwhile" {
     set_peer("smtp", :ok)
     wait(20m)
     expect mails(since).is_empty() and notice_count(pay) == 0
+  })
+}
+
+// Returns the lines of `mails` that are Ann's.
+fn anns_mails(since: Checkpoint) -> List<Text> {
+  mails(since).filter(mail => mail.starts_with("ann"))
+}
+
+test "marking or unmarking a leaf brings no second notice for a threshold, until it's renewed" {
+  is_marked = each(true, false)
+  with_server(() => {
+    (teams, since) = (set_up(), checkpoint())
+    _ = register(teams.pki, "int", "root", 6, "pat@example.com", "issuer")
+    (first, second) = if is_marked { ("int", "a") } else { ("a", "int") }
+    for auto_renew in [is_marked, not is_marked, not is_marked, is_marked, not is_marked] {
+      _ = leaf(teams.pay, "a", 1, auto_renew, "int")
+      expect anns_mails(since) == ["ann: 7-day about {first}, naming a"]
+      restart()
+    }
+
+    _ = leaf(teams.pay, "a", 2, issuer: "int")
+    expect anns_mails(since)[1..] == ["ann: 7-day about {second}, naming a"]
+  })
+}
+
+test "marking or unmarking a leaf brings the notice of a threshold that its chain hasn't had" {
+  is_marked = each(true, false)
+  with_server(() => {
+    (teams, since) = (set_up(), checkpoint())
+    _ = register(teams.pki, "int", "root", 20, "pat@example.com", "issuer")
+    _ = leaf(teams.pay, "a", 1, is_marked, "int")
+    expect anns_mails(since).size == 1
+
+    _ = leaf(teams.pay, "a", 1, not is_marked, "int")
+    expect anns_mails(since).sorted()
+      == ["ann: 30-day about int, naming a", "ann: 7-day about a, naming a"]
+  })
+}
+
+test "a mail that's held up as its leaf is marked or unmarked gives way to one other" {
+  is_marked = each(true, false)
+  with_server(() => {
+    (teams, since) = (set_up(), checkpoint())
+    set_peer("smtp", :down)
+    _ = register(teams.pki, "int", "root", 6, "pat@example.com", "issuer")
+    _ = leaf(teams.pay, "a", 1, is_marked, "int")
+    wait(2m)
+
+    _ = leaf(teams.pay, "a", 1, not is_marked, "int")
+    set_peer("smtp", :ok)
+    wait(20m)
+    expect anns_mails(since) == ["ann: 7-day about {if is_marked { "a" } else { "int" }}, naming a"]
+  })
+}
+
+test "a leaf whose mark has changed keeps no mail from the owner's other leaves" {
+  with_server(() => {
+    (teams, since) = (set_up(), checkpoint())
+    _ = register(teams.pki, "int", "root", 6, "pat@example.com", "issuer")
+    _ = leaf(teams.pay, "a", 1, false, "int")
+    expect anns_mails(since).size == 1
+
+    _ = leaf(teams.pay, "a", 1, true, "int")
+    _ = leaf(teams.pay, "b", 80, issuer: "int")
+    expect anns_mails(since)[1..] == ["ann: 7-day about int, naming a and b"]
   })
 }
