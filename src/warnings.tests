@@ -19,7 +19,7 @@ expect latest_crossed([36_500], on_day(2_932_896), on_day(0)) is none  // the ye
 // With so few values, rows often link up, loop, tie and share an owner.
 type Few = Int where 0 <= it < 6
 type Owner = ann | bo | pat
-data Row { subject: Few, issuer: Few, weeks: Few, owner: Owner, kind: Kind? }
+data Row { subject: Few, issuer: Few, weeks: Few, owner: Owner, kind: Kind?, auto_renew: Bool }
 
 fn Row.address(self) -> Text { "{@owner.name}@example.com" }
 
@@ -37,8 +37,10 @@ fn modeled(rows: Map<Int, Row>) -> Set<Text> {
     }
 
     for member in path {
-      theirs = path.filter(row => member.owner == leaf.owner or row.owner == member.owner)
-      first = theirs.reversed().sorted_by(row => row.weeks)[0]
+      theirs = path
+        .filter(row => member.owner == leaf.owner or row.owner == member.owner)
+        .filter(row => row != leaf or not leaf.auto_renew)
+      first = theirs.reversed().sorted_by(row => row.weeks).first() else continue
       if first.weeks * 7 > 30 { continue }
       days = if first.weeks * 7 <= 7 { 7 } else { 30 }
       news = "{member.address()} {first.subject} {on_day(first.weeks * 7)} {days}"
@@ -57,7 +59,13 @@ test "the warnings in force agree with a plain model" (registered: List<Row>) {
     expires_at = on_day(row.weeks * 7)
     certificates.put(
       Id { subject: "{row.subject}" },
-      Certificate { issuer: "{row.issuer}", expires_at, owner: row.address(), kind: row.kind },
+      Certificate {
+        issuer: "{row.issuer}",
+        expires_at,
+        owner: row.address(),
+        kind: row.kind,
+        auto_renew: row.auto_renew,
+      },
     )
   }
 

@@ -20,10 +20,11 @@ type Kind = leaf | issuer
 type Weeks = Int where 0 <= it <= 6
 
 data Id { subject: Subject, key: Key? }
-data Row { id: Id, issuer: Id, weeks: Weeks, owner: Owner, kind: Kind? }
+data Row { id: Id, issuer: Id, weeks: Weeks, owner: Owner, kind: Kind?, auto_renew: Bool? }
 
-// `resend` sends a stored row again with no issuer's key, and perhaps with a kind.
-type Action = put(Row) | resend(Id, Kind?) | remove(Id) | skip_week | crash
+// `resend` sends a stored row again with no issuer's key, and perhaps with a kind. `flip` sends one
+// again with the opposite `auto_renew`.
+type Action = put(Row) | resend(Id, Kind?) | flip(Int) | remove(Id) | skip_week | crash
 type Actions = List<Action> where it.size <= 16
 
 fn Id.key_text(self) -> Text { @key?.name else "" }
@@ -45,7 +46,21 @@ fn Row.is_root(self) -> Bool {
 
 fn soonest(path: [Row]) -> Row { path.reversed().sorted_by(link => link.weeks)[0] }
 
-data Model { rows: Map<Id, Row> = Map(), week: Int = 0, told: Set<Text> = Set() }
+// `flipped` has each row that's been marked or unmarked since it was renewed.
+data Model {
+  has_zero: Bool,
+  rows: Map<Id, Row> = Map(),
+  flipped: Set<Id> = Set(),
+  week: Int = 0,
+  told: Set<Text> = Set(),
+}
+
+// Returns the narrowest threshold that a row has crossed.
+fn Model.days(self, row: Row) -> Int? {
+  days_left = (row.weeks - @week) * 7
+  if days_left > 30 { return none }
+  if days_left > 7 { 30 } else if days_left > 0 or not @has_zero { 7 } else { 0 }
+}
 
 fn Model.listed(self) -> List<Row> { @rows.values().sorted_by(row => row.id.order()) }
 
@@ -74,6 +89,28 @@ fn Model.below(self, top: Row) -> List<Row> {
   @leaves().filter(leaf => leaf != top and @path(leaf).has(top))
 }
 
+// Returns the certificate in a leaf's chain that an owner would be mailed about.
+fn Model.about(self, leaf: Row, owner: Owner) -> Row? {
+  is_quiet = leaf.auto_renew == true and @days(leaf) != 0
+  theirs = @path(leaf).filter(row => {
+    (owner == leaf.owner or owner == row.owner) and not (row == leaf and is_quiet)
+  })
+
+  if theirs.is_empty() { none } else { soonest(theirs) }
+}
+
+fn news_of(owner: Owner, about: Row, days: Int) -> Text {
+  "{owner.name} {about.id.subject.name} {"{about.expiry()}"[..10]} {days}"
+}
+
+// Whether a change of mark is all that would bring the leaf's owner this threshold's notice again.
+fn Model.would_repeat(self, leaf: Row, about: Row, days: Int) -> Bool {
+  path = @path(leaf)
+  @flipped.has(leaf.id) and days > 0 and soonest(path) == leaf and path.any(row => {
+    (row == leaf) != (about == leaf) and @told.has(news_of(leaf.owner, row, days))
+  })
+}
+
 data Mail { owner: Owner, about: Row, leaves: List<Row> = [] }
 
 // Returns the certificates that a mail names, and the leaves that it lists.
@@ -84,7 +121,7 @@ fn Model.words(self, mail: Mail) -> Text {
     count = if row.owner == mail.owner { @below(row).size } else { 0 }
     if count > 0 {
       named.push("{row.id.label()} over {count}")
-    } else if mail.leaves.any(leaf => soonest(@path(leaf)) == row) {
+    } else if mail.leaves.any(leaf => @about(leaf, mail.owner) == row) {
       named.push(row.id.label())
     }
   }
@@ -94,21 +131,20 @@ fn Model.words(self, mail: Mail) -> Text {
 
 // Returns a line for each mail that a sweep should send now.
 fn Model.sweep(edit self) -> List<Text> {
-  var mails = Map<Text, Mail>()
+  var mails = Map<Text, Mail>(), called_for = Set<Text>()
   for leaf in @leaves() {
-    path = @path(leaf)
-    for owner in Set.of(path.map(row => row.owner)) {
-      about = soonest(path.filter(row => owner == leaf.owner or owner == row.owner))
-      days_left = (about.weeks - @week) * 7
-      if days_left > 30 { continue }
-      days = if days_left > 7 { 30 } else { 7 }
-      news = "{owner.name} {about.id.subject.name} {"{about.expiry()}"[..10]} {days}"
+    for owner in Owner.all {
+      about = @about(leaf, owner) else continue
+      days = @days(about) else continue
+      news = news_of(owner, about, days)
       if @told.has(news) { continue }
+      if owner != leaf.owner or not @would_repeat(leaf, about, days) { called_for.add(news) }
       edit mail = mails.get_or_insert(news, Mail { owner, about })
       if owner == leaf.owner { mail.leaves.push(leaf) }
     }
   }
 
+  mails.retain((news, _) => called_for.has(news))
   @told.extend(mails.keys())
   mails.map((news, mail) => "{news} {@words(mail)}").sorted()
 }
@@ -173,6 +209,7 @@ fn put(script: TestClient, edit model: Model, sent: Row) {
     sent.kind?.name,
     sent.id.key?.name,
     sent.issuer.key?.name,
+    sent.auto_renew,
   )
 
   if sent.id.key is not none and sent.kind is some(:leaf) {
@@ -184,17 +221,23 @@ fn put(script: TestClient, edit model: Model, sent: Row) {
 
   var row = sent
   if row.id.key is not none { row.kind = :issuer }
+  row.auto_renew = row.auto_renew else model.rows.get(row.id)?.auto_renew else false
+  var is_flipped = false
   if model.rows.get(row.id) is some(stored) {
     row.kind = row.kind else stored.kind
     if stored.issuer.subject == row.issuer.subject and stored.weeks == row.weeks {
       row.issuer.key = row.issuer.key else stored.issuer.key
+      is_flipped = model.flipped.has(row.id) or row.auto_renew != stored.auto_renew
     }
   }
 
+  model.flipped.retain(id => id != row.id)
+  if is_flipped { model.flipped.add(row.id) }
   model.rows[row.id] = row
   expect cells_of(reply) == model.cells(row)
   expect reply.json_at("is_leaf") == "{model.is_leaf(row)}"
   expect reply.json_at("kind") == json.encode(row.kind?.name)
+  expect reply.json_at("auto_renew") == json.encode(row.auto_renew)
 }
 
 fn act(script: TestClient, edit model: Model, action: Action) {
@@ -202,6 +245,10 @@ fn act(script: TestClient, edit model: Model, action: Action) {
     :put(row) => put(script, edit model, row)
     :resend(id, kind) => if model.rows.get(id) is some(row) {
       put(script, edit model, Row { ..row, issuer: Id { ..row.issuer, key: none }, kind })
+    }
+    :flip(position) => if not model.rows.is_empty() {
+      row = model.listed()[position.floor_mod(model.rows.size)]
+      put(script, edit model, Row { ..row, auto_renew: row.auto_renew != true })
     }
     :remove(id) => {
       reply = script.delete("/certificates?{id.query()}")
@@ -234,11 +281,17 @@ fn expect_same_reports(script: TestClient, model: Model) {
 test "as certificates are added, renewed and removed, the server agrees with a plain model" (
   first_rows: [Row; 5],
   actions: Actions,
+  has_zero: Bool,
 ) {
   set_time_limit(5m)
   with_server(() => {
+    if has_zero {
+      kill()
+      start(["WARN_DAYS=30,7,0"])
+    }
+
     script = deploy_script(log_in(), "pay")
-    var model = Model {}
+    var model = Model { has_zero }
     for action in first_rows.map(row => Action.put(row)) + actions {
       since = checkpoint()
       act(script, edit model, action)
