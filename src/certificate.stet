@@ -53,6 +53,12 @@ pub data Certificate {
 
 pub fn Certificate.named_issuer(self) -> Id { Id(@issuer, @issuer_key_id) }
 
+// Whether any change of mark since `earlier` is on record. `State.register` keeps that so between
+// renewals.
+pub spec fn Certificate.records_mark_since(self, earlier: Certificate) -> Bool {
+  @has_mark_changed or (@auto_renew == earlier.auto_renew and not earlier.has_mark_changed)
+}
+
 pub data CertificateIndexes {
   issuer: store.Index<Text>,
   issuer_key: store.Index<(Text, Text)>,

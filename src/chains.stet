@@ -479,7 +479,7 @@ pub proof fn has_all_below(
   if at > 0 { has_all_below(certificates, ids, id, chain, at - 1) }
 }
 
-// A change of kind isn't a renewal.
+// A change of kind or mark isn't a renewal.
 pub spec fn Link.is_unrenewed(self, was: Link) -> Bool {
   @id == was.id
     and @certificate.issuer == was.certificate.issuer
@@ -489,7 +489,7 @@ pub spec fn Link.is_unrenewed(self, was: Link) -> Bool {
 }
 
 // None of the chain's certificates has been renewed, removed or moved to another key, though their
-// kinds may have changed.
+// kinds and marks may have changed.
 pub spec fn Chain.is_still_in(self, before: Certificates, after: Certificates) -> Bool {
   every link in @links {
     issuer = hangs_from(before, link.id, link.certificate)

@@ -131,10 +131,11 @@ pub proof fn warning_is_new_just_when_its_news_is(
 
 // If nothing in a leaf's chain is renewed, removed or moved, no change makes it warn an owner twice
 // for a threshold, except the arrival of a missing issuer. That warning is about a certificate that
-// wasn't in the chain, and that expires no later. So a change of kind never does.
+// wasn't in the chain, and that expires no later. So a change of kind or mark never does.
 pub proof fn only_a_new_issuer_warns_again(
   before: Certificates,
   after: Certificates,
+  notices: Notices,
   leaf: Id,
   owner: Address,
   thresholds: [Days],
@@ -144,8 +145,11 @@ pub proof fn only_a_new_issuer_warns_again(
   claim if chain_of(before, leaf) is some(was)
       and chain_of(after, leaf) is some(grown)
       and was.is_still_in(before, after)
+      and grown.links[0].certificate.records_mark_since(was.links[0].certificate)
       and warning_for_leaf(before, leaf, owner, thresholds, earlier) is some(first)
+      and notices.rows.row(first) is not none
       and warning_for_leaf(after, leaf, owner, thresholds, now) is some(second)
+      and is_due(after, notices, leaf, second, thresholds, now)
       and first.days == second.days
       and first != second {
     was.missing_issuer() is some(issuer)
@@ -160,6 +164,32 @@ pub proof fn only_a_new_issuer_warns_again(
       and chain_of(after, leaf) is some(grown)
       and was.is_still_in(before, after) {
     chains.only_grows(before, after, leaf, was, grown)
+    only_a_new_link_warns_again(was, grown, notices, owner, thresholds, earlier, now)
+  }
+}
+
+proof fn only_a_new_link_warns_again(
+  was: Chain,
+  grown: Chain,
+  notices: Notices,
+  owner: Address,
+  thresholds: [Days],
+  earlier: Moment,
+  now: Moment,
+) {
+  require was.links.size <= grown.links.size
+  require every i in 0..was.links.size { grown.links[i].is_unrenewed(was.links[i]) }
+
+  claim if grown.links[0].certificate.records_mark_since(was.links[0].certificate)
+      and warning_for(was, owner, thresholds, earlier) is some(first)
+      and notices.rows.row(first) is not none
+      and warning_for(grown, owner, thresholds, now) is some(second)
+      and not is_repeat(grown, second, notices)
+      and first.days == second.days
+      and first != second {
+    watched(grown, owner, thresholds, now) is some(at)
+      and at >= was.links.size
+      and second.expires_at <= first.expires_at
   }
 }
 
@@ -218,6 +248,54 @@ pub proof fn an_issuers_owner_is_warned(
   if chain_of(certificates, leaf) is some(chain) { chains.climb(certificates, leaf, chain, steps) }
 }
 
+// However it's been renewed, my marked leaf's chain only warns me about the leaf itself at the
+// threshold of 0, once it has expired.
+pub proof fn a_marked_leaf_is_quiet_until_it_expires(
+  certificates: Certificates,
+  id: Id,
+  thresholds: [Days],
+  now: Moment,
+) {
+  claim if certificates.row(id) is some(mine)
+      and mine.auto_renew
+      and chain_of(certificates, id) is some(chain)
+      and warning_for_leaf(certificates, id, mine.owner, thresholds, now) is some(warning) {
+    (warning.days == 0 and mine.expires_at <= now) or any link in chain.links {
+      link.id != id
+        and link.id.subject == warning.subject
+        and link.certificate.expires_at == warning.expires_at
+    }
+  }
+}
+
+// No mark in a chain counts but its leaf's, and that only for the leaf's owner. So where nothing
+// has ever been marked, the warnings that are due go by the expiries and the owners alone.
+pub proof fn no_other_mark_counts(
+  certificates: Certificates,
+  notices: Notices,
+  id: Id,
+  warning: Warning,
+  thresholds: [Days],
+  now: Moment,
+) {
+  claim if is_leaf(certificates, id)
+      and certificates.row(id) is some(leaf)
+      and chain_of(certificates, id) is some(chain)
+      and (warning.owner != leaf.owner or not (leaf.auto_renew or leaf.has_mark_changed)) {
+    first = if warning.owner == leaf.owner {
+      some(chain.first_to_expire())
+    } else {
+      chain.first_owned_to_expire(warning.owner)
+    }
+
+    is_due(certificates, notices, id, warning, thresholds, now)
+      == (first is some(at)
+        and warning.subject == chain.links[at].id.subject
+        and warning.expires_at == chain.links[at].certificate.expires_at
+        and latest_crossed(thresholds, warning.expires_at, now) == warning.days)
+  }
+}
+
 // Returns none unless this is a registered leaf, whose chain has a warning in force for the owner.
 pub fn warning_for_leaf(
   certificates: Certificates,
@@ -272,6 +350,14 @@ fn warnings_for(chain: Chain, thresholds: [Days], now: Moment) -> Set<Warning> {
 // issuer, but doesn't make a new chain. This is whether they've had this threshold's notice about
 // the other.
 fn is_repeat(chain: Chain, warning: Warning, notices: Notices) -> Bool {
+  // Nobody goes without a notice that they haven't had for this chain, or without one at 0.
+  claim if result {
+    warning.days > 0 and chain.links[0].certificate.has_mark_changed and any link in chain.links {
+      expires_at = link.certificate.expires_at
+      notices.rows.row(Warning { ..warning, subject: link.id.subject, expires_at }) is not none
+    }
+  }
+
   leaf = chain.links[0].certificate
   if not leaf.has_mark_changed or warning.owner != leaf.owner { return false }
   if warning.days == 0 or chain.first_to_expire() != 0 { return false }
