@@ -5,8 +5,9 @@ chains of 100.
 All the leaves hang from one intermediate that's about to expire. Half of them have one owner, for
 the longest mail, and the rest are spread over more owners than one sweep can serve. Then each
 issuer is replaced by one that has the longest key and an owner of its own, and all are about to expire.
+Last, every leaf is renewed to expire first and marked, and is then unmarked, which brings no mail.
 
-It takes about ten minutes. Run it in an empty folder, with PROGRAM and PORT set.
+It takes about fifteen minutes. Run it in an empty folder, with PROGRAM and PORT set.
 """
 import csv
 import datetime
@@ -73,7 +74,7 @@ def in_days(days):
     return moment.strftime("%Y-%m-%dT%H:%M:%S.000Z")
 
 
-SOONER, SOON, LATER = in_days(19), in_days(20), in_days(900)
+SOONEST, SOONER, SOON, LATER = in_days(15), in_days(19), in_days(20), in_days(900)
 KEY_ID = "f" * 128
 
 
@@ -126,6 +127,13 @@ def rotate(key):
 
     reply = register(key, "leaf0", "ca1", owner="small0", keys={"issuer_key_id": KEY_ID})
     assert (reply["limited_by"], reply["limited_by_key_id"]) == (name(f"ca{root}"), KEY_ID)
+
+
+def set_marks(key, is_marked):
+    """One leaf also gets a new owner, whose mail shows that a sweep has looked at them all."""
+    options = {"expiry": SOONEST, "keys": {"auto_renew": is_marked}, "status": 200}
+    register_leaves(key, lambda reply: reply["auto_renew"] == is_marked, **options)
+    register(key, "leaf0", "ca1", owner=f"new{is_marked:d}", **options)
 
 
 def count(key, route, query):
@@ -201,10 +209,20 @@ try:
     server = restart(server, check_every="24h")
     timed(rotate, key)
     server = restart(server, check_every="10s")
-    timed(check_mail, key, leaf_owners + 1 + leaf_owners + CHAIN_LENGTH - 1)
+    mails = leaf_owners + 1 + leaf_owners + CHAIN_LENGTH - 1
+    timed(check_mail, key, mails)
     timed(check_reports, key, SOONER)
     timed(check_below, key)
     print_peak_memory(server)
+
+    for is_marked in [True, False]:
+        server = restart(server, check_every="24h")
+        timed(set_marks, key, is_marked)
+        server = restart(server, check_every="10s")
+        mails += 1
+        timed(check_mail, key, mails)
+        assert count(key, "notices", "") == mails
+        print_peak_memory(server)
 
     server.terminate()
     assert server.wait(60) == 0, "the server didn't stop cleanly"
