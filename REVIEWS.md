@@ -78,3 +78,69 @@ NOTES.md already.
     mails had never arrived. Only the admin's watching `/notices` would catch it.
 
 README.md says that the largest export can get 504 on a slow machine. It didn't in this run.
+
+## 2027-01-07, a second review, at abd9989
+
+The code is as it was above, so those two bugs stand. I ran the built server against a STARTTLS relay
+again, and looked elsewhere. These gave nothing wrong: SIGTERM at four steps of a mail; each data file
+cut short or missing, a limit on file size, and two servers on one folder; thresholds crossed as the
+server ran; a relay that refuses the login or the sender, or hangs up at each step; retrying 49,000
+refused mails; dates with offsets, fractions and leap seconds; form bodies, repeated fields and
+idempotency keys; and 452 random subjects through the mail and `/chain`. I didn't move the clock, so
+the 30 days for which a refused mail can be retried are untried.
+
+The setup is as above.
+
+### Bugs
+
+**1. A held-up mail gives a marked leaf's owner a second notice for the same chain and threshold.**
+
+- Input: register `int` with 6 days, and `a` below it with 1 day. Ann gets a 7-day mail about `a`. Send
+  `a` again with the same expiry and `auto_renew` true, which rightly brings no mail. Have the relay
+  defer mail with 451. Register `b` below `int` with 80 days, and then again below `root`. Let the relay
+  recover, and call `/notices/retry`.
+- Right answer: no more mail. Only `b` called for one about `int`, and it has moved. NOTES.md says that
+  a held-up mail "is dropped if no leaf's chain calls for it any more", and that once an owner has had
+  a notice about a leaf that's then marked, "none follows about an issuer that outlasts it". Nothing in
+  `a`'s chain was renewed, so SPEC.md's one notice for each chain and threshold rules it out too.
+- What it did: Ann got a second 7-day mail, about `int`, which lists only `a`. Without `b`, she got none.
+
+**2. Mail takes minutes, and not seconds, when one subject has thousands of keys.** That takes a large
+fleet, such as one whose clusters each have an intermediate of the same name.
+
+- Input: with `CHECK_EVERY=24h`, register 4,000 keys of `int`, with expiries spread evenly from 10 to 25
+  days. Register 45,000 leaves of Ann's with 300 days, spread evenly over those keys by
+  `issuer_key_id`. Restart with `CHECK_EVERY=1m`.
+- Right answer: the 8,000 mails go about as fast as when each intermediate has a subject of its own,
+  since they're the same mails. That took 8 seconds of CPU time, and the last had come 34 seconds after
+  the restart.
+- What it did: it took 451 seconds of CPU time, and the last came after 476. `/chain` stayed fast.
+- With 365 keys, 49,000 leaves and 20 owners, it was 59 seconds against 11.
+
+### For the owner to decide
+
+I saw each of these happen, and none is in the list above. The first five follow from README.md or
+NOTES.md.
+
+1. **A leaf that's sent with its `key_id` and no `kind` is never warned about.** One with 3 days got 201
+   and became an issuer, and nobody was mailed.
+2. **Two live leaves with one subject hide each other,** as for staging and production. Bob's `api` with
+   300 days replaced Ann's with 20, from the same team, and the CSV had only Bob's.
+3. **A guessed issuer can be the safer one.** `int` had a key with 300 days below `root`, and one with
+   400 below a root that had 5. A leaf with no `issuer_key_id` was given its own 80 days, and no mail.
+4. **A forgotten leaf hides its issuer from an owner of both.** The only leaf below Pat's `int`, which
+   had 5 days, was Pat's and had expired 100 days before. Pat was mailed only about the leaf.
+5. **Changing `ADMIN_PASSWORD` or `ADMIN_NAME` shuts nobody out.** The old name, password and session
+   still worked. `POST /password` does end the other sessions, but no route removes an admin.
+6. **Trying real data with `SMTP=log` uses up its notices.** They're listed as `sent`, and after a
+   restart with a real relay, neither a sweep nor `/notices/retry` mailed them.
+7. **Changing `WARN_DAYS` can mail old news again.** Going from `30,7` to `30,14` sent a 14-day mail
+   after the 7-day one, even about a leaf that had expired 400 days before.
+8. **One slow domain holds up everyone's mail.** The relay took 25 seconds over each of 100 addresses,
+   and answered at once for Ann. Her mail waited 379 seconds. With 12 such addresses, it took one.
+9. **Some mail that the relay rejects is never listed as `refused`.** After `554 5.7.1` for a recipient,
+   or `553` for the sender, the notices stayed `waiting`.
+10. **A mail can go just after it stops being true.** While the relay took 8 seconds to greet, one leaf
+    was marked and another renewed to 300 days. Both mails still went, with the old dates.
+11. **The CSV can put a `'` inside a subject,** and not just at its start, as NOTES.md has it.
+    `CN=api,-prod` came out as `CN=api,'-prod`, so a script that matches subjects would miss it.
