@@ -3,7 +3,9 @@ import csv
 import server/scenarios {
   Checkpoint, Reply, TestClient, checkpoint, day, kill, move_clock, set_peer, start, wait,
 }
-import ./helpers { deploy_script, log_in, mails, on_day, register, registration, with_server }
+import ./helpers {
+  between, deploy_script, log_in, mails, on_day, register, registration, with_server,
+}
 
 with scenarios
 
@@ -174,6 +176,30 @@ test "a marked leaf doesn't hide its issuer, which is mailed about once for each
     move_clock(day * 13)
     _ = leaf(teams.pay, "a", 14, issuer: "int")
     expect mails(later) == ["ann: 7-day about int, naming a", "pat: 7-day about int over 1"]
+  })
+}
+
+test "a mail lists a leaf that expires before its issuer apart, with its own expiry" {
+  cut_short = "That's when these leaves of yours stop being valid, unless it's renewed:\n\n"
+  sooner = "These leaves of yours expire sooner, and no renewal of theirs can outlast it:\n\n"
+  (a, d) = ("  a (expires at 2027-03-02T00:00:00Z)\n", "  d (expired at 2027-03-01T00:00:00Z)\n")
+  (subjects, expected) = each(
+    ("t e d a", "{cut_short}  e\n  t\n\n{sooner}{a}{d}"),
+    ("a", "{sooner}{a}"),
+    ("e", "{cut_short}  e\n"),
+  )
+
+  with_server(() => {
+    (teams, since) = (set_up(), checkpoint())
+    _ = register(teams.pki, "int", "root", 20, "pat@example.com", "issuer")
+    for (subject, expiry_day) in [("t", 20), ("e", 80), ("d", 0), ("a", 1)] {
+      if not subjects.contains(subject) { continue }
+      _ = leaf(teams.pay, subject, expiry_day, subject != "e", "int")
+    }
+
+    expect mails(since) is [anns, _] and anns.starts_with("ann: 30-day about int")
+    body = since.outgoing_calls("MAIL ann@example.com")[0].body
+    expect between(body, "\n  int\n\n", "\nIts chain") == expected
   })
 }
 
