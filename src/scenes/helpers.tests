@@ -78,11 +78,18 @@ pub fn between(text: Str, before: Str, after: Str) -> Text {
   (text.cut_text(before).1 else panic("a mail lacks {before}")).cut_text(after).0
 }
 
-// Returns the owner's leaves that a mail lists.
-pub fn leaves_in(body: Str) -> List<Text> {
-  if not body.contains("renewed:") { return [] }
-  between(body, "renewed:", "Its chain").words().map(word => copy word)
+// Returns the owner's leaves that a mail lists, each with the time that it's said to last until.
+pub fn lifetimes_in(body: Str) -> List<(Text, Text)> {
+  lists = body.cut_text("leaves of yours").1 else return []
+  lines = lists.cut_text("Its chain").0.lines().filter(line => line.starts_with("  "))
+  lines.map(line => {
+    (subject, note) = line.trim().cut_text(" (")
+    until = if note is some(own) { between(own, " at ", ")") } else { between(body, " at ", ":\n") }
+    (copy subject, until)
+  })
 }
+
+pub fn leaves_in(body: Str) -> List<Text> { lifetimes_in(body).map(leaf => copy leaf.0) }
 
 // Returns the certificates that a mail is about, as in "int (key aa01) over 2", where that's the
 // number of leaves below it.

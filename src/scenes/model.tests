@@ -3,11 +3,12 @@
 // NOTES.md, and shares no code with the server.
 import csv
 import json
+import time
 import server/scenarios {
   Checkpoint, Reply, TestClient, checkpoint, day, kill, move_clock, start, wait,
 }
 import ./helpers {
-  about_in, between, deploy_script, leaves_in, log_in, on_day, register, with_server,
+  about_in, between, deploy_script, lifetimes_in, log_in, on_day, register, with_server,
 }
 
 with scenarios
@@ -113,7 +114,8 @@ fn Model.would_repeat(self, leaf: Row, about: Row, days: Int) -> Bool {
 
 data Mail { owner: Owner, about: Row, leaves: List<Row> = [] }
 
-// Returns the certificates that a mail names, and the leaves that it lists.
+// Returns the certificates that a mail names, and the leaves that it lists. Each of those is said
+// to last until the first expiry in its chain.
 fn Model.words(self, mail: Mail) -> Text {
   var named = List<Text>()
   for row in @listed() {
@@ -126,7 +128,11 @@ fn Model.words(self, mail: Mail) -> Text {
     }
   }
 
-  "{named.join(" ")}: {mail.leaves.map(leaf => leaf.id.label()).join(",")}"
+  leaves = mail.leaves.map(leaf => {
+    (leaf.id.label(), "{time.Timestamp.of(soonest(@path(leaf)).expiry())}")
+  })
+
+  "{named.join(" ")}: {leaves}"
 }
 
 // Returns a line for each mail that a sweep should send now.
@@ -190,7 +196,7 @@ fn mails_since(since: Checkpoint) -> List<Text> {
       header = mail.header("subject")
       (date, subject) = (between(header, " on ", ":"), between(header, ": ", " ("))
       days = between(mail.body, "your only ", "-day")
-      leaves = leaves_in(mail.body).join(",")
+      leaves = lifetimes_in(mail.body).sorted()
       lines.push("{owner.name} {subject} {date} {days} {about_in(mail.body)}: {leaves}")
     }
   }
@@ -278,12 +284,7 @@ fn expect_same_reports(script: TestClient, model: Model) {
   }
 }
 
-test "as certificates are added, renewed and removed, the server agrees with a plain model" (
-  first_rows: [Row; 5],
-  actions: Actions,
-  has_zero: Bool,
-) {
-  set_time_limit(5m)
+fn expect_agreement(actions: [Action], has_zero: Bool) {
   with_server(() => {
     if has_zero {
       kill()
@@ -292,7 +293,7 @@ test "as certificates are added, renewed and removed, the server agrees with a p
 
     script = deploy_script(log_in(), "pay")
     var model = Model { has_zero }
-    for action in first_rows.map(row => Action.put(row)) + actions {
+    for action in actions {
       since = checkpoint()
       act(script, edit model, action)
       wait(70s)
@@ -300,4 +301,60 @@ test "as certificates are added, renewed and removed, the server agrees with a p
       expect_same_reports(script, model)
     }
   })
+}
+
+test "as certificates are added, renewed and removed, the server agrees with a plain model" (
+  first_rows: [Row; 5],
+  actions: Actions,
+  has_zero: Bool,
+) {
+  set_time_limit(5m)
+  expect_agreement(first_rows.map(row => Action.put(row)) + actions, has_zero)
+}
+
+// A mark only matters to a leaf that expires before its issuers, which the test above seldom draws.
+// These steps keep to Ann's leaves a and b, Bo's issuer c above them, and his root d.
+type MarkStep =
+  | flip_a
+  | flip_b
+  | move_a(Key?, Bool?)
+  | put_b(Weeks)
+  | put_c(Key, Weeks)
+  | put_d(Weeks)
+  | remove_c(Key)
+  | skip_week
+
+fn leaf_row(subject: Subject, weeks: Weeks, key: Key? = none, auto_renew: Bool? = none) -> Row {
+  id = Id { subject, key: none }
+  Row { id, issuer: Id { subject: :c, key }, weeks, owner: :ann, kind: :leaf, auto_renew }
+}
+
+fn issuer_row(subject: Subject, key: Key?, weeks: Weeks) -> Row {
+  issuer = Id { subject: :d, key: none }
+  Row { id: Id { subject, key }, issuer, weeks, owner: :bo, kind: :issuer, auto_renew: none }
+}
+
+fn MarkStep.action(self) -> Action {
+  match self {
+    :flip_a => :flip(0)
+    :flip_b => :flip(1)
+    :move_a(key, auto_renew) => :put(leaf_row(:a, 2, key, auto_renew))
+    :put_b(weeks) => :put(leaf_row(:b, weeks))
+    :put_c(key, weeks) => :put(issuer_row(:c, key, weeks))
+    :put_d(weeks) => :put(issuer_row(:d, none, weeks))
+    :remove_c(key) => :remove(Id { subject: :c, key })
+    :skip_week => :skip_week
+  }
+}
+
+test "as a leaf's mark and its issuers change, the server agrees with a plain model" (
+  has_issuer: Bool,
+  is_marked: Bool,
+  steps: [MarkStep; 10],
+  has_zero: Bool,
+) {
+  set_time_limit(5m)
+  var first: List<MarkStep> = [:move_a(none, is_marked), :flip_a]
+  if has_issuer { first.insert(0, :put_c(:aa, 3)) }
+  expect_agreement((first + steps).map(step => step.action()), has_zero)
 }
