@@ -8,7 +8,7 @@
 
 ## Rules that must always hold
 
-1. My leaf is never said to last longer than any certificate in its chain.
+1. No reply or mail says that my leaf lasts longer than it does, or than any certificate in its chain.
 2. A chain with a missing issuer or a loop is reported as broken, and has no effective expiry.
 3. When my leaf's chain nears expiry, I get a mail that names the certificate and my affected leaves.
    A marked leaf's own expiry only counts at a threshold of 0.
@@ -63,6 +63,8 @@
   but true or false gets 400. Only removing a certificate forgets it.
 - A marked leaf's owner is warned about the first to expire of the certificates above it, and that mail
   lists the leaf. If 0 is a threshold, a marked leaf that has expired is treated like any other.
+- A mail lists the leaves that expire before the certificate that it names apart, after the others, each
+  with its own expiry. A heading that has no leaves is left out.
 - `auto_renew` has no effect on a certificate that isn't a leaf, or on the chain of one below it. So while
   another leaf hangs from a marked leaf, that chain still warns both owners about the marked one.
 - Marking or unmarking a leaf, with no renewal, brings its owner no second notice for a threshold. Once

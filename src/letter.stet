@@ -15,9 +15,22 @@ pub fn write(
   now: Moment,
 ) -> Letter {
   claim result.subject.contains(warning.subject)
-  claim every leaf in leaves { result.text.contains("  {leaf.subject}\n") }
+  claim every leaf in leaves {
+    if expiry_of(certificates, leaf) < warning.expires_at {
+      result.text.contains(dated_line(certificates, leaf, now))
+    } else {
+      result.text.contains("  {leaf.subject}\n")
+    }
+  }
 
-  verb = if warning.expires_at <= now { "expired" } else { "expires" }
+  // No leaf is said to last until a time that's past its own expiry.
+  claim before list_cut_short(listed) {
+    every leaf in listed {
+      certificates.row(leaf) is some(own) and warning.expires_at <= own.expires_at
+    }
+  }
+
+  verb = verb_for(warning.expires_at, now)
   var text = "This certificate {verb} at {time.Timestamp.of(warning.expires_at)}:\n\n"
   for each in expiring {
     text.add("  {each.id.subject}{key_note(each.id)}\n")
@@ -28,18 +41,60 @@ pub fn write(
     }
   }
 
-  if not leaves.is_empty() {
-    text.add("\nThat's when these leaves of yours stop being valid, unless it's renewed:\n\n")
-  }
-
-  for leaf in leaves { text.add("  {leaf.subject}\n") }
-
+  cut_short = leaves.filter(leaf => expiry_of(certificates, leaf) >= warning.expires_at)
+  sooner = leaves.filter(leaf => expiry_of(certificates, leaf) < warning.expires_at)
+  text.add(list_cut_short(cut_short))
+  text.add(list_sooner(certificates, sooner, now))
   text.add(describe_chains(certificates, expiring))
   text.add("\nThis is your only {warning.days}-day notice about this expiry.")
   text.add(" It also goes for any leaf that you add below this certificate.\n")
 
   key = if expiring is [only] { key_note(only.id) } else { Text() }
   Letter { subject: headline(verb, "{time.date(warning.expires_at)}", warning.subject, key), text }
+}
+
+fn verb_for(expires_at: Moment, now: Moment) -> Str {
+  if expires_at <= now { "expired" } else { "expires" }
+}
+
+fn expiry_of(certificates: Certificates, leaf: Id) -> Moment {
+  claim certificates.row(leaf)?.expires_at == result
+
+  certificates.get(leaf)?.expires_at else panic("a mail lists only stored leaves")
+}
+
+fn list_cut_short(leaves: [Id]) -> Text {
+  claim every leaf in leaves { result.contains("  {leaf.subject}\n") }
+
+  if leaves.is_empty() { return "" }
+  var text: Text = "\nThat's when these leaves of yours stop being valid, unless it's renewed:\n\n"
+  for leaf in leaves { text.add("  {leaf.subject}\n") }
+
+  text
+}
+
+fn list_sooner(certificates: Certificates, leaves: [Id], now: Moment) -> Text {
+  claim every leaf in leaves { result.contains(dated_line(certificates, leaf, now)) }
+
+  if leaves.is_empty() { return "" }
+  var text: Text =
+    "\nThese leaves of yours expire sooner, and no renewal of theirs can outlast it:\n\n"
+  for leaf in leaves { text.add(dated_line(certificates, leaf, now)) }
+
+  text
+}
+
+fn dated_line(certificates: Certificates, leaf: Id, now: Moment) -> Text {
+  claim result.contains(leaf.subject)
+
+  expires_at = expiry_of(certificates, leaf)
+  noted_line(leaf.subject, "{verb_for(expires_at, now)} at {time.Timestamp.of(expires_at)}")
+}
+
+fn noted_line(subject: Str, note: Str) -> Text {
+  claim result.contains(subject)
+
+  "  {subject} ({note})\n"
 }
 
 fn headline(verb: Str, date: Str, subject: Str, key: Str) -> Text {

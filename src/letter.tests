@@ -2,12 +2,17 @@ import ./certificate { Certificate }
 
 fn on_day(number: Int) -> Moment { Moment.epoch() + 24h * number }
 
+fn leaf_below(issuer: Str) -> Certificate {
+  Certificate { issuer, expires_at: on_day(90), owner: "ann@example.com" }
+}
+
 fn letter_on(day: Int, top_issuer: Str) -> Letter {
   issuing = Certificate { issuer: "root", expires_at: on_day(30), owner: "pki@example.com" }
   root = Certificate { issuer: top_issuer, expires_at: on_day(365), owner: "ca@example.com" }
   var certificates = Certificates.new()
   certificates.put(Id("issuing", none), issuing)
   certificates.put(Id("root", none), root)
+  for subject in ["api", "jobs"] { certificates.put(Id(subject, none), leaf_below("issuing")) }
   warning = Warning {
     expires_at: on_day(30),
     subject: "issuing",
@@ -61,6 +66,7 @@ test "a letter gives keys beside subjects, and what two chains share once" {
   both = ["aa", "bb"].map(key => Expiring { id: Id("int", key), leaves_below: 0 })
   for each in both { certificates.put(each.id, issuing) }
   certificates.put(Id("root", "01"), issuing)
+  certificates.put(Id("api", none), leaf_below("int"))
   warning = Warning { expires_at: on_day(30), subject: "int", owner: "ann@example.com", days: 30 }
 
   one = write(warning, [Id("api", none)], both[..1], certificates, on_day(0))

@@ -308,6 +308,6 @@ test "a leaf whose mark has changed keeps no mail from the owner's other leaves"
 
     _ = leaf(teams.pay, "a", 1, true, "int")
     _ = leaf(teams.pay, "b", 80, issuer: "int")
-    expect anns_mails(since)[1..] == ["ann: 7-day about int, naming a and b"]
+    expect anns_mails(since)[1..] == ["ann: 7-day about int, naming b and a"]
   })
 }
