@@ -311,3 +311,63 @@ test "a leaf whose mark has changed keeps no mail from the owner's other leaves"
     expect anns_mails(since)[1..] == ["ann: 7-day about int, naming b and a"]
   })
 }
+
+const about_leaf = "ann: 7-day about a, naming a"
+const about_issuer = "ann: 7-day about int, naming a"
+
+// Registers Pat's `int`.
+fn intermediate(teams: Teams, expiry_day: Int, key_id: Str? = none) {
+  _ = register(teams.pki, "int", "root", expiry_day, "pat@example.com", "issuer", key_id)
+}
+
+test "marking a leaf holds back no mail about an issuer that's registered later" {
+  with_server(() => {
+    (teams, since) = (set_up(), checkpoint())
+    for auto_renew in [false, true] {
+      _ = leaf(teams.pay, "a", 1, auto_renew, "int")
+      expect anns_mails(since) == [about_leaf]
+    }
+
+    intermediate(teams, 5)
+    expect anns_mails(since)[1..] == [about_issuer]
+    intermediate(teams, 6)
+    expect anns_mails(since)[2..] == [about_issuer]
+  })
+}
+
+test "marking a leaf holds back mail only while its first issuer to expire is as it was" {
+  with_server(() => {
+    (teams, since) = (set_up(), checkpoint())
+    intermediate(teams, 6)
+    _ = leaf(teams.pay, "a", 5, issuer: "int")
+    expect anns_mails(since) == [about_leaf]
+
+    _ = leaf(teams.pay, "a", 5, true, "int")
+    _ = register(teams.pki, "root", "root", 4_000, "pat@example.com")
+    restart()
+    expect anns_mails(since) == [about_leaf]
+
+    for expiry_day in [7, 6] {
+      intermediate(teams, expiry_day)
+      _ = leaf(teams.pay, "a", 5, true, "int")  // This is no change of mark.
+      expect anns_mails(since) == [about_leaf, about_issuer]
+    }
+  })
+}
+
+test "marking a leaf holds back no mail about a key that it moves to, then or later" {
+  is_marked_first = each(true, false)
+  with_server(() => {
+    (teams, since) = (set_up(), checkpoint())
+    intermediate(teams, 300, "aa")
+    intermediate(teams, 5, "bb")
+    _ = register(teams.pay, "a", "int", 1, "ann@example.com", "leaf", issuer_key_id: "aa")
+    expect anns_mails(since) == [about_leaf]
+
+    _ = leaf(teams.pay, "a", 1, is_marked_first, "int")
+    expect anns_mails(since) == [about_leaf]
+
+    _ = register(teams.pay, "a", "int", 1, "ann@example.com", issuer_key_id: "bb", auto_renew: true)
+    expect anns_mails(since)[1..] == ["ann: 7-day about int (key bb), naming a"]
+  })
+}
