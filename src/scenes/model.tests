@@ -47,11 +47,12 @@ fn Row.is_root(self) -> Bool {
 
 fn soonest(path: [Row]) -> Row { path.reversed().sorted_by(link => link.weeks)[0] }
 
-// `flipped` has each row that's been marked or unmarked since it was renewed.
+// `flipped` has each row that's been marked or unmarked since it was renewed, with the
+// `first_issuer` that it had just before that last happened.
 data Model {
   has_zero: Bool,
   rows: Map<Id, Row> = Map(),
-  flipped: Set<Id> = Set(),
+  flipped: Map<Id, (Subject, Weeks)> = Map(),
   week: Int = 0,
   told: Set<Text> = Set(),
 }
@@ -77,6 +78,13 @@ fn Model.path(self, row: Row) -> List<Row> {
   while @parent(path[path.size - 1]) is some(issuer) and not path.has(issuer) { path.push(issuer) }
 
   path
+}
+
+fn Model.first_issuer(self, row: Row) -> (Subject, Weeks)? {
+  path = @path(row)
+  if path.size == 1 { return none }
+  first = soonest(path[1..])
+  (first.id.subject, first.weeks)
 }
 
 fn Model.is_leaf(self, row: Row) -> Bool {
@@ -106,8 +114,8 @@ fn news_of(owner: Owner, about: Row, days: Int) -> Text {
 
 // Whether a change of mark is all that would bring the leaf's owner this threshold's notice again.
 fn Model.would_repeat(self, leaf: Row, about: Row, days: Int) -> Bool {
-  path = @path(leaf)
-  @flipped.has(leaf.id) and days > 0 and soonest(path) == leaf and path.any(row => {
+  (path, was) = (@path(leaf), @flipped.get(leaf.id) else return false)
+  @first_issuer(leaf) == was and days > 0 and soonest(path) == leaf and path.any(row => {
     (row == leaf) != (about == leaf) and @told.has(news_of(leaf.owner, row, days))
   })
 }
@@ -228,17 +236,18 @@ fn put(script: TestClient, edit model: Model, sent: Row) {
   var row = sent
   if row.id.key is not none { row.kind = :issuer }
   row.auto_renew = row.auto_renew else model.rows.get(row.id)?.auto_renew else false
-  var is_flipped = false
+  var flipped_under: (Subject, Weeks)? = none
   if model.rows.get(row.id) is some(stored) {
     row.kind = row.kind else stored.kind
     if stored.issuer.subject == row.issuer.subject and stored.weeks == row.weeks {
       row.issuer.key = row.issuer.key else stored.issuer.key
-      is_flipped = model.flipped.has(row.id) or row.auto_renew != stored.auto_renew
+      is_flip = row.auto_renew != stored.auto_renew
+      flipped_under = if is_flip { model.first_issuer(stored) } else { model.flipped.get(row.id) }
     }
   }
 
-  model.flipped.retain(id => id != row.id)
-  if is_flipped { model.flipped.add(row.id) }
+  model.flipped.retain((id, _) => id != row.id)
+  if flipped_under is some(issuer) { model.flipped[row.id] = issuer }
   model.rows[row.id] = row
   expect cells_of(reply) == model.cells(row)
   expect reply.json_at("is_leaf") == "{model.is_leaf(row)}"
