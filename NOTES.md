@@ -2,9 +2,10 @@
 
 ## Open questions
 
-- Should marking or unmarking a leaf, with no renewal, make a new chain? Rule 4 doesn't list it, so for
-  now it doesn't. If Ann has had her 7-day mail about an issuer, and then unmarks a leaf below it that
-  expires sooner, she gets no 7-day mail about that leaf until one of them is renewed.
+- Older data says that a leaf's mark changed, but not what its issuers were then. So that no mail is
+  repeated, the change counts as made at the first start of this release. An owner who wasn't told of an
+  issuer that was added or renewed before that is told once it or the leaf is next renewed. Should they
+  be told at once, though some others would then get a second notice?
 
 ## Rules that must always hold
 
@@ -13,7 +14,8 @@
 3. When my leaf's chain nears expiry, I get a mail that names the certificate and my affected leaves.
    A marked leaf's own expiry only counts at a threshold of 0.
 4. I never get two notices for the same chain and threshold. A chain that gains its missing issuer,
-   moves to another key, or has a certificate renewed or removed, is a new chain.
+   moves to another key, or has a certificate renewed or removed, is a new chain. A change of mark
+   alone doesn't make one.
 5. Another team's deploy script can't change or remove my certificate, and a stranger can't see it.
 6. Only my team or the admin can change my certificate's kind.
 7. A certificate that I registered as a leaf stays in the CSV and brings me its mail, whatever anyone
@@ -29,6 +31,7 @@
     expired.
 13. Only my team or the admin can mark or unmark my certificate.
 14. Where nothing has ever been marked, marks make no difference to any mail.
+15. Marking or unmarking my leaf never holds back a notice about an issuer that's new or renewed since.
 
 ## Other rules
 
@@ -69,7 +72,10 @@
   another leaf hangs from a marked leaf, that chain still warns both owners about the marked one.
 - Marking or unmarking a leaf, with no renewal, brings its owner no second notice for a threshold. Once
   they've had one about the leaf, none follows about an issuer that outlasts it, and the other way round.
-  A mail that another of their leaves brings still goes, and lists this one too.
+  A mail that another of their leaves brings still goes, and lists this one too if it's marked.
+- That *holds back* a notice only while the first of the leaf's issuers to expire has the subject and
+  expiry that it had just before the mark last changed, whatever its key. If the leaf had no registered
+  issuer then, nothing is held back.
 - Subjects and issuers are compared exactly. They're 1 to 512 bytes, with no control characters and no
   spaces at their ends. An owner's address is ASCII, and is kept in lower case. One at an IPv6
   literal gets 400.
@@ -93,7 +99,8 @@
   theirs short, and each of their own that has a leaf below it.
 - If nothing in a leaf's chain is renewed, removed or moved to another key, only the arrival of its
   missing issuer can bring a second notice for a threshold. That's about a certificate that's new to
-  the chain, and expires no later. Registering a chain from its root down avoids it.
+  the chain, and expires no later, unless the leaf's mark has changed. Registering a chain from its root
+  down avoids it.
 - If certificates in a chain expire together, the one nearest the root is named.
 - Only what a sweep finds is mailed, so a change that's undone before the next one brings no notice.
 - If several thresholds have passed, as for a late registration or after downtime, only the narrowest

@@ -38,6 +38,9 @@ pub fn Id.key_id(self) -> Text? {
   if @key == "" { none } else { @key }
 }
 
+// What a notice tells of a certificate.
+pub data Expiry { subject: Text, expires_at: Moment }
+
 // A certificate is stored under its Id. A root is its own issuer. `team` is the team whose key
 // first registered its subject, or none if the admin did.
 pub data Certificate {
@@ -48,15 +51,20 @@ pub data Certificate {
   kind: Kind? = none,
   issuer_key_id: KeyId? = none,
   auto_renew: Bool = false,
-  has_mark_changed: Bool = false,  // whether `auto_renew` has, since its issuer or expiry last did
+  // The first of its issuers to expire, just before `auto_renew` last changed. A renewal clears it.
+  issuer_at_mark: Expiry? = none,
+  // An older release saved only that `auto_renew` had changed. src/upgrade.stet fills in the rest.
+  needs_issuer_at_mark: Bool = false,
 }
+
+pub Certificate is store.Row { needs_issuer_at_mark as "has_mark_changed" }
 
 pub fn Certificate.named_issuer(self) -> Id { Id(@issuer, @issuer_key_id) }
 
-// Whether any change of mark since `earlier` is on record. `State.register` keeps that so between
-// renewals.
-pub spec fn Certificate.records_mark_since(self, earlier: Certificate) -> Bool {
-  @has_mark_changed or (@auto_renew == earlier.auto_renew and not earlier.has_mark_changed)
+// Whether any change of mark since `earlier` is on record, as one that was made below this issuer.
+// `State.register` keeps that so between renewals, while that issuer is the first to expire.
+pub spec fn Certificate.records_mark_since(self, earlier: Certificate, issuer: Expiry?) -> Bool {
+  @auto_renew == earlier.auto_renew or @issuer_at_mark == issuer
 }
 
 pub data CertificateIndexes {

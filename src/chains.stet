@@ -1,6 +1,6 @@
 // Links certificates into chains. A chain is worked out whenever it's needed and never stored, so
 // it can't be out of date, and certificates can be registered in any order.
-import ./certificate { Certificate, Certificates, Id, first_by_search, first_of, is_leaf }
+import ./certificate { Certificate, Certificates, Expiry, Id, first_by_search, first_of, is_leaf }
 
 pub data Link { id: Id, certificate: Certificate }
 
@@ -246,6 +246,11 @@ pub fn Chain.first_issuer_to_expire(self) -> Size? {
   }
 
   first
+}
+
+pub fn Chain.first_issuer_expiry(self) -> Expiry? {
+  first = @links[try @first_issuer_to_expire()]
+  Expiry { subject: first.id.subject, expires_at: first.certificate.expires_at }
 }
 
 // Like `first_to_expire`, among one owner's certificates. Returns none if the chain has none.

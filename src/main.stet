@@ -21,6 +21,7 @@ import ./registry
 import ./reports
 import ./state { database }
 import ./sweep { Schedule }
+import ./upgrade
 import ./warnings { Days }
 
 // `hand_over` keeps to one mail for each notice, and no route or job can go round it.
@@ -103,6 +104,7 @@ fn main() {
   http_config.validate(host)
   _ = read_relay()
   with saved_state.Store = database.open() {
+    upgrade.upgrade_marks()
     members.add_admin_from_env("ADMIN_NAME", "ADMIN_PASSWORD", database, access.admin_role)
     cores.each(config.core_count(port), _ => {
       relay = read_relay()

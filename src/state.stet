@@ -52,7 +52,7 @@ pub State is saved_state.Stored {
     // The methods below refuse such a change first. This covers a route that tells them the wrong
     // registrar, and a method that's added later.
     is_by_holder = certificates.all_changes(before.certificates, (_, earlier, later) => {
-      access.is_admin_or_key_of(tx, (earlier else later)?.team)
+      access.is_admin_or_key_of(tx, (earlier else later)?.team) or is_upgrade(earlier, later)
     })
 
     tx.guard_rule("only its own team or the admin changes a certificate", is_by_holder)
@@ -88,6 +88,14 @@ pub State is saved_state.Stored {
       proved require if before.has_one_team_per_subject() { after.has_one_team_per_subject() }
     }
   }
+}
+
+// Whether a change only fills in what an older release didn't save.
+fn is_upgrade(earlier: Certificate?, later: Certificate?) -> Bool {
+  earlier is some(was)
+    and was.needs_issuer_at_mark
+    and later
+      == Certificate { ..was, issuer_at_mark: later?.issuer_at_mark, needs_issuer_at_mark: false }
 }
 
 // Returns the certificate that has this id, or else another of its subject. Its team is the one
@@ -150,14 +158,22 @@ pub fn State.register(
           }
   }
 
-  // A change of mark with no renewal is remembered until the next one, and nothing else is.
+  // A change of mark with no renewal records the first issuer to expire, in the chain as it was.
+  // That's kept until the next change of mark, or the next renewal.
   claim if succeeds {
     @certificates.row(id) is some(stored)
-      and stored.has_mark_changed
-        == ((old @certificates).row(id) is some(earlier)
+      and if (old @certificates).row(id) is some(earlier)
           and earlier.issuer == stored.issuer
-          and earlier.expires_at == stored.expires_at
-          and (earlier.has_mark_changed or earlier.auto_renew != stored.auto_renew))
+          and earlier.expires_at == stored.expires_at {
+            if earlier.auto_renew == stored.auto_renew {
+              stored.issuer_at_mark == earlier.issuer_at_mark
+            } else {
+              chains.chain_of(old @certificates, id) is some(was)
+                and stored.issuer_at_mark == was.first_issuer_expiry()
+            }
+          } else {
+            stored.issuer_at_mark is none
+          }
   }
 
   // A new subject is the registrar's.
@@ -170,15 +186,19 @@ pub fn State.register(
 
   certificate.team = by.own_team()
   certificate.auto_renew = auto_renew else false
-  certificate.has_mark_changed = false
+  certificate.issuer_at_mark = none
   if @certificates.get(id) is some(earlier) {
     certificate.team = earlier.team
+    certificate.needs_issuer_at_mark = earlier.needs_issuer_at_mark
     certificate.kind = certificate.kind else earlier.kind
     certificate.auto_renew = auto_renew else earlier.auto_renew
     if certificate.issuer == earlier.issuer and certificate.expires_at == earlier.expires_at {
       certificate.issuer_key_id = certificate.issuer_key_id else earlier.issuer_key_id
-      certificate.has_mark_changed =
-        earlier.has_mark_changed or certificate.auto_renew != earlier.auto_renew
+      certificate.issuer_at_mark = if certificate.auto_renew == earlier.auto_renew {
+        earlier.issuer_at_mark
+      } else {
+        chains.chain_of_row(@certificates, id).first_issuer_expiry()
+      }
     }
 
     if certificate == earlier { return }
@@ -201,6 +221,15 @@ pub fn State.unregister(edit self, by: Registrar, id: Id) {
   certificate = error.found(@certificates.get(id))
   if not by.may_change(certificate.team) { fail not_yours() }
   @certificates.remove(id)
+}
+
+// Has a change of mark that an older release saved count as made in today's chain.
+pub fn State.upgrade_mark(edit self, id: Id) {
+  issuer = chains.chain_of_row(@certificates, id).first_issuer_expiry()
+  _ = @certificates.update(id, certificate => {
+    certificate.issuer_at_mark = issuer
+    certificate.needs_issuer_at_mark = false
+  })
 }
 
 fn not_yours() -> error.Error {

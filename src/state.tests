@@ -1,6 +1,6 @@
 // These tests break each rule in `State.rules` on purpose, since nothing else would notice if one
 // were weakened.
-import ./certificate { Certificate }
+import ./certificate { Certificate, Expiry }
 import ./warnings { Warning }
 
 fn id_of(subject: Str) -> Id { Id { subject } }
@@ -85,6 +85,19 @@ test "no job, and no key that isn't its team's, adds, changes or removes a certi
   expect not is_allowed_in(copy tx, state, after => after.certificates.put(id_of("a"), changed))
   expect not is_allowed_in(copy tx, state, after => after.certificates.remove(id_of("a")))
   expect is_allowed_in(tx, state, after => after.certificates.put(id_of("a"), held))
+}
+
+test "an upgrade may fill in an old change of mark, and do nothing else" {
+  tx = saved_state.fake_tx("", Moment.epoch())
+  (is_old, auto_renew) = (each(false, true), each(false, true))
+  held = Certificate { issuer: "b", expires_at: Moment.epoch(), owner: "a@example.com" }
+  var state = State {}
+  state.certificates.put(id_of("a"), Certificate { ..held, needs_issuer_at_mark: is_old })
+
+  issuer_at_mark = Expiry { subject: "b", expires_at: Moment.epoch() }
+  changed = Certificate { ..held, issuer_at_mark, auto_renew }
+  expect is_allowed_in(tx, state, after => after.certificates.put(id_of("a"), changed))
+    == (is_old and not auto_renew)
 }
 
 test "a certificate keeps its team, and another of its subject has the same" {

@@ -130,8 +130,9 @@ pub proof fn warning_is_new_just_when_its_news_is(
 }
 
 // If nothing in a leaf's chain is renewed, removed or moved, no change makes it warn an owner twice
-// for a threshold, except the arrival of a missing issuer. That warning is about a certificate that
-// wasn't in the chain, and that expires no later. So a change of kind or mark never does.
+// for a threshold, except the arrival of a missing issuer. So a change of kind or mark never does.
+// That warning is about a certificate that wasn't in the chain, and that expires no later, unless
+// the arrival frees one that a change of mark held back.
 pub proof fn only_a_new_issuer_warns_again(
   before: Certificates,
   after: Certificates,
@@ -145,7 +146,8 @@ pub proof fn only_a_new_issuer_warns_again(
   claim if chain_of(before, leaf) is some(was)
       and chain_of(after, leaf) is some(grown)
       and was.is_still_in(before, after)
-      and grown.links[0].certificate.records_mark_since(was.links[0].certificate)
+      and (is_mark_recorded(was, grown, made_in: was)
+        or is_mark_recorded(was, grown, made_in: grown))
       and warning_for_leaf(before, leaf, owner, thresholds, earlier) is some(first)
       and notices.rows.row(first) is not none
       and warning_for_leaf(after, leaf, owner, thresholds, now) is some(second)
@@ -155,9 +157,11 @@ pub proof fn only_a_new_issuer_warns_again(
     was.missing_issuer() is some(issuer)
       and grown.links.size > was.links.size
       and grown.links[was.links.size].id.subject == issuer.subject
-      and second.expires_at <= first.expires_at
-      and watched(grown, owner, thresholds, now) is some(at)
-      and was.links.all(link => link.id != grown.links[at].id)
+      and if is_mark_recorded(was, grown, made_in: grown) {
+        second.expires_at <= first.expires_at
+          and watched(grown, owner, thresholds, now) is some(at)
+          and was.links.all(link => link.id != grown.links[at].id)
+      }
   }
 
   if chain_of(before, leaf) is some(was)
@@ -166,6 +170,11 @@ pub proof fn only_a_new_issuer_warns_again(
     chains.only_grows(before, after, leaf, was, grown)
     only_a_new_link_warns_again(was, grown, notices, owner, thresholds, earlier, now)
   }
+}
+
+spec fn is_mark_recorded(was: Chain, grown: Chain, made_in: Chain) -> Bool {
+  leaf = grown.links[0].certificate
+  leaf.records_mark_since(was.links[0].certificate, made_in.first_issuer_expiry())
 }
 
 proof fn only_a_new_link_warns_again(
@@ -180,7 +189,9 @@ proof fn only_a_new_link_warns_again(
   require was.links.size <= grown.links.size
   require every i in 0..was.links.size { grown.links[i].is_unrenewed(was.links[i]) }
 
-  claim if grown.links[0].certificate.records_mark_since(was.links[0].certificate)
+  claim grown.links.size > was.links.size
+    or grown.first_issuer_expiry() == was.first_issuer_expiry()
+  claim if is_mark_recorded(was, grown, made_in: grown)
       and warning_for(was, owner, thresholds, earlier) is some(first)
       and notices.rows.row(first) is not none
       and warning_for(grown, owner, thresholds, now) is some(second)
@@ -281,7 +292,7 @@ pub proof fn no_other_mark_counts(
   claim if is_leaf(certificates, id)
       and certificates.row(id) is some(leaf)
       and chain_of(certificates, id) is some(chain)
-      and (warning.owner != leaf.owner or not (leaf.auto_renew or leaf.has_mark_changed)) {
+      and (warning.owner != leaf.owner or (not leaf.auto_renew and leaf.issuer_at_mark is none)) {
     first = if warning.owner == leaf.owner {
       some(chain.first_to_expire())
     } else {
@@ -348,18 +359,27 @@ fn warnings_for(chain: Chain, thresholds: [Days], now: Moment) -> Set<Warning> {
 
 // Marking or unmarking a leaf that expires first moves its owner's warning between it and an
 // issuer, but doesn't make a new chain. This is whether they've had this threshold's notice about
-// the other.
+// the other, and the first of its issuers to expire is as it was then.
 fn is_repeat(chain: Chain, warning: Warning, notices: Notices) -> Bool {
   // Nobody goes without a notice that they haven't had for this chain, or without one at 0.
   claim if result {
-    warning.days > 0 and chain.links[0].certificate.has_mark_changed and any link in chain.links {
+    warning.days > 0 and any link in chain.links {
       expires_at = link.certificate.expires_at
       notices.rows.row(Warning { ..warning, subject: link.id.subject, expires_at }) is not none
     }
   }
 
+  // Nor without one once the first issuer to expire is new or renewed.
+  claim if result {
+    chain.links[0].certificate.issuer_at_mark is some(was)
+      and chain.first_issuer_to_expire() is some(at)
+      and chain.links[at].id.subject == was.subject
+      and chain.links[at].certificate.expires_at == was.expires_at
+  }
+
   leaf = chain.links[0].certificate
-  if not leaf.has_mark_changed or warning.owner != leaf.owner { return false }
+  if leaf.issuer_at_mark is none or warning.owner != leaf.owner { return false }
+  if leaf.issuer_at_mark != chain.first_issuer_expiry() { return false }
   if warning.days == 0 or chain.first_to_expire() != 0 { return false }
 
   others = if leaf.auto_renew { chain.links[..1] } else { chain.links[1..] }
