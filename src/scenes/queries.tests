@@ -49,3 +49,38 @@ test "a misspelled name, or a removal with a body, gets 400 and changes nothing"
     expect pki.get("/chain?subject=int").status() == 200
   })
 }
+
+// Each route, with a query that has every name that it takes.
+table Route | method: Str | path: Str       | query: Str {
+  register  | "POST"      | "/certificates" | ""
+  remove    | "DELETE"    | "/certificates" | "subject=int&key_id=aa"
+  list      | "GET"       | "/certificates" | "only=leaves&from=&limit=1"
+  chain     | "GET"       | "/chain"        | "subject=int&key_id=aa"
+  below     | "GET"       | "/below"        | "subject=int&key_id=aa&from=&limit=1"
+  export    | "GET"       | "/leaves.csv"   | ""
+  notices   | "GET"       | "/notices"      | "status=sent&from=&limit=1"
+}
+
+const near_misses = "subject key_id only from limit status Subject key-id key_id[] key_id.x é"
+
+test "a route takes its own names, and refuses any other before all else" (drawn: Text) {
+  set_time_limit(2m)
+  with_server(() => {
+    pki = set_up()
+    for route in Route.all.reversed() {
+      before = pki.get("/certificates").body
+      for name in near_misses.words().list() + ["", drawn[..]] {
+        if route.query.split('&').any(pair => pair != "" and pair.cut('=').0 == name) { continue }
+        pair = "{name.percent_encode()}="
+        for query in [pair, "{pair}1&{route.query}", "{route.query}&{pair}1"] {
+          reply = pki.call(route.method, "{route.path}?{query}", body_for(route.method))
+          expect reply.status() == 400 and reply.text_at("field") == name
+        }
+      }
+
+      expect pki.get("/certificates").body == before
+      accepted = pki.call(route.method, "{route.path}?{route.query}", body_for(route.method))
+      expect accepted.status() == if route is :remove { 204 } else { 200 }
+    }
+  })
+}
