@@ -32,6 +32,7 @@
 13. Only my team or the admin can mark or unmark my certificate.
 14. Where nothing has ever been marked, marks make no difference to any mail.
 15. Marking or unmarking my leaf never holds back a notice about an issuer that's new or renewed since.
+16. A request with a misspelled name changes no certificate.
 
 ## Other rules
 

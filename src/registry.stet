@@ -5,6 +5,7 @@ import server/http { Request, Response, SignedIn }
 import server/verbs { Verbs }
 import ./access
 import ./certificate { Address, Certificate, Id, Kind, Name, plain_key, read_key_id }
+import ./query { NoBody, NoNames, Only }
 import ./reports { Named, Standing, is_true_of }
 import ./state { database, State }
 
@@ -24,7 +25,12 @@ data Registration is Json {
   auto_renew: Bool?,
 }
 
-fn register(caller: SignedIn<Text>, request: Request, sent: Registration) -> Response {
+fn register(
+  caller: SignedIn<Text>,
+  request: Request,
+  _: Only<NoNames>,
+  sent: Registration,
+) -> Response {
   claim before State.register(_, _, stored_id, stored, auto_renew) {
     stored_id == Id(sent.subject, sent.key_id.map(key => plain_key(key)))
       and stored.issuer == sent.issuer
@@ -70,7 +76,13 @@ fn register(caller: SignedIn<Text>, request: Request, sent: Registration) -> Res
   })
 }
 
-fn remove(caller: SignedIn<Text>, request: Request, named: Named) -> Response {
+fn remove(
+  caller: SignedIn<Text>,
+  request: Request,
+  _: Only<Named>,
+  _: NoBody,
+  named: Named,
+) -> Response {
   claim before State.unregister(_, _, removed) {
     removed == Id(named.subject, named.key_id.map(key => plain_key(key)))
   }

@@ -8,6 +8,7 @@ import server/verbs { Verbs }
 import ./certificate { Certificates, Id, Kind, is_leaf, read_key_id }
 import ./chains { Chain, End, chain_of, chain_of_row, is_root, name_above }
 import ./notices { Status }
+import ./query { NoNames, Only }
 import ./state { database }
 
 pub fn add_routes(edit router: http.Router<Text>) {
@@ -105,7 +106,7 @@ LinkView is Json { writes_null = true }
 
 data ChainView is Json { certificate: Standing, chain: List<LinkView> }
 
-fn show_chain(_: SignedIn<Text>, request: Request, named: Named) -> ChainView {
+fn show_chain(_: SignedIn<Text>, request: Request, _: Only<Named>, named: Named) -> ChainView {
   id = named.id()
   database.read(request, state => error.found(chain_view(state.certificates, id)))
 }
@@ -136,7 +137,7 @@ data Wanted is http.Query { only: Filter?, from: Text = "", limit: PageSize = 10
 data Listing { certificates: List<Standing>, next: Text? }
 Listing is Json { writes_null = true }
 
-fn list(_: SignedIn<Text>, request: Request, wanted: Wanted) -> Response {
+fn list(_: SignedIn<Text>, request: Request, _: Only<Wanted>, wanted: Wanted) -> Response {
   database.read(request, state => http.json_of(200, listing(state.certificates, wanted)))
 }
 
@@ -161,7 +162,13 @@ data WantedPage is http.Query { from: Text = "", limit: PageSize = 100 }
 data ListingBelow { certificates: List<Standing>, next: Text?, total: Int }
 ListingBelow is Json { writes_null = true }
 
-fn list_below(_: SignedIn<Text>, request: Request, named: Named, wanted: WantedPage) -> Response {
+fn list_below(
+  _: SignedIn<Text>,
+  request: Request,
+  _: Only<Named, WantedPage>,
+  named: Named,
+  wanted: WantedPage,
+) -> Response {
   id = named.id()
   database.read(request, state => {
     http.json_of(200, error.found(listing_below(state.certificates, id, wanted)))
@@ -228,7 +235,7 @@ fn Standing.cells(self) -> List<Text> {
   ]
 }
 
-fn export_leaves(_: SignedIn<Text>, request: Request) -> Response {
+fn export_leaves(_: SignedIn<Text>, request: Request, _: Only<NoNames>) -> Response {
   database.read(
     request,
     state => sheets.download("leaves.csv", sheet_of_leaves(state.certificates)),
@@ -286,7 +293,12 @@ data NoticeListing { notices: List<NoticeView>, next: Text? }
 NoticeListing is Json { writes_null = true }
 
 // Those about the latest expiry come first.
-fn list_notices(_: SignedIn<Text>, request: Request, wanted: WantedNotices) -> Response {
+fn list_notices(
+  _: SignedIn<Text>,
+  request: Request,
+  _: Only<WantedNotices>,
+  wanted: WantedNotices,
+) -> Response {
   database.read(request, state => {
     rows = state.notices.rows.all().reversed()
     page = rows.page(wanted.from, wanted.limit, (warning, notice) => {

@@ -74,7 +74,12 @@ test "a route takes its own names, and refuses any other before all else" (drawn
         pair = "{name.percent_encode()}="
         for query in [pair, "{pair}1&{route.query}", "{route.query}&{pair}1"] {
           reply = pki.call(route.method, "{route.path}?{query}", body_for(route.method))
-          expect reply.status() == 400 and reply.text_at("field") == name
+          expect reply.status() == 400
+          expect if name == "" {
+            not reply.contains("field")
+          } else {
+            reply.text_at("field") == name
+          }
         }
       }
 
