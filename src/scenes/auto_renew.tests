@@ -371,3 +371,52 @@ test "marking a leaf holds back no mail about a key that it moves to, then or la
     expect anns_mails(since)[1..] == ["ann: 7-day about int (key bb), naming a"]
   })
 }
+
+fn recover(admin: TestClient) {
+  set_peer("smtp", :ok)
+  expect admin.post("/notices/retry", "").status() == 204
+}
+
+test "a leaf whose notice is held back keeps no waiting mail alive" {
+  (b_stays, issuers_owner) = (each(false, true), each("pat@example.com", "ann@example.com"))
+  with_server(() => {
+    (teams, since) = (set_up(), checkpoint())
+    _ = register(teams.pki, "int", "root", 6, issuers_owner, "issuer")
+    for auto_renew in [false, true] {
+      _ = leaf(teams.pay, "a", 1, auto_renew, "int")
+      expect anns_mails(since) == [about_leaf]
+    }
+
+    set_peer("smtp", :status(451))
+    for issuer in ["int", if b_stays { "int" } else { "root" }] {
+      _ = leaf(teams.pay, "b", 80, issuer: issuer)
+      wait(2m)
+    }
+
+    later = checkpoint()
+    recover(teams.admin)
+    if b_stays {
+      expect mails(later) is [mail]
+        and mail.starts_with("ann: 7-day about int")
+        and mail.ends_with("naming b and a")
+    } else {
+      expect mails(later).is_empty() and teams.pay.get("/notices").body.count("ann@") == 1
+    }
+  })
+}
+
+test "a leaf that's marked while all mail is put off or refused brings one mail in the end" {
+  with_server(() => {
+    teams = set_up()
+    set_peer("smtp", :status(each(451, 550)))
+    intermediate(teams, 6)
+    for auto_renew in [false, true] {
+      _ = leaf(teams.pay, "a", 1, auto_renew, "int")
+      wait(2m)
+    }
+
+    since = checkpoint()
+    recover(teams.admin)
+    expect anns_mails(since) == [about_issuer]
+  })
+}
