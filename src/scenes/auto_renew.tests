@@ -420,3 +420,57 @@ test "a leaf that's marked while all mail is put off or refused brings one mail 
     expect anns_mails(since) == [about_issuer]
   })
 }
+
+// None of these changes the chain of `a`. `move_b` takes `b` below `int`, or away again.
+type Step = flip_a | move_b | sweep | put_off | refuse | recover
+
+fn expect_one_notice_for_a(starts_marked: Bool, steps: [Step]) {
+  with_server(() => {
+    (teams, since) = (set_up(), checkpoint())
+    _ = register(teams.pki, "int", "root", 6, "ann@example.com", "issuer")
+    var is_marked = starts_marked, has_b = false, is_owed = true
+    _ = leaf(teams.pay, "a", 1, is_marked, "int")
+    for step in steps {
+      match step {
+        :flip_a => {
+          is_marked = not is_marked
+          _ = leaf(teams.pay, "a", 1, is_marked, "int")
+
+          // That notice now counts for `a`, even if its mail only lists `b`.
+          if teams.pay.get("/notices").body.contains(`"int"`) { is_owed = false }
+        }
+        :move_b => {
+          has_b = not has_b
+          _ = leaf(teams.pay, "b", 80, issuer: if has_b { "int" } else { "root" })
+        }
+        :sweep => wait(70s)
+        :put_off => set_peer("smtp", :status(451), optional: true)
+        :refuse => set_peer("smtp", :status(550), optional: true)
+        :recover => recover(teams.admin)
+      }
+    }
+
+    recover(teams.admin)
+    named = mails(since).map(mail => between(mail, "naming ", ","))
+    expect not named.is_empty()
+    if named.find_where(leaves => leaves != "b") is some(first) {
+      expect not named[first + 1..].has("a")
+    } else {
+      expect not is_owed
+    }
+  })
+}
+
+test "however mail is held up, a leaf whose mark changes brings one notice, and no second" (
+  starts_marked: Bool,
+  drawn: [(Step, Bool); 12],
+) {
+  set_time_limit(5m)
+  var steps = List<Step>()
+  for (step, is_hurried) in drawn {
+    steps.push(step)
+    if not is_hurried { steps.push(:sweep) }
+  }
+
+  expect_one_notice_for_a(starts_marked, steps)
+}
