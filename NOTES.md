@@ -6,6 +6,10 @@
   repeated, the change counts as made at the first start of this release. An owner who wasn't told of an
   issuer that was added or renewed before that is told once it or the leaf is next renewed. Should they
   be told at once, though some others would then get a second notice?
+- Should a notice that never named a leaf hold back a new one when the leaf's mark changes? It does, as
+  before. If its mail was refused, the owner hears nothing until the admin calls `/notices/retry`. If
+  it's about an issuer and is still waiting when the leaf is unmarked, it may go for other leaves, and
+  leave this one out.
 
 ## Rules that must always hold
 
@@ -31,7 +35,8 @@
     expired.
 13. Only my team or the admin can mark or unmark my certificate.
 14. Where nothing has ever been marked, marks make no difference to any mail.
-15. Marking or unmarking my leaf never holds back a notice about an issuer that's new or renewed since.
+15. Marking or unmarking my leaf never brings me a second notice for an unchanged chain, however long
+    mail is held up, and never holds back one about an issuer that's new or renewed since.
 16. A request with a misspelled name changes no certificate.
 
 ## Other rules
@@ -107,8 +112,11 @@
 - If several thresholds have passed, as for a late registration or after downtime, only the narrowest
   is mailed. That goes for a certificate that has already expired too.
 - A mail that's held up names the leaves that are affected when it's sent, and is dropped if no leaf's
-  chain calls for it any more.
-- While the relay is down, mail waits without limit. A refused mail can be retried for 30 days.
+  chain calls for it any more. Its notice goes with it, and a later sweep issues another if one is owed.
+- A leaf whose notice is held back doesn't keep a waiting mail alive. It still does if the other notice
+  was refused, or is one about an issuer that other leaves brought after this one was unmarked.
+- While the relay is down, mail waits without limit. A refused mail can be retried for 30 days, and is
+  listed as waiting during that try.
 - A relay that takes more than 20 seconds over a step before the mail's text counts as down.
 - A mail that the relay may have taken is never sent again, even though it may be lost. Its notice is
   kept for good.

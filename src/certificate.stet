@@ -53,6 +53,7 @@ pub data Certificate {
   auto_renew: Bool = false,
   // The first of its issuers to expire, just before `auto_renew` last changed. A renewal clears it.
   issuer_at_mark: Expiry? = none,
+  mark_changed_at: Moment? = none,  // when that was, unless an older release saved it
   // An older release saved only that `auto_renew` had changed. src/upgrade.stet fills in the rest.
   needs_issuer_at_mark: Bool = false,
 }

@@ -14,7 +14,7 @@ import ./certificate { Id }
 import ./letter { Letter }
 import ./notices { Notices }
 import ./state { database, State }
-import ./warnings { Days, Warning }
+import ./warnings { Days, Warning, calls_for_mail }
 
 data Order { warning: Warning }
 
@@ -103,6 +103,11 @@ fn send(relay: mail.Relay, sender: smtp.Address, thresholds: [Days], order: Orde
   warning = order.warning
   if not database.state().notices.is_unsent(warning) { return :unknown }
 
+  // While this mail is on its way, one that would repeat it mustn't take it for refused.
+  if database.state().notices.is_refused(warning) {
+    database.change(rules.no_caller(), (state, _) => state.notices.reopen(warning))
+  }
+
   now = Clock.now()
   written = store.read_state(database.state(), state => compose(state, warning, thresholds, now))
   Letter { subject, text } = written else return :out_of_date
@@ -160,9 +165,12 @@ fn hand_over(relay: mail.Relay, take email: smtp.Mail, warning: Warning, attempt
 }
 
 // A job may have waited for days, so this names the owner's leaves that the warning is in force for
-// now. Returns none if it's in force for nobody's leaf, as after a renewal.
+// now. Returns none if nobody's leaf calls for the mail, as after a renewal.
 fn compose(state: State, warning: Warning, thresholds: [Days], now: Moment) -> Letter? {
-  claim (result is not none) == warnings.is_in_force(state.certificates, warning, thresholds, now)
+  claim (result is not none) == any leaf: Id {
+    calls_for_mail(state.certificates, state.notices, leaf, warning, thresholds, now)
+  }
+
   claim if result is some(written) { last letter.write returned words and words == written }
   claim before letter.write(about, named) {
     about == warning and every leaf: Id {
@@ -172,14 +180,15 @@ fn compose(state: State, warning: Warning, thresholds: [Days], now: Moment) -> L
     }
   }
 
-  leaves = warnings.affected_leaves(state.certificates, warning, thresholds, now)
-  if leaves.is_empty()
-      and not warnings.is_in_force_below_own(state.certificates, warning, thresholds, now) {
+  State { certificates, notices } = state
+  leaves = warnings.affected_leaves(certificates, warning, thresholds, now)
+  if not leaves.any(leaf => calls_for_mail(certificates, notices, leaf, warning, thresholds, now))
+      and not warnings.is_called_for_below_own(certificates, notices, warning, thresholds, now) {
     return none
   }
 
-  expiring = warnings.named_certificates(state.certificates, warning, leaves, thresholds, now)
-  letter.write(warning, leaves, expiring, state.certificates, now)
+  expiring = warnings.named_certificates(certificates, warning, leaves, thresholds, now)
+  letter.write(warning, leaves, expiring, certificates, now)
 }
 
 // This has to be saved even in a shutdown, or the notice would never be tried again.

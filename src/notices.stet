@@ -45,6 +45,10 @@ pub fn Notices.is_unsent(self, warning: Warning) -> Bool {
   @rows.get(warning) is some(notice) and notice.status.is_unsent()
 }
 
+pub fn Notices.is_refused(self, warning: Warning) -> Bool {
+  @rows.get(warning)?.status is some(:refused)
+}
+
 // Returns false if the warning already has a notice.
 pub fn Notices.issue(edit self, warning: Warning, now: Moment) -> Bool {
   claim result == ((old @rows).row(warning) is none)
@@ -60,6 +64,13 @@ pub fn Notices.issue(edit self, warning: Warning, now: Moment) -> Bool {
 // Forgets a notice that's no longer wanted, unless it may have been sent.
 pub fn Notices.withdraw(edit self, warning: Warning) {
   if @is_unsent(warning) { @rows.remove(warning) }
+}
+
+// Lists a refused notice as waiting, as its mail is tried again.
+pub fn Notices.reopen(edit self, warning: Warning) {
+  if @is_refused(warning) {
+    _ = @rows.update(warning, notice => { notice.status = :waiting })
+  }
 }
 
 // Returns whether this attempt may complete the mail. No other may after that, unless this one is

@@ -70,7 +70,7 @@ fn register(
     }
 
     is_new = not state.certificates.has(id)
-    state.register(access.registrar(tx, caller), id, certificate, sent.auto_renew)
+    state.register(access.registrar(tx, caller), id, certificate, sent.auto_renew, tx.now)
     standing = reports.standing_of_row(state.certificates, id)
     http.json_of(if is_new { 201 } else { 200 }, standing)
   })

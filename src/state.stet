@@ -124,6 +124,7 @@ pub fn State.register(
   id: Id,
   take certificate: Certificate,
   auto_renew: Bool?,
+  now: Moment,
 ) {
   claim @certificates.differs_only_at(old @certificates, id)
   claim if fails or is_held_against(old self, by, id) {
@@ -167,9 +168,11 @@ pub fn State.register(
           and earlier.expires_at == stored.expires_at {
             if earlier.auto_renew == stored.auto_renew {
               stored.issuer_at_mark == earlier.issuer_at_mark
+                and stored.mark_changed_at == earlier.mark_changed_at
             } else {
               chains.chain_of(old @certificates, id) is some(was)
                 and stored.issuer_at_mark == was.first_issuer_expiry()
+                and stored.mark_changed_at == now
             }
           } else {
             stored.issuer_at_mark is none
@@ -187,6 +190,7 @@ pub fn State.register(
   certificate.team = by.own_team()
   certificate.auto_renew = auto_renew else false
   certificate.issuer_at_mark = none
+  certificate.mark_changed_at = none
   if @certificates.get(id) is some(earlier) {
     certificate.team = earlier.team
     certificate.needs_issuer_at_mark = earlier.needs_issuer_at_mark
@@ -194,10 +198,12 @@ pub fn State.register(
     certificate.auto_renew = auto_renew else earlier.auto_renew
     if certificate.issuer == earlier.issuer and certificate.expires_at == earlier.expires_at {
       certificate.issuer_key_id = certificate.issuer_key_id else earlier.issuer_key_id
-      certificate.issuer_at_mark = if certificate.auto_renew == earlier.auto_renew {
-        earlier.issuer_at_mark
+      if certificate.auto_renew == earlier.auto_renew {
+        certificate.issuer_at_mark = earlier.issuer_at_mark
+        certificate.mark_changed_at = earlier.mark_changed_at
       } else {
-        chains.chain_of_row(@certificates, id).first_issuer_expiry()
+        certificate.issuer_at_mark = chains.chain_of_row(@certificates, id).first_issuer_expiry()
+        certificate.mark_changed_at = now
       }
     }
 

@@ -1,6 +1,6 @@
 // Decides who has to be warned about what.
 import json { Json }
-import ./certificate { Address, Certificates, Id, expiring_at, is_leaf }
+import ./certificate { Address, Certificates, Expiry, Id, expiring_at, is_leaf }
 import ./chains { Chain, Link, chain_of, chain_of_row }
 import ./notices { Notices }
 
@@ -382,11 +382,66 @@ fn is_repeat(chain: Chain, warning: Warning, notices: Notices) -> Bool {
   if leaf.issuer_at_mark != chain.first_issuer_expiry() { return false }
   if warning.days == 0 or chain.first_to_expire() != 0 { return false }
 
-  others = if leaf.auto_renew { chain.links[..1] } else { chain.links[1..] }
-  others.any(link => {
-    expires_at = link.certificate.expires_at
-    notices.rows.has(Warning { ..warning, subject: link.id.subject, expires_at })
+  others(chain).any(link => notices.rows.has(warning.about(link)))
+}
+
+// Returns what the leaf's owner would be warned about, if it expires first and had the other mark.
+fn others(chain: Chain) -> [Link] {
+  if chain.links[0].certificate.auto_renew { chain.links[..1] } else { chain.links[1..] }
+}
+
+fn Warning.about(self, link: Link) -> Warning {
+  Warning { ..self, subject: link.id.subject, expires_at: link.certificate.expires_at }
+}
+
+// Like `is_repeat`, for a warning whose mail is already waiting. Two kinds of notice can't take its
+// place. One that's refused has told nobody anything. One about an issuer, if it was issued after
+// the leaf was unmarked, is for other leaves.
+fn is_repeat_mail(chain: Chain, warning: Warning, notices: Notices) -> Bool {
+  leaf = chain.links[0].certificate
+  is_repeat(chain, warning, notices) and others(chain).any(link => {
+    notices.rows.get(warning.about(link)) is some(had)
+      and had.status is not :refused
+      and (leaf.auto_renew
+        or (leaf.mark_changed_at is some(unmarked) and had.issued_at <= unmarked))
   })
+}
+
+// Whether a leaf's chain still calls for this warning's mail, which is waiting.
+pub fn calls_for_mail(
+  certificates: Certificates,
+  notices: Notices,
+  leaf: Id,
+  warning: Warning,
+  thresholds: [Days],
+  now: Moment,
+) -> Bool {
+  claim if result {
+    warning_for_leaf(certificates, leaf, warning.owner, thresholds, now) == warning
+  }
+
+  claim if is_due(certificates, notices, leaf, warning, thresholds, now) { result }
+
+  // It doesn't if the leaf has been marked below that issuer, and may have had that threshold's
+  // mail.
+  claim if certificates.row(leaf) is some(own)
+      and own.auto_renew
+      and own.owner == warning.owner
+      and own.issuer_at_mark == Expiry { subject: warning.subject, expires_at: warning.expires_at }
+      and own.expires_at < warning.expires_at
+      and warning.days > 0
+      and notices.rows.row(Warning {
+        ..warning,
+        subject: leaf.subject,
+        expires_at: own.expires_at,
+      })?.status is some(:sent | :unconfirmed) {
+    not result
+  }
+
+  is_leaf(certificates, leaf)
+    and chain_of(certificates, leaf) is some(chain)
+    and warning_for(chain, warning.owner, thresholds, now) == warning
+    and not is_repeat_mail(chain, warning, notices)
 }
 
 // Whether a leaf's chain calls for a notice of this warning.
@@ -507,14 +562,19 @@ pub fn affected_leaves(
   candidates.filter(leaf => is_affected(certificates, leaf, warning, thresholds, now))
 }
 
-// Whether a warning is in force for some leaf at or below a certificate of the warning's owner.
-pub fn is_in_force_below_own(
+// Whether some leaf at or below a certificate of the warning's owner calls for its mail.
+pub fn is_called_for_below_own(
   certificates: Certificates,
+  notices: Notices,
   warning: Warning,
   thresholds: [Days],
   now: Moment,
 ) -> Bool {
-  claim if result { is_in_force(certificates, warning, thresholds, now) }
+  claim if result {
+    any leaf: Id {
+      calls_for_mail(certificates, notices, leaf, warning, thresholds, now)
+    }
+  }
 
   // That's so whenever it's in force for somebody else's leaf.
   claim result or every leaf: Id {
@@ -538,7 +598,7 @@ pub fn is_in_force_below_own(
     }
   }
 
-  below.any(leaf => warning_for_leaf(certificates, leaf, warning.owner, thresholds, now) == warning)
+  below.any(leaf => calls_for_mail(certificates, notices, leaf, warning, thresholds, now))
 }
 
 // A certificate that a mail names. `leaves_below` is 0 unless it's the owner's own.

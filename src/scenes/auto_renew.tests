@@ -474,3 +474,33 @@ test "however mail is held up, a leaf whose mark changes brings one notice, and 
 
   expect_one_notice_for_a(starts_marked, steps)
 }
+
+test "a mail about an unmarked leaf isn't dropped for a later notice that other leaves bring" {
+  expect_one_notice_for_a(true, [:put_off, :flip_a, each(:put_off, :sweep), :move_b, :sweep])
+}
+
+test "a waiting mail isn't dropped for a refused one, which then doesn't follow it" {
+  with_server(() => {
+    teams = set_up()
+    set_peer("smtp", :status(550))
+    intermediate(teams, 6)
+    _ = leaf(teams.pay, "a", 1, false, "int")
+    wait(2m)
+
+    set_peer("smtp", :status(451))
+    _ = leaf(teams.pay, "a", 1, true, "int")
+    for issuer in ["int", "root"] {
+      _ = leaf(teams.pay, "b", 80, issuer: issuer)
+      wait(2m)
+    }
+
+    since = checkpoint()
+    set_peer("smtp", :ok)
+    wait(20m)
+    expect anns_mails(since) == [about_issuer]
+
+    _ = leaf(teams.pay, "a", 1, false, "int")
+    recover(teams.admin)
+    expect anns_mails(since) == [about_issuer]
+  })
+}

@@ -348,6 +348,23 @@ test "a mail that's put off only after its last line is tried again too" {
   })
 }
 
+test "a refused mail counts as waiting while it's tried again" {
+  with_server(() => {
+    admin = log_in()
+    set_peer("smtp", :status(550))
+    register_expiring_leaf(admin)
+    wait(2m)
+
+    kill()
+    start(["SMTP=127.0.0.1:465"])
+    listen_at("slow", 465)
+    expect status(admin) == "refused"
+    _ = admin.post("/notices/retry", "")
+    heard = write_bytes_until("slow", "220 ready\r\n", 5s, reply => reply.body.contains("EHLO"))
+    expect heard.body.contains("EHLO") and status(admin) == "waiting"
+  })
+}
+
 test "a relay that's slow at every step still gets the mail" {
   pause = each(5s, 16s, 19s)
   with_server(() => {
