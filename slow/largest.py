@@ -10,53 +10,16 @@ Last, every leaf is renewed to expire first and marked, and is then unmarked, wh
 It takes about fifteen minutes. Run it in an empty folder, with PROGRAM and PORT set.
 """
 import csv
-import datetime
-import http.client
 import io
 import json
-import os
-import subprocess
 import time
 from concurrent.futures import ThreadPoolExecutor
 from urllib.parse import quote
 
-CERTIFICATES, CHAIN_LENGTH, SMALL_OWNERS, SCRIPTS = 50_000, 100, 2_500, 32
+from helpers import SCRIPTS, call, connect, count, in_days, new_key, restart, start
+
+CERTIFICATES, CHAIN_LENGTH, SMALL_OWNERS = 50_000, 100, 2_500
 LEAVES = CERTIFICATES - (CHAIN_LENGTH - 1)
-PASSWORD = "a long password"
-
-
-def connect():
-    return http.client.HTTPConnection("127.0.0.1", int(os.environ["PORT"]), timeout=120)
-
-
-def call(method, path, body=None, token=None, status=200, connection=None):
-    connection = connection or connect()
-    headers = {"content-type": "application/json"}
-    if token:
-        headers["authorization"] = f"Bearer {token}"
-    connection.request(method, path, body and json.dumps(body), headers)
-    reply = connection.getresponse()
-    text = reply.read().decode("utf-8-sig")
-    assert reply.status == status, (method, path[:50], reply.status, text[:200])
-    return text
-
-
-def start(check_every):
-    settings = {
-        "ADMIN_NAME": "admin",
-        "ADMIN_PASSWORD": PASSWORD,
-        "MAIL_FROM": "certs@example.com",
-        "SMTP": "log",
-        "CHECK_EVERY": check_every,
-    }
-    server = subprocess.Popen(
-        [os.environ["PROGRAM"]],
-        env=os.environ | settings,
-        stdout=subprocess.PIPE,
-        stderr=open("server.log", "a"),
-    )
-    assert server.stdout.readline(), "the server didn't start"
-    return server
 
 
 def name(text):
@@ -67,11 +30,6 @@ def name(text):
 def address(owner):
     domain = ".".join(["x" * 61] * 3)
     return f"{owner.rjust(64, 'x')}@{domain}.com"
-
-
-def in_days(days):
-    moment = datetime.datetime.now(datetime.timezone.utc) + datetime.timedelta(days=days)
-    return moment.strftime("%Y-%m-%dT%H:%M:%S.000Z")
 
 
 SOONEST, SOONER, SOON, LATER = in_days(15), in_days(19), in_days(20), in_days(900)
@@ -136,15 +94,6 @@ def set_marks(key, is_marked):
     register(key, "leaf0", "ca1", owner=f"new{is_marked:d}", **options)
 
 
-def count(key, route, query):
-    total, cursor = 0, ""
-    while cursor is not None:
-        page = json.loads(call("GET", f"/{route}?{query}&limit=1000&from={cursor}", token=key))
-        rows = page["notices" if route == "notices" else "certificates"]
-        total, cursor = total + len(rows), page["next"]
-    return total
-
-
 def check_reports(key, expiry):
     rows = list(csv.DictReader(io.StringIO(call("GET", "/leaves.csv", token=key))))
     assert len(rows) == LEAVES and all(row["effective_expiry"] == expiry for row in rows)
@@ -180,20 +129,13 @@ def timed(check, *arguments):
     print(f"{check.__name__}: {time.monotonic() - began:.1f} s", flush=True)
 
 
-def restart(server, check_every):
-    server.kill()
-    server.wait()
-    return start(check_every)
-
-
 def print_peak_memory(server):
     print(*[line for line in open(f"/proc/{server.pid}/status") if "VmHWM" in line], end="")
 
 
 server = start(check_every="24h")
 try:
-    admin = json.loads(call("POST", "/login", {"name": "admin", "password": PASSWORD}))["token"]
-    key = json.loads(call("POST", "/teams/pay/keys", {"label": "ci"}, admin, 201))["key"]
+    key = new_key()
     timed(register_all, key)
     timed(set_kinds, key)
     register(key, "one too many", "ca1", status=409)
