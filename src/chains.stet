@@ -324,7 +324,7 @@ spec fn has_no_repeats(links: [Link]) -> Bool {
   }
 }
 
-spec fn is_chain_of(certificates: Certificates, id: Id, chain: Chain) -> Bool {
+pub spec fn is_chain_of(certificates: Certificates, id: Id, chain: Chain) -> Bool {
   top = chain.links[chain.links.size - 1]
   issuer = hangs_from(certificates, top.id, top.certificate)
   follows_issuers(certificates, id, chain.links)
@@ -334,6 +334,33 @@ spec fn is_chain_of(certificates: Certificates, id: Id, chain: Chain) -> Bool {
       :missing_issuer => certificates.row(issuer) is none
       :issuer_loop => issuer != top.id and any link in chain.links { link.id == issuer }
     }
+}
+
+// A certificate has only one chain.
+pub proof fn is_only_chain(certificates: Certificates, id: Id, chain: Chain) {
+  require is_chain_of(certificates, id, chain)
+
+  claim every other: Chain {
+    if is_chain_of(certificates, id, other) { other == chain }
+  } by {
+    are_alike(
+      certificates,
+      id,
+      chain.links,
+      other.links,
+      min(chain.links.size, other.links.size) - 1,
+    )
+    prove other.links.size == chain.links.size
+  }
+}
+
+proof fn are_alike(certificates: Certificates, id: Id, links: [Link], others: [Link], last: Size) {
+  require follows_issuers(certificates, id, links) and follows_issuers(certificates, id, others)
+  require last < links.size and last < others.size
+
+  claim every i in 0..=last { links[i] == others[i] }
+
+  if last > 0 { are_alike(certificates, id, links, others, last - 1) }
 }
 
 // The id that's reached by going from a certificate to its issuer this many times. This knows

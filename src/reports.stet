@@ -6,8 +6,9 @@ import server/http { Request, Response, SignedIn }
 import server/sheets
 import server/verbs { Verbs }
 import ./certificate { Certificates, Id, Kind, is_leaf, read_key_id }
-import ./chains { Chain, End, chain_of, chain_of_row, is_root, name_above }
+import ./chains { Chain, Link, chain_of, chain_of_row, is_chain_of, is_root, name_above }
 import ./notices { Status }
+import ./outlooks { Known, Outlook, is_outlook_of, outlook_of }
 import ./query { NoNames, Only }
 import ./state { database }
 
@@ -56,17 +57,20 @@ pub Standing is Json { writes_null = true }
 
 pub fn Standing.id(self) -> Id { Id(@subject, @key_id) }
 
-table problem(end: End) -> Problem? {
-  :root           => none
-  :missing_issuer => :missing_issuer
-  :issuer_loop    => :issuer_loop
+table problem(outlook: Outlook) -> Problem? {
+  :limited_by(_, _)  => none
+  :missing_issuer(_) => :missing_issuer
+  :issuer_loop       => :issuer_loop
 }
 
-fn standing(certificates: Certificates, chain: Chain) -> Standing {
-  claim shows(result, certificates, chain)
+fn standing(certificates: Certificates, own: Link, outlook: Outlook) -> Standing {
+  proved require certificates.row(own.id) == own.certificate
+  proved require is_outlook_of(certificates, own.id, outlook)
 
-  own = chain.links[0]
-  limit = if chain.end is :root { some(chain.links[chain.first_to_expire()].id) } else { none }
+  claim is_true_of(certificates, result) and result.id() == own.id
+
+  limit = if outlook is :limited_by(id, _) { some(id) } else { none }
+  missing = if outlook is :missing_issuer(id) { some(id) } else { none }
   Standing {
     subject: own.id.subject,
     key_id: own.id.key_id(),
@@ -78,19 +82,21 @@ fn standing(certificates: Certificates, chain: Chain) -> Standing {
     kind: own.certificate.kind,
     auto_renew: own.certificate.auto_renew,
     is_leaf: is_leaf(certificates, own.id),
-    effective_expiry: chain.effective_expiry(),
+    effective_expiry: if outlook is :limited_by(_, expiry) { expiry } else { none },
     limited_by: limit?.subject,
     limited_by_key_id: limit?.key_id(),
-    broken: problem(chain.end),
-    missing_issuer: chain.missing_issuer()?.subject,
-    missing_key_id: chain.missing_issuer()?.key_id(),
+    broken: problem(outlook),
+    missing_issuer: missing?.subject,
+    missing_key_id: missing?.key_id(),
   }
 }
 
 pub fn standing_of_row(certificates: Certificates, id: Id) -> Standing {
   claim is_true_of(certificates, result) and result.id() == id
 
-  standing(certificates, chain_of_row(certificates, id))
+  chain = chain_of_row(certificates, id)
+  proof chains.is_only_chain(certificates, id, chain)
+  standing(certificates, chain.links[0], outlook_of(chain))
 }
 
 // A subject goes in the query and not the path, where "." or a slash would mean something else.
@@ -118,6 +124,7 @@ fn chain_view(certificates: Certificates, id: Id) -> ChainView? {
   }
 
   chain = try chain_of(certificates, id)
+  proof chains.is_only_chain(certificates, id, chain)
   links = chain.links.map(link => {
     LinkView {
       subject: link.id.subject,
@@ -126,7 +133,7 @@ fn chain_view(certificates: Certificates, id: Id) -> ChainView? {
     }
   })
 
-  ChainView { certificate: standing(certificates, chain), chain: links }
+  ChainView { certificate: standing(certificates, chain.links[0], outlook_of(chain)), chain: links }
 }
 
 type PageSize = Int where 1 <= it <= 1_000
@@ -144,11 +151,15 @@ fn list(_: SignedIn<Text>, request: Request, _: Only<Wanted>, wanted: Wanted) ->
 fn listing(certificates: Certificates, wanted: Wanted) -> Listing {
   claim every shown in result.certificates { is_true_of(certificates, shown) }
 
-  page = certificates.all().page(wanted.from, wanted.limit, (id, _) => {
+  var known = Known()
+  page = certificates.all().page(wanted.from, wanted.limit, (id, certificate) => {
+    invariant outlooks.is_right(known, certificates)
+
     is_wanted = match wanted.only {
       none => true
       some(:leaves) => is_leaf(certificates, id)
-      some(:broken) => chain_of_row(certificates, id).end is not :root
+      some(:broken) =>
+        problem(outlooks.find(certificates, edit known, Link { id, certificate })) is not none
     }
 
     if is_wanted { some(copy id) } else { none }
@@ -263,8 +274,12 @@ fn sheet_of_leaves(certificates: Certificates) -> csv.Writer {
   // A sheet for people keeps a subject such as "=1+1" from running as a formula.
   var sheet = csv.Writer.for_people(',')
   sheet.write_row(columns)
+  var known = Known()
   for row in certificates.all() {
-    found = standing_of_row(certificates, row.key())
+    invariant outlooks.is_right(known, certificates)
+
+    link = Link { id: row.key(), certificate: row.value() }
+    found = standing(certificates, link, outlooks.find(certificates, edit known, link))
     if found.is_leaf { write_leaf(edit sheet, found) }
   }
 
@@ -321,7 +336,9 @@ fn list_notices(
 
 // This is what a user is told about a stored certificate, and all of it is right.
 pub spec fn is_true_of(certificates: Certificates, found: Standing) -> Bool {
-  chain_of(certificates, found.id()) is some(chain) and shows(found, certificates, chain)
+  certificates.row(found.id()) is not none and every chain: Chain {
+    if is_chain_of(certificates, found.id(), chain) { shows(found, certificates, chain) }
+  }
 }
 
 spec fn shows(found: Standing, certificates: Certificates, chain: Chain) -> Bool {
@@ -378,7 +395,7 @@ spec fn Standing.belongs_under(self, heading: Str, cell: Str) -> Bool {
 
 // The spec's two rules about an effective expiry, for what a user is shown and the stored rows.
 pub proof fn what_is_shown_is_safe(certificates: Certificates, found: Standing, steps: Size) {
-  require is_true_of(certificates, found)
+  require is_true_of(certificates, found) and chain_of(certificates, found.id()) is not none
 
   claim (found.effective_expiry is none) == (found.broken is not none)
   claim if found.effective_expiry is some(expiry) {
