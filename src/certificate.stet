@@ -155,6 +155,12 @@ pub fn expiring_at(certificates: Certificates, subject: Str, expires_at: Moment)
   found
 }
 
+// Returns how many `expiring_at` would find, without listing them.
+pub fn count_expiring_at(certificates: Certificates, subject: Str, expires_at: Moment) -> Int {
+  keyed = certificates.all_by(it => it.keyed).under((subject, expires_at)).count()
+  if certificates.get(Id { subject })?.expires_at == expires_at { keyed + 1 } else { keyed }
+}
+
 // A certificate's kind says whether it's a leaf. One that has no kind has no key either, and is a
 // leaf unless another names its subject as issuer.
 pub fn is_leaf(certificates: Certificates, id: Id) -> Bool {

@@ -63,6 +63,14 @@ fn issued_by(certificates: Certificates, issuer: Id) -> List<Id> {
   found + by_subject.filter(id => id.subject != issuer.subject and not by_key.has(id))
 }
 
+// Returns about how many ids `issued_by` would look at. Only the first of a subject's keys to
+// expire has any below it that don't name it.
+fn most_issued_by(certificates: Certificates, issuer: Id) -> Int {
+  by_subject = certificates.count_by(it => it.issuer, issuer.subject)
+  if by_subject == 0 or first_of(certificates, issuer.subject) == issuer { return by_subject }
+  certificates.count_by(it => it.issuer_key, (issuer.subject, issuer.key))
+}
+
 // Returns none if no certificate has this id.
 pub fn chain_of(certificates: Certificates, id: Id) -> Chain? {
   claim (result is none) == (certificates.row(id) is none)
@@ -162,9 +170,7 @@ pub fn at_or_below(certificates: Certificates, tops: [Id], most: Int) -> Set<Id>
     }
 
     if found.has(issuer) { continue }  // in a loop
-    if certificates.count_by(it => it.issuer, issuer.subject) >= most - found.size - to_visit.size {
-      return none
-    }
+    if most_issued_by(certificates, issuer) >= most - found.size - to_visit.size { return none }
 
     prove every name: Id {
       if certificates.row(name) is some(issued)

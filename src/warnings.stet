@@ -1,6 +1,6 @@
 // Decides who has to be warned about what.
 import json { Json }
-import ./certificate { Address, Certificates, Expiry, Id, expiring_at, is_leaf }
+import ./certificate { Address, Certificates, Expiry, Id, count_expiring_at, expiring_at, is_leaf }
 import ./chains { Chain, Link, chain_of, chain_of_row }
 import ./notices { Notices }
 
@@ -521,6 +521,29 @@ pub fn is_affected(
     and warning_for_leaf(certificates, leaf, warning.owner, thresholds, now) == warning
 }
 
+// Returns the certificates that have a warning's subject and expiry, unless there are over `most`.
+fn few_expiring(certificates: Certificates, warning: Warning, most: Int) -> List<Id>? {
+  if count_expiring_at(certificates, warning.subject, warning.expires_at) > most { return none }
+  expiring_at(certificates, warning.subject, warning.expires_at)
+}
+
+// Returns the owner's certificates that have a warning's subject and expiry.
+fn own_expiring(certificates: Certificates, warning: Warning) -> List<Id> {
+  claim every id: Id { result.has(id) == is_own_expiring(certificates, id, warning) }
+
+  owned = certificates.count_by(it => it.owner, warning.owner)
+  candidates = few_expiring(certificates, warning, most: owned)
+    else certificates.all_with_key(it => it.owner, warning.owner).keys()
+  candidates.filter(id => is_own_expiring(certificates, id, warning))
+}
+
+fn is_own_expiring(certificates: Certificates, id: Id, warning: Warning) -> Bool {
+  id.subject == warning.subject
+    and certificates.get(id) is some(own)
+    and own.expires_at == warning.expires_at
+    and own.owner == warning.owner
+}
+
 // Returns the owner's leaves that a warning is in force for.
 pub fn affected_leaves(
   certificates: Certificates,
@@ -538,8 +561,8 @@ pub fn affected_leaves(
   // They're all the owner's, and all below those that expire. Either of those can be huge and have
   // thousands of mails, so this searches the smaller.
   owned = certificates.count_by(it => it.owner, warning.owner)
-  expiring = expiring_at(certificates, warning.subject, warning.expires_at)
-  candidates = if chains.at_or_below(certificates, expiring, most: owned) is some(below) {
+  candidates = if few_expiring(certificates, warning, most: owned) is some(expiring)
+      and chains.at_or_below(certificates, expiring, most: owned) is some(below) {
     prove every leaf: Id {
       if is_affected(certificates, leaf, warning, thresholds, now) { below.has(leaf) }
     } by {
@@ -583,9 +606,7 @@ pub fn is_called_for_below_own(
     }
   }
 
-  expiring = expiring_at(certificates, warning.subject, warning.expires_at)
-  own = expiring.filter(id => certificates.get(id)?.owner == warning.owner)
-  below = chains.all_at_or_below(certificates, own)
+  below = chains.all_at_or_below(certificates, own_expiring(certificates, warning))
   prove every leaf: Id {
     if warning_for_leaf(certificates, leaf, warning.owner, thresholds, now) == warning
         and certificates.row(leaf)?.owner != warning.owner {
@@ -613,21 +634,20 @@ pub fn named_certificates(
   thresholds: [Days],
   now: Moment,
 ) -> List<Expiring> {
-  expiring = expiring_at(certificates, warning.subject, warning.expires_at).map(id => {
-    is_own = certificates.get(id)?.owner == warning.owner
-    Expiring {
-      id,
-      leaves_below: if is_own { chains.leaves_below(certificates, id).size } else { 0 },
-    }
-  })
+  var counts = Map<Id, Size>()
+  for id in own_expiring(certificates, warning) {
+    count = chains.leaves_below(certificates, id).size
+    if count > 0 { counts[id] = count }
+  }
 
-  if expiring.size == 1 { return expiring }  // This saves following each chain again.
-
-  limits = Set.of(leaves.map(leaf => {
+  // If there's only one, that saves following each chain again.
+  limits = few_expiring(certificates, warning, most: 1) else leaves.map(leaf => {
     chain = chain_of_row(certificates, leaf)
     at = watched(chain, warning.owner, thresholds, now) else panic("an affected leaf has a warning")
     copy chain.links[at].id
-  }))
+  })
 
-  expiring.filter(each => each.leaves_below > 0 or limits.has(each.id))
+  for id in limits { _ = counts.get_or_insert(id, 0) }
+
+  counts.map((id, leaves_below) => Expiring { id, leaves_below }).sorted_by(each => each.id)
 }
