@@ -356,7 +356,6 @@ pub proof fn is_only_chain(certificates: Certificates, id: Id, chain: Chain) {
       other.links,
       min(chain.links.size, other.links.size) - 1,
     )
-    prove other.links.size == chain.links.size
   }
 }
 

@@ -96,8 +96,6 @@ proof fn passes_down_chain(
     prove is_chain_of(certificates, issuer, upper)
   } else {
     upper = Chain { links: chain.links[1..], end: chain.end }
-    prove every i in 1..chain.links.size { chain.links[i] == upper.links[i - 1] }
     prove is_chain_of(certificates, issuer, upper)
-    prove above == outlook_of(upper)
   }
 }
