@@ -78,7 +78,8 @@
   another leaf hangs from a marked leaf, that chain still warns both owners about the marked one.
 - Marking or unmarking a leaf, with no renewal, brings its owner no second notice for a threshold. Once
   they've had one about the leaf, none follows about an issuer that outlasts it, and the other way round.
-  A mail that another of their leaves brings still goes, and lists this one too if it's marked.
+  A mail that another of their leaves brings still goes. If it's about an issuer, it lists this leaf
+  only while that's marked.
 - That *holds back* a notice only while the first of the leaf's issuers to expire has the subject and
   expiry that it had just before the mark last changed, whatever its key. If the leaf had no registered
   issuer then, nothing is held back.
