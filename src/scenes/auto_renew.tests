@@ -1,40 +1,12 @@
 // Leaves that are marked as renewing themselves.
 import csv
-import server/scenarios {
-  Checkpoint, Reply, TestClient, checkpoint, day, kill, move_clock, set_peer, start, wait,
-}
+import server/scenarios { Reply, TestClient, checkpoint, day, move_clock, set_peer, wait }
 import ./helpers {
-  between, deploy_script, log_in, mails, on_day, register, registration, with_server,
+  Teams, anns_mails, between, mails, on_day, recover, register, register_int, register_leaf,
+  register_with_json, registration, restart, set_up, with_server,
 }
 
 with scenarios
-
-data Teams { admin: TestClient, pki: TestClient, pay: TestClient, web: TestClient }
-
-// Pki has registered Pat's root.
-fn set_up() -> Teams {
-  admin = log_in()
-  pki = deploy_script(admin, "pki")
-  _ = register(pki, "root", "root", 3_000, "pat@example.com")
-  Teams { admin, pki, pay: deploy_script(admin, "pay"), web: deploy_script(admin, "web") }
-}
-
-// Registers a leaf of Ann's.
-fn leaf(
-  client: TestClient,
-  subject: Str,
-  expiry_day: Int,
-  auto_renew: Bool? = none,
-  issuer: Str = "root",
-) -> Reply {
-  register(client, subject, issuer, expiry_day, "ann@example.com", "leaf", auto_renew: auto_renew)
-}
-
-// The same, with any JSON as its `auto_renew`.
-fn leaf_with_json(client: TestClient, subject: Str, expiry_day: Int, auto_renew: Str) -> Reply {
-  body = registration(subject, "root", expiry_day, "ann@example.com", "leaf", auto_renew: true)
-  client.post("/certificates", body.replace("true", auto_renew))
-}
 
 // Returns a registration's status, and the `auto_renew` that it shows.
 fn outcome(reply: Reply) -> Text { "{reply.status()} {reply.json_at("auto_renew")}" }
@@ -43,28 +15,31 @@ fn shown(client: TestClient, subject: Str) -> Text {
   client.get("/chain?subject={subject}").json_at("certificate.auto_renew")
 }
 
+fn notice_count(client: TestClient) -> Int { client.get("/notices").int_at("notices.size") }
+
 test "auto_renew outlasts a restart and a renewal that sends none, but not a removal" {
   with_server(() => {
     pay = set_up().pay
-    expect outcome(leaf(pay, "a", 300, true)) == "201 true"
-    expect outcome(leaf(pay, "a", 310)) == "200 true"
-    expect outcome(leaf_with_json(pay, "a", 320, "null")) == "200 true"
+    expect outcome(register_leaf(pay, "a", "root", 300, auto_renew: true)) == "201 true"
+    expect outcome(register_leaf(pay, "a", "root", 310)) == "200 true"
+    body = registration("a", "root", 320, "ann@example.com", "leaf")
+    expect outcome(register_with_json(pay, body, "auto_renew", "null")) == "200 true"
 
-    kill()
-    start([])
+    restart()
     expect shown(pay, "a") == "true" and shown(pay, "root") == "false"
 
     expect pay.delete("/certificates?subject=a").status() == 204
-    expect outcome(leaf(pay, "a", 320)) == "201 false"
+    expect outcome(register_leaf(pay, "a", "root", 320)) == "201 false"
   })
 }
 
 test "any auto_renew but true or false is refused by name" {
   with_server(() => {
     pay = set_up().pay
-    _ = leaf(pay, "c", 300)
+    _ = register_leaf(pay, "c", "root", 300)
     for value in [`"true"`, `""`, "1", "0", "[true]", `{}`] {
-      reply = leaf_with_json(pay, "c", 300, value)
+      body = registration("c", "root", 300, "ann@example.com", "leaf")
+      reply = register_with_json(pay, body, "auto_renew", value)
       expect reply.status() == 400 and reply.text_at("field") == "auto_renew"
     }
 
@@ -75,39 +50,36 @@ test "any auto_renew but true or false is refused by name" {
 test "only the admin and a certificate's own team can mark or unmark it" {
   with_server(() => {
     Teams { admin, pay, web, .. } = set_up()
-    _ = leaf(pay, "c", 300)
-    expect leaf(web, "c", 300, true).status() == 403 and shown(pay, "c") == "false"
-    expect outcome(leaf(web, "c", 300, false)) == "200 false"
+    _ = register_leaf(pay, "c", "root", 300)
+    expect register_leaf(web, "c", "root", 300, auto_renew: true).status() == 403
+      and shown(pay, "c") == "false"
+    expect outcome(register_leaf(web, "c", "root", 300, auto_renew: false)) == "200 false"
 
-    by_admin = leaf(admin, "c", 300, true)
+    by_admin = register_leaf(admin, "c", "root", 300, auto_renew: true)
     expect outcome(by_admin) == "200 true" and by_admin.text_at("team") == "pay"
 
-    expect leaf(web, "c", 300, false).status() == 403 and shown(pay, "c") == "true"
-    expect outcome(leaf(web, "c", 300)) == "200 true"
-    expect outcome(leaf(web, "c", 300, true)) == "200 true"
-    expect outcome(leaf(pay, "c", 300, false)) == "200 false"
+    expect register_leaf(web, "c", "root", 300, auto_renew: false).status() == 403
+      and shown(pay, "c") == "true"
+    expect outcome(register_leaf(web, "c", "root", 300)) == "200 true"
+    expect outcome(register_leaf(web, "c", "root", 300, auto_renew: true)) == "200 true"
+    expect outcome(register_leaf(pay, "c", "root", 300, auto_renew: false)) == "200 false"
   })
-}
-
-fn notice_count(client: TestClient) -> Int { client.get("/notices").int_at("notices.size") }
-
-fn restart(settings: [Text] = []) {
-  kill()
-  start(settings)
 }
 
 test "renewing a marked leaf brings no mail, until it's unmarked or registered afresh" {
   with_server(() => {
     (pay, since) = (set_up().pay, checkpoint())
-    added = leaf(pay, "a", 1, true)
+    added = register_leaf(pay, "a", "root", 1, auto_renew: true)
     expect outcome(added) == "201 true" and added.text_at("limited_by") == "a"
     expect added.text_at("effective_expiry") == "{on_day(1)}" and mails(since).is_empty()
-    expect outcome(leaf(pay, "a", 2)) == "200 true" and mails(since).is_empty()
-    expect outcome(leaf_with_json(pay, "a", 3, "null")) == "200 true" and mails(since).is_empty()
+    expect outcome(register_leaf(pay, "a", "root", 2)) == "200 true" and mails(since).is_empty()
+    body = registration("a", "root", 3, "ann@example.com", "leaf")
+    expect outcome(register_with_json(pay, body, "auto_renew", "null")) == "200 true"
+      and mails(since).is_empty()
     restart()
     expect shown(pay, "a") == "true" and mails(since).is_empty() and notice_count(pay) == 0
 
-    expect outcome(leaf(pay, "b", 5)) == "201 false"
+    expect outcome(register_leaf(pay, "b", "root", 5)) == "201 false"
     expect mails(since) == ["ann: 7-day about b, naming b"]
     for listing in [pay.get("/certificates"), pay.get("/below?subject=root")] {
       expect listing.json_at("certificates.0.auto_renew") == "true"
@@ -118,10 +90,13 @@ test "renewing a marked leaf brings no mail, until it's unmarked or registered a
     expect sheet.map(row => "{row[0]} {row.size}") == ["subject 8", "a 8", "b 8"]
 
     about_a = "ann: 7-day about a, naming a"
-    expect outcome(leaf(pay, "a", 4, false)) == "200 false" and mails(since)[1..] == [about_a]
-    expect outcome(leaf(pay, "a", 6, true)) == "200 true" and mails(since)[2..].is_empty()
+    expect outcome(register_leaf(pay, "a", "root", 4, auto_renew: false)) == "200 false"
+      and mails(since)[1..] == [about_a]
+    expect outcome(register_leaf(pay, "a", "root", 6, auto_renew: true)) == "200 true"
+      and mails(since)[2..].is_empty()
     expect pay.delete("/certificates?subject=a").status() == 204
-    expect outcome(leaf(pay, "a", 2)) == "201 false" and mails(since)[2..] == [about_a]
+    expect outcome(register_leaf(pay, "a", "root", 2)) == "201 false"
+      and mails(since)[2..] == [about_a]
   })
 }
 
@@ -130,7 +105,7 @@ test "a marked leaf that has expired brings a mail just when 0 is a threshold" {
   with_server(() => {
     if has_zero { restart(["WARN_DAYS=30,7,0"]) }
     (pay, since) = (set_up().pay, checkpoint())
-    _ = leaf(pay, "a", 1, true)
+    _ = register_leaf(pay, "a", "root", 1, auto_renew: true)
     expect mails(since).is_empty()
 
     body = registration("d", "root", 0, "ann@example.com", "leaf", auto_renew: true)
@@ -149,7 +124,7 @@ test "auto_renew has no effect on an issuer" {
     added = register(teams.pki, "int", "root", 20, "pat@example.com", kind, auto_renew: true)
     expect outcome(added) == "201 true" and mails(since).is_empty()
 
-    _ = leaf(teams.pay, "e", 80, issuer: "int")
+    _ = register_leaf(teams.pay, "e", "int", 80)
     expect mails(since) == ["ann: 30-day about int, naming e", "pat: 30-day about int over 1"]
   })
 }
@@ -157,7 +132,7 @@ test "auto_renew has no effect on an issuer" {
 test "a mark has no effect on the chain of a leaf below it" {
   with_server(() => {
     (teams, since) = (set_up(), checkpoint())
-    _ = leaf(teams.pay, "a", 1, true)
+    _ = register_leaf(teams.pay, "a", "root", 1, auto_renew: true)
     _ = register(teams.web, "sub", "a", 80, "bo@example.com")
     expect mails(since) == ["ann: 7-day about a over 1", "bo: 7-day about a, naming sub"]
   })
@@ -166,15 +141,15 @@ test "a mark has no effect on the chain of a leaf below it" {
 test "a marked leaf doesn't hide its issuer, which is mailed about once for each threshold" {
   with_server(() => {
     (teams, since) = (set_up(), checkpoint())
-    _ = register(teams.pki, "int", "root", 20, "pat@example.com", "issuer")
+    _ = register_int(teams.pki, 20, "issuer")
     for expiry_day in 1..=3 {
-      _ = leaf(teams.pay, "a", expiry_day, true, "int")
+      _ = register_leaf(teams.pay, "a", "int", expiry_day, auto_renew: true)
       expect mails(since) == ["ann: 30-day about int, naming a", "pat: 30-day about int over 1"]
     }
 
     later = checkpoint()
     move_clock(day * 13)
-    _ = leaf(teams.pay, "a", 14, issuer: "int")
+    _ = register_leaf(teams.pay, "a", "int", 14)
     expect mails(later) == ["ann: 7-day about int, naming a", "pat: 7-day about int over 1"]
   })
 }
@@ -191,10 +166,10 @@ test "a mail lists a leaf that expires before its issuer apart, with its own exp
 
   with_server(() => {
     (teams, since) = (set_up(), checkpoint())
-    _ = register(teams.pki, "int", "root", 20, "pat@example.com", "issuer")
+    _ = register_int(teams.pki, 20, "issuer")
     for (subject, expiry_day) in [("t", 20), ("e", 80), ("d", 0), ("a", 1)] {
       if not subjects.contains(subject) { continue }
-      _ = leaf(teams.pay, subject, expiry_day, subject != "e", "int")
+      _ = register_leaf(teams.pay, subject, "int", expiry_day, auto_renew: subject != "e")
     }
 
     expect mails(since) is [anns, _] and anns.starts_with("ann: 30-day about int")
@@ -206,9 +181,7 @@ test "a mail lists a leaf that expires before its issuer apart, with its own exp
 test "a marked leaf's mail names its issuer's key, when two keys expire together" {
   with_server(() => {
     (teams, since) = (set_up(), checkpoint())
-    for key_id in ["aa", "bb"] {
-      _ = register(teams.pki, "int", "root", 20, "pat@example.com", key_id: key_id)
-    }
+    for key_id in ["aa", "bb"] { _ = register_int(teams.pki, 20, key_id: key_id) }
 
     _ = register(teams.pay, "a", "int", 1, "ann@example.com", issuer_key_id: "bb", auto_renew: true)
     expect mails(since)
@@ -222,7 +195,7 @@ test "a marked leaf and its issuer bring one 0-day mail, about the first to expi
     restart(["WARN_DAYS=30,7,0"])
     (pay, since) = (set_up().pay, checkpoint())
     _ = register(pay, "int", "root", issuer_day, "ann@example.com", "issuer")
-    _ = leaf(pay, "a", leaf_day, true, "int")
+    _ = register_leaf(pay, "a", "int", leaf_day, auto_renew: true)
     expect mails(since) == ["ann: 7-day about int over 1, naming a"]
 
     for _ in 0..2 {
@@ -236,35 +209,30 @@ test "a mail that's held up is dropped if its leaf is marked meanwhile" {
   with_server(() => {
     (pay, since) = (set_up().pay, checkpoint())
     set_peer("smtp", :down)
-    _ = leaf(pay, "a", 1)
+    _ = register_leaf(pay, "a", "root", 1)
     wait(2m)
     expect notice_count(pay) == 1
 
-    _ = leaf(pay, "a", 1, true)
+    _ = register_leaf(pay, "a", "root", 1, auto_renew: true)
     set_peer("smtp", :ok)
     wait(20m)
     expect mails(since).is_empty() and notice_count(pay) == 0
   })
 }
 
-// Returns the lines of `mails` that are Ann's.
-fn anns_mails(since: Checkpoint) -> List<Text> {
-  mails(since).filter(mail => mail.starts_with("ann"))
-}
-
 test "marking or unmarking a leaf brings no second notice for a threshold, until it's renewed" {
   is_marked = each(true, false)
   with_server(() => {
     (teams, since) = (set_up(), checkpoint())
-    _ = register(teams.pki, "int", "root", 6, "pat@example.com", "issuer")
+    _ = register_int(teams.pki, 6, "issuer")
     (first, second) = if is_marked { ("int", "a") } else { ("a", "int") }
     for auto_renew in [is_marked, not is_marked, not is_marked, is_marked, not is_marked] {
-      _ = leaf(teams.pay, "a", 1, auto_renew, "int")
+      _ = register_leaf(teams.pay, "a", "int", 1, auto_renew: auto_renew)
       expect anns_mails(since) == ["ann: 7-day about {first}, naming a"]
       restart()
     }
 
-    _ = leaf(teams.pay, "a", 2, issuer: "int")
+    _ = register_leaf(teams.pay, "a", "int", 2)
     expect anns_mails(since)[1..] == ["ann: 7-day about {second}, naming a"]
   })
 }
@@ -273,11 +241,11 @@ test "marking or unmarking a leaf brings the notice of a threshold that its chai
   is_marked = each(true, false)
   with_server(() => {
     (teams, since) = (set_up(), checkpoint())
-    _ = register(teams.pki, "int", "root", 20, "pat@example.com", "issuer")
-    _ = leaf(teams.pay, "a", 1, is_marked, "int")
+    _ = register_int(teams.pki, 20, "issuer")
+    _ = register_leaf(teams.pay, "a", "int", 1, auto_renew: is_marked)
     expect anns_mails(since).size == 1
 
-    _ = leaf(teams.pay, "a", 1, not is_marked, "int")
+    _ = register_leaf(teams.pay, "a", "int", 1, auto_renew: not is_marked)
     expect anns_mails(since).sorted()
       == ["ann: 30-day about int, naming a", "ann: 7-day about a, naming a"]
   })
@@ -288,11 +256,11 @@ test "a mail that's held up as its leaf is marked or unmarked gives way to one o
   with_server(() => {
     (teams, since) = (set_up(), checkpoint())
     set_peer("smtp", :down)
-    _ = register(teams.pki, "int", "root", 6, "pat@example.com", "issuer")
-    _ = leaf(teams.pay, "a", 1, is_marked, "int")
+    _ = register_int(teams.pki, 6, "issuer")
+    _ = register_leaf(teams.pay, "a", "int", 1, auto_renew: is_marked)
     wait(2m)
 
-    _ = leaf(teams.pay, "a", 1, not is_marked, "int")
+    _ = register_leaf(teams.pay, "a", "int", 1, auto_renew: not is_marked)
     set_peer("smtp", :ok)
     wait(20m)
     expect anns_mails(since) == ["ann: 7-day about {if is_marked { "a" } else { "int" }}, naming a"]
@@ -302,12 +270,12 @@ test "a mail that's held up as its leaf is marked or unmarked gives way to one o
 test "a leaf whose mark has changed keeps no mail from the owner's other leaves" {
   with_server(() => {
     (teams, since) = (set_up(), checkpoint())
-    _ = register(teams.pki, "int", "root", 6, "pat@example.com", "issuer")
-    _ = leaf(teams.pay, "a", 1, false, "int")
+    _ = register_int(teams.pki, 6, "issuer")
+    _ = register_leaf(teams.pay, "a", "int", 1, auto_renew: false)
     expect anns_mails(since).size == 1
 
-    _ = leaf(teams.pay, "a", 1, true, "int")
-    _ = leaf(teams.pay, "b", 80, issuer: "int")
+    _ = register_leaf(teams.pay, "a", "int", 1, auto_renew: true)
+    _ = register_leaf(teams.pay, "b", "int", 80)
     expect anns_mails(since)[1..] == ["ann: 7-day about int, naming b and a"]
   })
 }
@@ -315,22 +283,17 @@ test "a leaf whose mark has changed keeps no mail from the owner's other leaves"
 const about_leaf = "ann: 7-day about a, naming a"
 const about_issuer = "ann: 7-day about int, naming a"
 
-// Registers Pat's `int`.
-fn intermediate(teams: Teams, expiry_day: Int, key_id: Str? = none) {
-  _ = register(teams.pki, "int", "root", expiry_day, "pat@example.com", "issuer", key_id)
-}
-
 test "marking a leaf holds back no mail about an issuer that's registered later" {
   with_server(() => {
     (teams, since) = (set_up(), checkpoint())
     for auto_renew in [false, true] {
-      _ = leaf(teams.pay, "a", 1, auto_renew, "int")
+      _ = register_leaf(teams.pay, "a", "int", 1, auto_renew: auto_renew)
       expect anns_mails(since) == [about_leaf]
     }
 
-    intermediate(teams, 5)
+    _ = register_int(teams.pki, 5, "issuer")
     expect anns_mails(since)[1..] == [about_issuer]
-    intermediate(teams, 6)
+    _ = register_int(teams.pki, 6, "issuer")
     expect anns_mails(since)[2..] == [about_issuer]
   })
 }
@@ -338,18 +301,18 @@ test "marking a leaf holds back no mail about an issuer that's registered later"
 test "marking a leaf holds back mail only while its first issuer to expire is as it was" {
   with_server(() => {
     (teams, since) = (set_up(), checkpoint())
-    intermediate(teams, 6)
-    _ = leaf(teams.pay, "a", 5, issuer: "int")
+    _ = register_int(teams.pki, 6, "issuer")
+    _ = register_leaf(teams.pay, "a", "int", 5)
     expect anns_mails(since) == [about_leaf]
 
-    _ = leaf(teams.pay, "a", 5, true, "int")
+    _ = register_leaf(teams.pay, "a", "int", 5, auto_renew: true)
     _ = register(teams.pki, "root", "root", 4_000, "pat@example.com")
     restart()
     expect anns_mails(since) == [about_leaf]
 
     for expiry_day in [7, 6] {
-      intermediate(teams, expiry_day)
-      _ = leaf(teams.pay, "a", 5, true, "int")  // This is no change of mark.
+      _ = register_int(teams.pki, expiry_day, "issuer")
+      _ = register_leaf(teams.pay, "a", "int", 5, auto_renew: true)  // This is no change of mark.
       expect anns_mails(since) == [about_leaf, about_issuer]
     }
   })
@@ -359,22 +322,17 @@ test "marking a leaf holds back no mail about a key that it moves to, then or la
   is_marked_first = each(true, false)
   with_server(() => {
     (teams, since) = (set_up(), checkpoint())
-    intermediate(teams, 300, "aa")
-    intermediate(teams, 5, "bb")
+    _ = register_int(teams.pki, 300, "issuer", "aa")
+    _ = register_int(teams.pki, 5, "issuer", "bb")
     _ = register(teams.pay, "a", "int", 1, "ann@example.com", "leaf", issuer_key_id: "aa")
     expect anns_mails(since) == [about_leaf]
 
-    _ = leaf(teams.pay, "a", 1, is_marked_first, "int")
+    _ = register_leaf(teams.pay, "a", "int", 1, auto_renew: is_marked_first)
     expect anns_mails(since) == [about_leaf]
 
     _ = register(teams.pay, "a", "int", 1, "ann@example.com", issuer_key_id: "bb", auto_renew: true)
     expect anns_mails(since)[1..] == ["ann: 7-day about int (key bb), naming a"]
   })
-}
-
-fn recover(admin: TestClient) {
-  set_peer("smtp", :ok)
-  expect admin.post("/notices/retry", "").status() == 204
 }
 
 test "a leaf whose notice is held back keeps no waiting mail alive" {
@@ -383,13 +341,13 @@ test "a leaf whose notice is held back keeps no waiting mail alive" {
     (teams, since) = (set_up(), checkpoint())
     _ = register(teams.pki, "int", "root", 6, issuers_owner, "issuer")
     for auto_renew in [false, true] {
-      _ = leaf(teams.pay, "a", 1, auto_renew, "int")
+      _ = register_leaf(teams.pay, "a", "int", 1, auto_renew: auto_renew)
       expect anns_mails(since) == [about_leaf]
     }
 
     set_peer("smtp", :status(451))
     for issuer in ["int", if b_stays { "int" } else { "root" }] {
-      _ = leaf(teams.pay, "b", 80, issuer: issuer)
+      _ = register_leaf(teams.pay, "b", issuer, 80)
       wait(2m)
     }
 
@@ -409,9 +367,9 @@ test "a leaf that's marked while all mail is put off or refused brings one mail 
   with_server(() => {
     teams = set_up()
     set_peer("smtp", :status(each(451, 550)))
-    intermediate(teams, 6)
+    _ = register_int(teams.pki, 6, "issuer")
     for auto_renew in [false, true] {
-      _ = leaf(teams.pay, "a", 1, auto_renew, "int")
+      _ = register_leaf(teams.pay, "a", "int", 1, auto_renew: auto_renew)
       wait(2m)
     }
 
@@ -429,19 +387,19 @@ fn expect_one_notice_for_a(starts_marked: Bool, steps: [Step]) {
     (teams, since) = (set_up(), checkpoint())
     _ = register(teams.pki, "int", "root", 6, "ann@example.com", "issuer")
     var is_marked = starts_marked, has_b = false, is_owed = true
-    _ = leaf(teams.pay, "a", 1, is_marked, "int")
+    _ = register_leaf(teams.pay, "a", "int", 1, auto_renew: is_marked)
     for step in steps {
       match step {
         :flip_a => {
           is_marked = not is_marked
-          _ = leaf(teams.pay, "a", 1, is_marked, "int")
+          _ = register_leaf(teams.pay, "a", "int", 1, auto_renew: is_marked)
 
           // That notice now counts for `a`, even if its mail only lists `b`.
           if teams.pay.get("/notices").body.contains(`"int"`) { is_owed = false }
         }
         :move_b => {
           has_b = not has_b
-          _ = leaf(teams.pay, "b", 80, issuer: if has_b { "int" } else { "root" })
+          _ = register_leaf(teams.pay, "b", if has_b { "int" } else { "root" }, 80)
         }
         :sweep => wait(70s)
         :put_off => set_peer("smtp", :status(451), optional: true)
@@ -483,14 +441,14 @@ test "a waiting mail isn't dropped for a refused one, which then doesn't follow 
   with_server(() => {
     teams = set_up()
     set_peer("smtp", :status(550))
-    intermediate(teams, 6)
-    _ = leaf(teams.pay, "a", 1, false, "int")
+    _ = register_int(teams.pki, 6, "issuer")
+    _ = register_leaf(teams.pay, "a", "int", 1, auto_renew: false)
     wait(2m)
 
     set_peer("smtp", :status(451))
-    _ = leaf(teams.pay, "a", 1, true, "int")
+    _ = register_leaf(teams.pay, "a", "int", 1, auto_renew: true)
     for issuer in ["int", "root"] {
-      _ = leaf(teams.pay, "b", 80, issuer: issuer)
+      _ = register_leaf(teams.pay, "b", issuer, 80)
       wait(2m)
     }
 
@@ -499,7 +457,7 @@ test "a waiting mail isn't dropped for a refused one, which then doesn't follow 
     wait(20m)
     expect anns_mails(since) == [about_issuer]
 
-    _ = leaf(teams.pay, "a", 1, false, "int")
+    _ = register_leaf(teams.pay, "a", "int", 1, auto_renew: false)
     recover(teams.admin)
     expect anns_mails(since) == [about_issuer]
   })

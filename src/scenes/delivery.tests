@@ -4,7 +4,7 @@ import server/scenarios {
   Checkpoint, TestClient, checkpoint, close, day, kill, listen_at, move_clock, set_peer, start,
   wait, write, write_bytes_until,
 }
-import ./helpers { log_in, register, with_server }
+import ./helpers { log_in, register, restart, with_server }
 
 with scenarios
 
@@ -17,8 +17,8 @@ fn register_fleet(admin: TestClient, expiry_day: Int) {
   _ = register(admin, "www", "issuing", 90, "bo@example.com")
 }
 
-// Returns the subject of each mail that this person has had.
-fn inbox(since: Checkpoint, name: Str) -> List<Text> {
+// Returns the subject line of each mail that this person has had.
+fn subject_lines(since: Checkpoint, name: Str) -> List<Text> {
   since.outgoing_calls("MAIL {name}@example.com").map(mail => mail.header("subject"))
 }
 
@@ -36,7 +36,7 @@ test "each owner gets one mail at each threshold, which names just their leaves"
 
     move_clock(day)
     wait(5m)
-    expect inbox(since, "ann") == ["Certificate expires on 2027-04-01: issuing"]
+    expect subject_lines(since, "ann") == ["Certificate expires on 2027-04-01: issuing"]
     expect ["api", "jobs", "www"].filter(leaf => last_text(since, "ann").contains(leaf))
       == ["api", "jobs"]
     expect ["api", "jobs", "www"].filter(leaf => last_text(since, "bo").contains(leaf)) == ["www"]
@@ -48,8 +48,7 @@ test "each owner gets one mail at each threshold, which names just their leaves"
     _ = admin.delete("/certificates?subject=issuing")
     wait(2m)
     register_fleet(admin, 31)
-    kill()
-    start([])
+    restart()
     wait(2m)
     expect since.outgoing_calls("MAIL").size == 3
 
@@ -59,7 +58,7 @@ test "each owner gets one mail at each threshold, which names just their leaves"
 
     move_clock(day * 30)
     wait(2m)
-    expect ["ann", "bo", "pki"].all(name => inbox(since, name).size == 2)
+    expect ["ann", "bo", "pki"].all(name => subject_lines(since, name).size == 2)
     expect since.outgoing_calls("MAIL").size == 6
   })
 }
@@ -70,17 +69,17 @@ test "a chain's next certificate is warned about once the first is renewed" {
     _ = register(admin, "root", "root", 25)
     _ = register(admin, "api", "root", 20, "ann@example.com")
     wait(2m)
-    expect inbox(since, "ann") == ["Certificate expires on 2027-03-21: api"]
+    expect subject_lines(since, "ann") == ["Certificate expires on 2027-03-21: api"]
     expect last_text(since, "ann").contains("root (2027-03-26")
 
     _ = register(admin, "api", "root", 110, "ann@example.com")
     wait(2m)
-    expect inbox(since, "ann")[1..] == ["Certificate expires on 2027-03-26: root"]
+    expect subject_lines(since, "ann")[1..] == ["Certificate expires on 2027-03-26: root"]
 
     _ = register(admin, "root", "root", 100)
     move_clock(day * 70)
     wait(2m)
-    expect inbox(since, "ann")[2..] == ["Certificate expires on 2027-06-09: root"]
+    expect subject_lines(since, "ann")[2..] == ["Certificate expires on 2027-06-09: root"]
   })
 }
 
@@ -90,11 +89,11 @@ test "an issuer that's registered late brings a second mail just when it expires
     (admin, since) = (log_in(), checkpoint())
     _ = register(admin, "api", "root", 25, "ann@example.com")
     wait(2m)
-    expect inbox(since, "ann") == ["Certificate expires on 2027-03-26: api"]
+    expect subject_lines(since, "ann") == ["Certificate expires on 2027-03-26: api"]
 
     _ = register(admin, "root", "root", issuer_day)
     wait(2m)
-    again = inbox(since, "ann")[1..]
+    again = subject_lines(since, "ann")[1..]
     match issuer_day {
       20 => expect again == ["Certificate expires on 2027-03-21: root"]
       25 => expect again == ["Certificate expires on 2027-03-26: root"]
@@ -106,7 +105,7 @@ test "an issuer that's registered late brings a second mail just when it expires
     wait(2m)
     _ = register(admin, "root", "root", issuer_day)
     wait(2m)
-    expect inbox(since, "ann")[1..] == again
+    expect subject_lines(since, "ann")[1..] == again
   })
 }
 
@@ -119,12 +118,12 @@ test "a leaf that's renewed past its issuer is first named at the issuer's next 
     wait(2m)
     _ = register(admin, "api", "root", 90, "ann@example.com")
     wait(2m)
-    expect inbox(since, "ann").sorted()
+    expect subject_lines(since, "ann").sorted()
       == ["Certificate expires on 2027-03-21: api", "Certificate expires on 2027-03-26: root"]
 
     move_clock(day * 18)
     wait(2m)
-    expect inbox(since, "ann").size == 3
+    expect subject_lines(since, "ann").size == 3
     expect ["api", "jobs"].all(leaf => last_text(since, "ann").contains(leaf))
   })
 }
@@ -135,7 +134,7 @@ test "a broken chain that has already expired gets one mail, which says both" {
     _ = register(admin, "issuing", "gone", -1)
     _ = register(admin, "api", "issuing", 90, "ann@example.com")
     wait(5m)
-    expect inbox(since, "ann") == ["Certificate expired on 2027-02-28: issuing"]
+    expect subject_lines(since, "ann") == ["Certificate expired on 2027-02-28: issuing"]
     expect last_text(since, "ann").contains("The chain is broken")
   })
 }
@@ -187,7 +186,7 @@ test "a mail that's held up names the leaves that have joined meanwhile" {
     _ = register(admin, "shop", "issuing", 90, "ann@example.com")
     set_peer("smtp", :ok)
     wait(20m)
-    expect inbox(since, "ann").size == 1
+    expect subject_lines(since, "ann").size == 1
     expect last_text(since, "ann").contains("\n  api\n  jobs\n  shop\n")
   })
 }
@@ -203,7 +202,7 @@ test "an expiry with an offset and microseconds, or a long foreign name, is mail
       .put("owner", "ann@example.com")
     expect admin.post("/certificates", body.finish()).status() == 201
     wait(5m)
-    expect inbox(since, "ann") == ["Certificate expires on 2027-03-09: {name}"]
+    expect subject_lines(since, "ann") == ["Certificate expires on 2027-03-09: {name}"]
   })
 }
 
@@ -224,7 +223,7 @@ test "a mail that the relay puts off is tried again" {
     set_peer("smtp", :ok)
     since = checkpoint()
     wait(20m)
-    expect status(admin) == "sent" and inbox(since, "ann").size == 1
+    expect status(admin) == "sent" and subject_lines(since, "ann").size == 1
   })
 }
 
@@ -238,11 +237,11 @@ test "a mail that the relay refuses waits for the admin" {
     set_peer("smtp", :ok)
     since = checkpoint()
     wait(20m)
-    expect status(admin) == "refused" and inbox(since, "ann").is_empty()
+    expect status(admin) == "refused" and subject_lines(since, "ann").is_empty()
 
     expect admin.post("/notices/retry", "").status() == 204
     wait(1m)
-    expect status(admin) == "sent" and inbox(since, "ann").size == 1
+    expect status(admin) == "sent" and subject_lines(since, "ann").size == 1
   })
 }
 
@@ -258,7 +257,7 @@ test "a mail that the relay takes without answering is never sent again" {
     start([])
     _ = admin.post("/notices/retry", "")
     wait(20m)
-    expect status(admin) == "unconfirmed" and inbox(since, "ann").size == 1
+    expect status(admin) == "unconfirmed" and subject_lines(since, "ann").size == 1
   })
 }
 
@@ -274,7 +273,7 @@ fn expect_one_mail_despite(only: [FaultKind] = FaultKind.all, except: [FaultKind
 
     register_expiring_leaf(admin)
     wait(1h, jumps: 20)
-    mails = inbox(since, "ann").size
+    mails = subject_lines(since, "ann").size
     expect if status(admin) == "unconfirmed" {
       mails <= 1
     } else {
@@ -336,8 +335,7 @@ fn answer_after_last_line(connection: Str, answer: Str, pause: Duration = 0s) {
 
 test "a mail that's put off only after its last line is tried again too" {
   with_server(() => {
-    kill()
-    start(["SMTP=127.0.0.1:465"])
+    restart(["SMTP=127.0.0.1:465"])
     admin = log_in()
     register_expiring_leaf(admin)
 
@@ -355,8 +353,7 @@ test "a refused mail counts as waiting while it's tried again" {
     register_expiring_leaf(admin)
     wait(2m)
 
-    kill()
-    start(["SMTP=127.0.0.1:465"])
+    restart(["SMTP=127.0.0.1:465"])
     listen_at("slow", 465)
     expect status(admin) == "refused"
     _ = admin.post("/notices/retry", "")
@@ -368,8 +365,7 @@ test "a refused mail counts as waiting while it's tried again" {
 test "a relay that's slow at every step still gets the mail" {
   pause = each(5s, 16s, 19s)
   with_server(() => {
-    kill()
-    start(["SMTP=127.0.0.1:465"])
+    restart(["SMTP=127.0.0.1:465"])
     admin = log_in()
     register_expiring_leaf(admin)
 

@@ -1,9 +1,12 @@
 // Helpers for the tests that run the real server on a simulated network, disk and clock.
 import json
 import server/scenarios {
-  Checkpoint, Reply, TestClient, anonymous, as_user, day, mail_relay_address, wait,
+  Checkpoint, Reply, TestClient, anonymous, as_user, day, kill, mail_relay_address, set_peer, start,
+  wait,
 }
 import ../main
+
+// ## The server and its callers
 
 pub fn with_server(scene: fn()) {
   scenarios.run(
@@ -16,6 +19,18 @@ pub fn with_server(scene: fn()) {
     ],
     scene,
   )
+}
+
+// Kills the server and starts it again. These settings stay for later starts too.
+pub fn restart(settings: [Text] = []) {
+  kill()
+  start(settings)
+}
+
+// The relay works again, and the admin has all unsent mail tried.
+pub fn recover(admin: TestClient) {
+  set_peer("smtp", :ok)
+  expect admin.post("/notices/retry", "").status() == 204
 }
 
 pub fn log_in() -> TestClient {
@@ -31,6 +46,18 @@ pub fn with_key(name: Str, created: Reply) -> TestClient {
 pub fn deploy_script(admin: TestClient, team: Str) -> TestClient {
   with_key(team, admin.post("/teams/{team}/keys", `{"label":"deploy"}`))
 }
+
+pub data Teams { admin: TestClient, pki: TestClient, pay: TestClient, web: TestClient }
+
+// Pki has registered Pat's `root`, which has no key and no kind.
+pub fn set_up(root_day: Int = 3_000) -> Teams {
+  admin = log_in()
+  pki = deploy_script(admin, "pki")
+  _ = register(pki, "root", "root", root_day, "pat@example.com")
+  Teams { admin, pki, pay: deploy_script(admin, "pay"), web: deploy_script(admin, "web") }
+}
+
+// ## Registering
 
 // A scene starts on day 0, nine hours after this time.
 pub fn on_day(number: Int) -> Moment { Moment.from_seconds(1_803_859_200) + day * number }
@@ -74,6 +101,44 @@ pub fn register(
   )
 }
 
+// Registers Pat's `int` below the root.
+pub fn register_int(
+  client: TestClient,
+  expiry_day: Int,
+  kind: Str? = none,
+  key_id: Str? = none,
+) -> Reply {
+  register(client, "int", "root", expiry_day, "pat@example.com", kind, key_id)
+}
+
+// Registers a certificate of kind "leaf". An issuer such as "int/aa01" has a key.
+pub fn register_leaf(
+  client: TestClient,
+  subject: Str,
+  issuer: Str,
+  expiry_day: Int,
+  owner: Str = "ann@example.com",
+  auto_renew: Bool? = none,
+) -> Reply {
+  (name, issuer_key_id) = issuer.cut('/')
+  register(client, subject, name, expiry_day, owner, "leaf", none, issuer_key_id, auto_renew)
+}
+
+// Sends a `registration` with one more field, whose value may be any JSON.
+pub fn register_with_json(client: TestClient, body: Str, field: Str, value: Str) -> Reply {
+  client.post("/certificates", body.trim_suffix("}") + ",{json.quote(field)}:{value}}")
+}
+
+// ## Reading replies and mail
+
+// Returns the subject and any key of each item in a reply's list, as in "int/aa01".
+pub fn ids_in(reply: Reply, list: Str = "certificates") -> List<Text> {
+  List.filled_by(reply.int_at("{list}.size"), i => {
+    (subject, key_path) = (reply.text_at("{list}.{i}.subject"), "{list}.{i}.key_id")
+    if reply.json_at(key_path) == "null" { subject } else { "{subject}/{reply.text_at(key_path)}" }
+  })
+}
+
 pub fn between(text: Str, before: Str, after: Str) -> Text {
   (text.cut_text(before).1 else panic("a mail lacks {before}")).cut_text(after).0
 }
@@ -111,9 +176,18 @@ pub fn mails(since: Checkpoint) -> List<Text> {
       leaves = leaves_in(mail.body).join(" and ")
       naming = if leaves.is_empty() { Text() } else { ", naming {leaves}" }
       lines.push("{name}: {days}-day about {about_in(mail.body)}{naming}")
+
+      // Its subject line names the same certificate as its text.
+      first_named = between(mail.body, "Z:\n\n  ", "\n").cut_text(" (key").0
+      expect between(mail.header("subject"), ": ", " (key") == first_named
     }
   }
 
   expect since.outgoing_calls("MAIL").size == lines.size
   lines
+}
+
+// Returns the lines of `mails` that are Ann's.
+pub fn anns_mails(since: Checkpoint) -> List<Text> {
+  mails(since).filter(mail => mail.starts_with("ann"))
 }

@@ -4,11 +4,9 @@
 import csv
 import json
 import time
-import server/scenarios {
-  Checkpoint, Reply, TestClient, checkpoint, day, kill, move_clock, start, wait,
-}
+import server/scenarios { Checkpoint, Reply, TestClient, checkpoint, day, move_clock, wait }
 import ./helpers {
-  about_in, between, deploy_script, lifetimes_in, log_in, on_day, register, with_server,
+  about_in, between, deploy_script, lifetimes_in, log_in, on_day, register, restart, with_server,
 }
 
 with scenarios
@@ -273,10 +271,7 @@ fn act(script: TestClient, edit model: Model, action: Action) {
       move_clock(day * 7)
       model.week += 1
     }
-    :crash => {
-      kill()
-      start([])
-    }
+    :crash => { restart() }
   }
 }
 
@@ -295,10 +290,7 @@ fn expect_same_reports(script: TestClient, model: Model) {
 
 fn expect_agreement(actions: [Action], has_zero: Bool) {
   with_server(() => {
-    if has_zero {
-      kill()
-      start(["WARN_DAYS=30,7,0"])
-    }
+    if has_zero { restart(["WARN_DAYS=30,7,0"]) }
 
     script = deploy_script(log_in(), "pay")
     var model = Model { has_zero }

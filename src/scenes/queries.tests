@@ -1,15 +1,15 @@
 // A request that says something that its route wouldn't read.
 import server/scenarios { TestClient, anonymous }
-import ./helpers { deploy_script, log_in, register, registration, with_server }
+import ./helpers { register_int, register_leaf, registration, set_up, with_server }
 
 with scenarios
 
-fn set_up() -> TestClient {
-  pki = deploy_script(log_in(), "pki")
-  _ = register(pki, "root", "root", 3_000)
-  _ = register(pki, "int", "root", 300)
-  _ = register(pki, "int", "root", 400, key_id: "aa")
-  _ = register(pki, "e", "int", 80, "ann@example.com", "leaf", issuer_key_id: "aa")
+// Returns pki's script, which has registered `int` both with a key and without.
+fn set_up_two_ints() -> TestClient {
+  pki = set_up().pki
+  _ = register_int(pki, 300)
+  _ = register_int(pki, 400, key_id: "aa")
+  _ = register_leaf(pki, "e", "int/aa", 80)
   pki
 }
 
@@ -19,7 +19,7 @@ fn body_for(method: Str) -> Text {
 
 test "a misspelled name, or a removal with a body, gets 400 and changes nothing" {
   with_server(() => {
-    pki = set_up()
+    pki = set_up_two_ints()
     before = pki.get("/certificates").body
     requests: List<(Text, Text, Text)> = [
       ("DELETE", "/certificates?subject=int&keyid=aa", "keyid"),
@@ -66,7 +66,7 @@ const near_misses = "subject key_id only from limit status Subject key-id key_id
 test "a route takes its own names, and refuses any other before all else" (drawn: Text) {
   set_time_limit(2m)
   with_server(() => {
-    pki = set_up()
+    pki = set_up_two_ints()
     for route in Route.all.reversed() {
       before = pki.get("/certificates").body
       for name in near_misses.words().list() + ["", drawn[..]] {

@@ -1,6 +1,6 @@
 import tasks
-import server/scenarios { anonymous, checkpoint, kill, last_as_reply, start, wait }
-import ./helpers { deploy_script, log_in, on_day, register, registration, with_server }
+import server/scenarios { anonymous, checkpoint, last_as_reply, wait }
+import ./helpers { deploy_script, log_in, on_day, register, registration, restart, with_server }
 
 with scenarios
 
@@ -12,8 +12,7 @@ test "a certificate is added once, survives a crash, and is replaced after that"
     expect added.text_at("owner") == "ann@example.com"
     expect added.text_at("expires_at") == "2027-04-30T00:00:00.000Z"
 
-    kill()
-    start([])
+    restart()
     expect register(admin, "api", "issuing", 90).status() == 200
   })
 }

@@ -1,6 +1,6 @@
 import csv
-import server/scenarios { Reply, anonymous }
-import ./helpers { log_in, on_day, register, with_server }
+import server/scenarios { anonymous }
+import ./helpers { ids_in, log_in, on_day, register, with_server }
 
 with scenarios
 
@@ -37,26 +37,19 @@ test "a leaf is broken until its whole chain is registered, and follows each ren
   })
 }
 
-fn subjects(listing: Reply) -> List<Text> {
-  List.filled_by(
-    listing.int_at("certificates.size"),
-    i => listing.text_at("certificates.{i}.subject"),
-  )
-}
-
 test "the list is filtered and paged, and reports a loop that has no leaf" {
   with_server(() => {
     admin = log_in()
     rows = [("root", "root"), ("api", "root"), ("lost", "gone"), ("x", "y"), ("y", "x")]
     for (subject, issuer) in rows { _ = register(admin, subject, issuer, 90) }
 
-    expect subjects(admin.get("/certificates")) == ["api", "lost", "root", "x", "y"]
-    expect subjects(admin.get("/certificates?only=leaves")) == ["api", "lost"]
+    expect ids_in(admin.get("/certificates")) == ["api", "lost", "root", "x", "y"]
+    expect ids_in(admin.get("/certificates?only=leaves")) == ["api", "lost"]
 
     first = admin.get("/certificates?only=broken&limit=2")
-    expect subjects(first) == ["lost", "x"]
+    expect ids_in(first) == ["lost", "x"]
     second = admin.get("/certificates?only=broken&limit=2&from={first.text_at("next")}")
-    expect subjects(second) == ["y"] and second.json_at("next") == "null"
+    expect ids_in(second) == ["y"] and second.json_at("next") == "null"
   })
 }
 

@@ -1,5 +1,5 @@
-import server/scenarios { TestClient, day, kill, move_clock, set_peer, start, wait }
-import ./helpers { log_in, register, with_server }
+import server/scenarios { TestClient, day, move_clock, set_peer, wait }
+import ./helpers { log_in, register, restart, with_server }
 
 with scenarios
 
@@ -26,8 +26,7 @@ test "each owner is issued one notice for each threshold, even across a restart"
     first = ["pki", "bo", "ann"].map(name => "issuing {name}@example.com 30")
     expect notices_after_sweep(admin) == first
 
-    kill()
-    start([])
+    restart()
     expect notices_after_sweep(admin) == first
 
     move_clock(day * 23)
@@ -38,8 +37,7 @@ test "each owner is issued one notice for each threshold, even across a restart"
 
 test "the thresholds are a setting" {
   with_server(() => {
-    kill()
-    start(["WARN_DAYS=14,90"])
+    restart(["WARN_DAYS=14,90"])
     admin = log_in()
     _ = register(admin, "api", "api", 60)
     expect notices_after_sweep(admin) == ["api pki@example.com 90"]
@@ -61,8 +59,7 @@ test "sweeps go on after a clock that ran a year fast is put right" {
 test "one turn of the sweep serves more owners than one change can" {
   set_time_limit(5m)
   with_server(() => {
-    kill()
-    start(["CHECK_EVERY=1h"])
+    restart(["CHECK_EVERY=1h"])
     set_peer("smtp", :down)
     admin = log_in()
     _ = register(admin, "root", "root", 20)
