@@ -4,7 +4,7 @@ import server/scenarios {
   Checkpoint, TestClient, checkpoint, close, day, kill, listen_at, move_clock, set_peer, start,
   wait, write, write_bytes_until,
 }
-import ./helpers { log_in, register, restart, with_server }
+import ./helpers { log_in, mails, recover, register, register_leaf, restart, set_up, with_server }
 
 with scenarios
 
@@ -242,6 +242,20 @@ test "a mail that the relay refuses waits for the admin" {
     expect admin.post("/notices/retry", "").status() == 204
     wait(1m)
     expect status(admin) == "sent" and subject_lines(since, "ann").size == 1
+  })
+}
+
+test "a mail whose recipient is rejected with 554 stays waiting, and goes once it's retried" {
+  with_server(() => {
+    teams = set_up()
+    set_peer("smtp", :status(554))
+    _ = register_leaf(teams.pay, "a", "root", 5)
+    wait(2m)
+    expect status(teams.admin) == "waiting"
+
+    since = checkpoint()
+    recover(teams.admin)
+    expect mails(since) == ["ann: 7-day about a, naming a"] and status(teams.admin) == "sent"
   })
 }
 

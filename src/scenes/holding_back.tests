@@ -249,3 +249,24 @@ test "a waiting mail isn't dropped for a refused one, which then doesn't follow 
     expect anns_mails(since) == [about_issuer]
   })
 }
+
+test "a refused notice holds back a new one until the admin has it tried again" {
+  with_server(() => {
+    teams = set_up()
+    set_peer("smtp", :status(550))
+    _ = register_int(teams.pki, 6, "issuer")
+    _ = register_leaf(teams.pay, "a", "int", 1)
+    wait(2m)
+
+    since = checkpoint()
+    set_peer("smtp", :ok)
+    _ = register_leaf(teams.pay, "a", "int", 1, auto_renew: true)
+    expect anns_mails(since).is_empty()
+    refused = teams.pay.get("/notices?status=refused")
+    expect refused.text_at("notices.1.subject") == "a"
+    expect refused.text_at("notices.1.owner") == "ann@example.com"
+
+    recover(teams.admin)
+    expect anns_mails(since) == [about_issuer]
+  })
+}

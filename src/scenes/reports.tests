@@ -1,8 +1,14 @@
 import csv
-import server/scenarios { anonymous }
-import ./helpers { ids_in, log_in, on_day, register, with_server }
+import server/scenarios { Reply, anonymous, wait }
+import ./helpers { ids_in, log_in, on_day, register, register_leaf, set_up, with_server }
 
 with scenarios
+
+fn notices_in(page: Reply) -> List<Text> {
+  List.filled_by(page.int_at("notices.size"), i => {
+    "{page.int_at("notices.{i}.days")}-day about {page.text_at("notices.{i}.subject")}"
+  })
+}
 
 test "a leaf is broken until its whole chain is registered, and follows each renewal" {
   with_server(() => {
@@ -69,5 +75,37 @@ test "the export has every leaf, and no effective expiry for a broken one" {
     ]
 
     expect anonymous().get("/leaves.csv").status() == 401
+  })
+}
+
+test "only the export puts a quote before a formula that follows a comma or a semicolon" {
+  with_server(() => {
+    pay = set_up().pay
+    for subject in ["CN=api,-prod", "CN=api-prod", "x;=1"] {
+      _ = register_leaf(pay, subject, "root", 80)
+      shown = pay.get("/chain?subject={subject.percent_encode()}")
+      expect shown.text_at("certificate.subject") == subject
+    }
+
+    sheet = csv.rows(pay.get("/leaves.csv").body, ',')
+    expect sheet[1..].map(row => copy row[0]) == ["CN=api,'-prod", "CN=api-prod", "x;'=1"]
+  })
+}
+
+test "notices come in pages, with the latest expiry first" {
+  with_server(() => {
+    pay = set_up().pay
+    for (subject, expiry_day) in [("a", 20), ("b", 5), ("c", 25)] {
+      _ = register_leaf(pay, subject, "root", expiry_day)
+      wait(2m)
+    }
+
+    first = pay.get("/notices?limit=2")
+    expect notices_in(first) == ["30-day about c", "30-day about a"]
+    second = pay.get("/notices?limit=2&from={first.text_at("next")}")
+    expect notices_in(second) == ["7-day about b"] and second.json_at("next") == "null"
+
+    too_many = pay.get("/notices?limit=1001")
+    expect too_many.status() == 400 and too_many.text_at("field") == "limit"
   })
 }
