@@ -12,7 +12,6 @@ for setting in WARN_DAYS=soon CHECK_EVERY=0s MAIL_FROM=nobody; do
 done
 [ ! -e data ]
 
-trap 'kill -9 $server 2>/dev/null || true' EXIT
 start 24h
 log_in
 token=$(post /teams/pay/keys '{"label":"ci"}' | field key)
@@ -20,16 +19,14 @@ register root root 2999 pki@example.com
 register api issuing 2990 ann@example.com
 register issuing root 2020 pki@example.com
 
-kill -9 $server
-wait $server || true
+crash
 start 1s
 call /leaves.csv | tr -d '"' |
   grep -q '^api,issuing,ann@example.com,2990-01-01T.*,2020-01-01T.*,issuing,,'
 eventually is_sent ann@example.com
 eventually is_sent pki@example.com
 
-kill $server
-wait $server
+stop
 for owner in ann pki; do
   [ "$(grep -c "to \"$owner@.*Certificate expired on 2020-01-01: issuing" server.log)" = 1 ]
 done

@@ -7,15 +7,10 @@
 set -e
 . "$(dirname "$0")/helpers/server.sh"
 
-tar xzf "$(dirname "$0")/data/before-keys.tar.gz"
-trap 'kill -9 $server 2>/dev/null || true' EXIT
-start 1s
-log_in
-
+start_on_old_data before-keys.tar.gz
 for field in key_id issuer_key_id limited_by_key_id missing_key_id; do
-  [ "$(call /certificates | grep -o "\"$field\":null" | wc -l)" = 3 ]
+  [ "$(count_in /certificates "\"$field\":null")" = 3 ]
 done
-call /leaves.csv | cmp - leaves.csv
 eventually is_sent pat@example.com
 
 post /certificates '{"subject": "int", "key_id": "bb02", "issuer": "root",
@@ -24,13 +19,10 @@ post /certificates '{"subject": "a", "issuer": "int", "issuer_key_id": "bb02",
   "expires_at": "2990-01-01T00:00:00Z", "owner": "ann@example.com"}'
 [ "$(call /leaves.csv | tr -d '"' | tail -n +2 | cut -d, -f1,6)" = a,a ]
 
-# Once a new owner has been mailed, a sweep has looked at the rest too.
-register own own 2020 gus@example.com
-eventually is_sent gus@example.com
-[ "$(call /notices | grep -o '"owner"' | wc -l)" = 3 ]
+sweep_and_mail gus
+[ "$(count_in /notices '"owner"')" = 3 ]
 is_sent ann@example.com
 
-kill $server
-wait $server
-[ "$(grep -o 'mail: not sent, to "[a-z]*' server.log | cut -d'"' -f2 | tr '\n' ,)" = pat,gus, ]
+stop
+[ "$(recipients)" = pat,gus ]
 [ "$(grep -c 'only 7-day notice' server.log)" = 2 ]

@@ -7,25 +7,16 @@
 set -e
 . "$(dirname "$0")/helpers/server.sh"
 
-tar xzf "$(dirname "$0")/data/before-marks.tar.gz"
-trap 'kill -9 $server 2>/dev/null || true' EXIT
-start 1s
-log_in
+start_on_old_data before-marks.tar.gz
+[ "$(count_in /certificates '"auto_renew":false')" = 2 ]
 
-[ "$(call /certificates | grep -o '"auto_renew":false' | wc -l)" = 2 ]
-call /leaves.csv | cmp - leaves.csv
-
-# Once a new owner has been mailed, a sweep has looked at `a` too.
-register one one 2020 gus@example.com
-eventually is_sent gus@example.com
+sweep_and_mail gus
 
 soon=$(date -u -d '+2 days' +%FT%TZ)
 post /certificates '{"subject": "a", "issuer": "root", "expires_at": "'"$soon"'",
   "owner": "ann@example.com", "auto_renew": true}' | grep -q '"auto_renew":true'
-register two two 2020 hal@example.com
-eventually is_sent hal@example.com
-[ "$(call /notices | grep -o ann@example.com | wc -l)" = 1 ]
+sweep_and_mail hal
+[ "$(count_in /notices ann@example.com)" = 1 ]
 
-kill $server
-wait $server
-[ "$(grep -o 'mail: not sent, to "[a-z]*' server.log | cut -d'"' -f2 | tr '\n' ,)" = gus,hal, ]
+stop
+[ "$(recipients)" = gus,hal ]

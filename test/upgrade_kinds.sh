@@ -7,21 +7,15 @@
 set -e
 . "$(dirname "$0")/helpers/server.sh"
 
-tar xzf "$(dirname "$0")/data/before-kinds.tar.gz"
-trap 'kill -9 $server 2>/dev/null || true' EXIT
-start 1s
-log_in
-
-[ "$(call /certificates | grep -o '"kind":[^,]*' | grep -c null)" = 4 ]
-call /leaves.csv | cmp - leaves.csv
+start_on_old_data before-kinds.tar.gz
+[ "$(count_in /certificates '"kind":null')" = 4 ]
 
 # Once a new owner has been mailed, a sweep has looked at Fay's leaves too.
 register c int 2990 gus@example.com
 eventually is_sent gus@example.com
 eventually is_sent pki@example.com
-[ "$(call /notices | grep -o fay@example.com | wc -l)" = 1 ]
+[ "$(count_in /notices fay@example.com)" = 1 ]
 is_sent fay@example.com
 
-kill $server
-wait $server
+stop
 [ "$(grep -c 'mail: not sent, to' server.log)" = 2 ]
