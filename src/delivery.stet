@@ -14,7 +14,7 @@ import ./certificate { Id }
 import ./letter { Letter }
 import ./notices { Notices }
 import ./state { database, State }
-import ./warnings { Days, Warning, calls_for_mail }
+import ./warnings { Days, Warning, keeps_mail_alive }
 
 data Order { warning: Warning }
 
@@ -103,7 +103,7 @@ fn send(relay: mail.Relay, sender: smtp.Address, thresholds: [Days], order: Orde
   warning = order.warning
   if not database.state().notices.is_unsent(warning) { return :unknown }
 
-  // While this mail is on its way, one that would repeat it mustn't take it for refused.
+  // While this mail is on its way, one that it holds back mustn't take it for refused.
   if database.state().notices.is_refused(warning) {
     database.change(rules.no_caller(), (state, _) => state.notices.reopen(warning))
   }
@@ -165,10 +165,10 @@ fn hand_over(relay: mail.Relay, take email: smtp.Mail, warning: Warning, attempt
 }
 
 // A job may have waited for days, so this names the owner's leaves that the warning is in force for
-// now. Returns none if nobody's leaf calls for the mail, as after a renewal.
+// now. Returns none if nobody's leaf keeps the mail alive, as after a renewal.
 fn compose(state: State, warning: Warning, thresholds: [Days], now: Moment) -> Letter? {
   claim (result is not none) == any leaf: Id {
-    calls_for_mail(state.certificates, state.notices, leaf, warning, thresholds, now)
+    keeps_mail_alive(state.certificates, state.notices, leaf, warning, thresholds, now)
   }
 
   claim if result is some(written) { last letter.write returned words and words == written }
@@ -181,9 +181,11 @@ fn compose(state: State, warning: Warning, thresholds: [Days], now: Moment) -> L
   }
 
   State { certificates, notices } = state
-  leaves = warnings.affected_leaves(certificates, warning, thresholds, now)
-  if not leaves.any(leaf => calls_for_mail(certificates, notices, leaf, warning, thresholds, now))
-      and not warnings.is_called_for_below_own(certificates, notices, warning, thresholds, now) {
+  leaves = warnings.listed_leaves(certificates, warning, thresholds, now)
+  if not leaves.any(leaf => keeps_mail_alive(certificates, notices, leaf, warning, thresholds, now))
+      and not warnings.is_mail_kept_alive_below_own(
+        certificates, notices, warning, thresholds, now,
+      ) {
     return none
   }
 

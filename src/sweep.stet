@@ -8,7 +8,7 @@ import server/store
 import ./certificate { Id }
 import ./delivery
 import ./state { database, State }
-import ./warnings { Days, Warning, is_due, is_in_force }
+import ./warnings { Days, Warning, is_due_at_sweep, is_in_force }
 
 pub data Schedule { thresholds: List<Days>, period: Duration } where period >= 1s
 
@@ -43,19 +43,19 @@ fn new_warnings(state: State, thresholds: [Days], now: Moment) -> List<Warning> 
     state.notices.rows.row(warning) is none
       and is_in_force(state.certificates, warning, thresholds, now)
       and any leaf: Id {
-        is_due(state.certificates, state.notices, leaf, warning, thresholds, now)
+        is_due_at_sweep(state.certificates, state.notices, leaf, warning, thresholds, now)
       }
   }
 
   claim result.size == max_notices_per_change or every leaf: Id {
     every warning: Warning {
-      if is_due(state.certificates, state.notices, leaf, warning, thresholds, now) {
+      if is_due_at_sweep(state.certificates, state.notices, leaf, warning, thresholds, now) {
         state.notices.rows.row(warning) is not none or result.has(warning)
       }
     }
   }
 
-  due = warnings.all_due(state.certificates, state.notices, thresholds, now)
+  due = warnings.all_due_at_sweep(state.certificates, state.notices, thresholds, now)
   var found = due.keys().filter(warning => not state.notices.rows.has(warning))
   found.truncate(max_notices_per_change)
   found
@@ -89,7 +89,14 @@ pub fn sweep_misses_nobody(
   leaf: Id,
   warning: Warning,
 ) -> Bool {
-  claim if is_due(old state.certificates, old state.notices, leaf, warning, thresholds, now) {
+  claim if is_due_at_sweep(
+    old state.certificates,
+    old state.notices,
+    leaf,
+    warning,
+    thresholds,
+    now,
+  ) {
     result
   }
 

@@ -151,7 +151,7 @@ pub proof fn only_a_new_issuer_warns_again(
       and warning_for_leaf(before, leaf, owner, thresholds, earlier) is some(first)
       and notices.rows.row(first) is not none
       and warning_for_leaf(after, leaf, owner, thresholds, now) is some(second)
-      and is_due(after, notices, leaf, second, thresholds, now)
+      and is_due_at_sweep(after, notices, leaf, second, thresholds, now)
       and first.days == second.days
       and first != second {
     was.missing_issuer() is some(issuer)
@@ -195,7 +195,7 @@ proof fn only_a_new_link_warns_again(
       and warning_for(was, owner, thresholds, earlier) is some(first)
       and notices.rows.row(first) is not none
       and warning_for(grown, owner, thresholds, now) is some(second)
-      and not is_repeat(grown, second, notices)
+      and not holds_back_notice(grown, second, notices)
       and first.days == second.days
       and first != second {
     watched(grown, owner, thresholds, now) is some(at)
@@ -299,7 +299,7 @@ pub proof fn no_other_mark_counts(
       chain.first_owned_to_expire(warning.owner)
     }
 
-    is_due(certificates, notices, id, warning, thresholds, now)
+    is_due_at_sweep(certificates, notices, id, warning, thresholds, now)
       == (first is some(at)
         and warning.subject == chain.links[at].id.subject
         and warning.expires_at == chain.links[at].certificate.expires_at
@@ -357,10 +357,10 @@ fn warnings_for(chain: Chain, thresholds: [Days], now: Moment) -> Set<Warning> {
   found
 }
 
-// Marking or unmarking a leaf that expires first moves its owner's warning between it and an
-// issuer, but doesn't make a new chain. This is whether they've had this threshold's notice about
-// the other, and the first of its issuers to expire is as it was then.
-fn is_repeat(chain: Chain, warning: Warning, notices: Notices) -> Bool {
+// Whether a sweep skips this warning of a leaf's chain. It does if the leaf's mark has changed, its
+// owner has this threshold's notice about what the other mark would warn of, and the first of its
+// issuers to expire is as it was then.
+fn holds_back_notice(chain: Chain, warning: Warning, notices: Notices) -> Bool {
   // Nobody goes without a notice that they haven't had for this chain, or without one at 0.
   claim if result {
     warning.days > 0 and any link in chain.links {
@@ -382,11 +382,11 @@ fn is_repeat(chain: Chain, warning: Warning, notices: Notices) -> Bool {
   if leaf.issuer_at_mark != chain.first_issuer_expiry() { return false }
   if warning.days == 0 or chain.first_to_expire() != 0 { return false }
 
-  others(chain).any(link => notices.rows.has(warning.about(link)))
+  watched_with_other_mark(chain).any(link => notices.rows.has(warning.about(link)))
 }
 
 // Returns what the leaf's owner would be warned about, if it expires first and had the other mark.
-fn others(chain: Chain) -> [Link] {
+fn watched_with_other_mark(chain: Chain) -> [Link] {
   if chain.links[0].certificate.auto_renew { chain.links[..1] } else { chain.links[1..] }
 }
 
@@ -394,12 +394,12 @@ fn Warning.about(self, link: Link) -> Warning {
   Warning { ..self, subject: link.id.subject, expires_at: link.certificate.expires_at }
 }
 
-// Like `is_repeat`, for a warning whose mail is already waiting. Two kinds of notice can't take its
-// place. One that's refused has told nobody anything. One about an issuer, if it was issued after
-// the leaf was unmarked, is for other leaves.
-fn is_repeat_mail(chain: Chain, warning: Warning, notices: Notices) -> Bool {
+// Like `holds_back_notice`, for a warning whose mail is already waiting. Two kinds of notice can't
+// take its place. One that's refused has told nobody anything. One about an issuer, if it was
+// issued after the leaf was unmarked, is for other leaves.
+fn holds_back_waiting_mail(chain: Chain, warning: Warning, notices: Notices) -> Bool {
   leaf = chain.links[0].certificate
-  is_repeat(chain, warning, notices) and others(chain).any(link => {
+  holds_back_notice(chain, warning, notices) and watched_with_other_mark(chain).any(link => {
     notices.rows.get(warning.about(link)) is some(had)
       and had.status is not :refused
       and (leaf.auto_renew
@@ -407,8 +407,8 @@ fn is_repeat_mail(chain: Chain, warning: Warning, notices: Notices) -> Bool {
   })
 }
 
-// Whether a leaf's chain still calls for this warning's mail, which is waiting.
-pub fn calls_for_mail(
+// Whether a leaf keeps this warning's waiting mail alive. One that no leaf does is dropped.
+pub fn keeps_mail_alive(
   certificates: Certificates,
   notices: Notices,
   leaf: Id,
@@ -420,7 +420,7 @@ pub fn calls_for_mail(
     warning_for_leaf(certificates, leaf, warning.owner, thresholds, now) == warning
   }
 
-  claim if is_due(certificates, notices, leaf, warning, thresholds, now) { result }
+  claim if is_due_at_sweep(certificates, notices, leaf, warning, thresholds, now) { result }
 
   // It doesn't if the leaf has been marked below that issuer, and may have had that threshold's
   // mail.
@@ -441,11 +441,11 @@ pub fn calls_for_mail(
   is_leaf(certificates, leaf)
     and chain_of(certificates, leaf) is some(chain)
     and warning_for(chain, warning.owner, thresholds, now) == warning
-    and not is_repeat_mail(chain, warning, notices)
+    and not holds_back_waiting_mail(chain, warning, notices)
 }
 
-// Whether a leaf's chain calls for a notice of this warning.
-pub spec fn is_due(
+// Whether a sweep owes this warning a notice, on account of a leaf's chain.
+pub spec fn is_due_at_sweep(
   certificates: Certificates,
   notices: Notices,
   leaf: Id,
@@ -455,11 +455,11 @@ pub spec fn is_due(
 ) -> Bool {
   warning_for_leaf(certificates, leaf, warning.owner, thresholds, now) == warning
     and chain_of(certificates, leaf) is some(chain)
-    and not is_repeat(chain, warning, notices)
+    and not holds_back_notice(chain, warning, notices)
 }
 
-// Returns each warning that some leaf's chain has in force, unless it's a repeat in that chain.
-pub fn all_due(
+// Returns each warning that some leaf's chain has in force, unless it's held back in that chain.
+pub fn all_due_at_sweep(
   certificates: Certificates,
   notices: Notices,
   thresholds: [Days],
@@ -468,14 +468,18 @@ pub fn all_due(
   // No leaf's warning is left out, whoever it's for.
   claim every id: Id {
     every warning: Warning {
-      if is_due(certificates, notices, id, warning, thresholds, now) { result.has(warning) }
+      if is_due_at_sweep(certificates, notices, id, warning, thresholds, now) {
+        result.has(warning)
+      }
     }
   }
 
   // Each warning is some leaf's, so it isn't early.
   claim every warning: Warning {
     if result.has(warning) {
-      any id: Id { is_due(certificates, notices, id, warning, thresholds, now) }
+      any id: Id {
+        is_due_at_sweep(certificates, notices, id, warning, thresholds, now)
+      }
     }
   }
 
@@ -484,14 +488,16 @@ pub fn all_due(
   for done, id in ids {
     invariant every earlier in ids[..done] {
       every warning: Warning {
-        if is_due(certificates, notices, earlier, warning, thresholds, now) { found.has(warning) }
+        if is_due_at_sweep(certificates, notices, earlier, warning, thresholds, now) {
+          found.has(warning)
+        }
       }
     }
 
     if not is_leaf(certificates, id) { continue }
     chain = chain_of_row(certificates, id)
     var due = warnings_for(chain, thresholds, now)
-    due.retain(warning => not is_repeat(chain, warning, notices))
+    due.retain(warning => not holds_back_notice(chain, warning, notices))
     found.add_all(due)
   }
 
@@ -509,8 +515,9 @@ pub spec fn is_in_force(
   }
 }
 
-// Whether this is a leaf of the warning's owner, which the warning is in force for.
-pub fn is_affected(
+// A mail lists each leaf of its owner's that its warning is in force for, even if it's held back
+// for that leaf.
+pub fn is_listed_in_mail(
   certificates: Certificates,
   leaf: Id,
   warning: Warning,
@@ -544,15 +551,15 @@ fn is_own_expiring(certificates: Certificates, id: Id, warning: Warning) -> Bool
     and own.owner == warning.owner
 }
 
-// Returns the owner's leaves that a warning is in force for.
-pub fn affected_leaves(
+// Returns the leaves that a warning's mail lists.
+pub fn listed_leaves(
   certificates: Certificates,
   warning: Warning,
   thresholds: [Days],
   now: Moment,
 ) -> List<Id> {
   claim every leaf: Id {
-    result.has(leaf) == is_affected(certificates, leaf, warning, thresholds, now)
+    result.has(leaf) == is_listed_in_mail(certificates, leaf, warning, thresholds, now)
   }
 
   // Nobody is told about another owner's leaf.
@@ -564,7 +571,7 @@ pub fn affected_leaves(
   candidates = if few_expiring(certificates, warning, most: owned) is some(expiring)
       and chains.at_or_below(certificates, expiring, most: owned) is some(below) {
     prove every leaf: Id {
-      if is_affected(certificates, leaf, warning, thresholds, now) { below.has(leaf) }
+      if is_listed_in_mail(certificates, leaf, warning, thresholds, now) { below.has(leaf) }
     } by {
       if chain_of(certificates, leaf) is some(chain)
           and watched(chain, warning.owner, thresholds, now) is some(at) {
@@ -579,14 +586,14 @@ pub fn affected_leaves(
   }
 
   prove every leaf: Id {
-    if is_affected(certificates, leaf, warning, thresholds, now) { candidates.has(leaf) }
+    if is_listed_in_mail(certificates, leaf, warning, thresholds, now) { candidates.has(leaf) }
   }
 
-  candidates.filter(leaf => is_affected(certificates, leaf, warning, thresholds, now))
+  candidates.filter(leaf => is_listed_in_mail(certificates, leaf, warning, thresholds, now))
 }
 
-// Whether some leaf at or below a certificate of the warning's owner calls for its mail.
-pub fn is_called_for_below_own(
+// Whether some leaf at or below a certificate of the warning's owner keeps its mail alive.
+pub fn is_mail_kept_alive_below_own(
   certificates: Certificates,
   notices: Notices,
   warning: Warning,
@@ -595,7 +602,7 @@ pub fn is_called_for_below_own(
 ) -> Bool {
   claim if result {
     any leaf: Id {
-      calls_for_mail(certificates, notices, leaf, warning, thresholds, now)
+      keeps_mail_alive(certificates, notices, leaf, warning, thresholds, now)
     }
   }
 
@@ -619,7 +626,7 @@ pub fn is_called_for_below_own(
     }
   }
 
-  below.any(leaf => calls_for_mail(certificates, notices, leaf, warning, thresholds, now))
+  below.any(leaf => keeps_mail_alive(certificates, notices, leaf, warning, thresholds, now))
 }
 
 // A certificate that a mail names. `leaves_below` is 0 unless it's the owner's own.

@@ -70,10 +70,10 @@ test "the warnings in force agree with a plain model" (registered: List<Row>) {
   }
 
   var lines = List<Text>()
-  for warning in all_due(certificates, Notices(), [30, 7], on_day(0)) {
+  for warning in all_due_at_sweep(certificates, Notices(), [30, 7], on_day(0)) {
     news = "{warning.owner} {warning.subject} {warning.expires_at} {warning.days}"
     lines.push(news)
-    for leaf in affected_leaves(certificates, warning, [30, 7], on_day(0)) {
+    for leaf in listed_leaves(certificates, warning, [30, 7], on_day(0)) {
       lines.push("{news} {leaf.subject}")
     }
   }
