@@ -11,10 +11,12 @@ import server/saved_state { Tx }
 import server/store
 import server/verbs { Verbs }
 import ./certificate { Id }
+import ./holding_back { keeps_mail_alive }
 import ./letter { Letter }
+import ./mail_contents { is_mail_kept_alive_below_own, listed_leaves, named_certificates }
 import ./notices { Notices }
 import ./state { database, State }
-import ./warnings { Days, Warning, keeps_mail_alive }
+import ./warnings { Days, Warning }
 
 data Order { warning: Warning }
 
@@ -181,15 +183,13 @@ fn compose(state: State, warning: Warning, thresholds: [Days], now: Moment) -> L
   }
 
   State { certificates, notices } = state
-  leaves = warnings.listed_leaves(certificates, warning, thresholds, now)
+  leaves = listed_leaves(certificates, warning, thresholds, now)
   if not leaves.any(leaf => keeps_mail_alive(certificates, notices, leaf, warning, thresholds, now))
-      and not warnings.is_mail_kept_alive_below_own(
-        certificates, notices, warning, thresholds, now,
-      ) {
+      and not is_mail_kept_alive_below_own(certificates, notices, warning, thresholds, now) {
     return none
   }
 
-  expiring = warnings.named_certificates(certificates, warning, leaves, thresholds, now)
+  expiring = named_certificates(certificates, warning, leaves, thresholds, now)
   letter.write(warning, leaves, expiring, certificates, now)
 }
 

@@ -2,7 +2,8 @@
 import time
 import ./certificate { Certificates, Id }
 import ./chains { Chain, chain_of_row }
-import ./warnings { Expiring, Warning }
+import ./mail_contents { Expiring }
+import ./warnings { Warning }
 
 pub data Letter { subject: Text, text: Text }
 

@@ -7,8 +7,9 @@ import server/saved_state { Tx }
 import server/store
 import ./certificate { Id }
 import ./delivery
+import ./holding_back { all_due_at_sweep, is_due_at_sweep }
 import ./state { database, State }
-import ./warnings { Days, Warning, is_due_at_sweep, is_in_force }
+import ./warnings { Days, Warning, is_in_force }
 
 pub data Schedule { thresholds: List<Days>, period: Duration } where period >= 1s
 
@@ -55,7 +56,7 @@ fn new_warnings(state: State, thresholds: [Days], now: Moment) -> List<Warning> 
     }
   }
 
-  due = warnings.all_due_at_sweep(state.certificates, state.notices, thresholds, now)
+  due = all_due_at_sweep(state.certificates, state.notices, thresholds, now)
   var found = due.keys().filter(warning => not state.notices.rows.has(warning))
   found.truncate(max_notices_per_change)
   found

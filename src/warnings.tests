@@ -1,4 +1,7 @@
 import ./certificate { Certificate, Kind }
+import ./holding_back { all_due_at_sweep }
+import ./mail_contents { listed_leaves }
+import ./notices { Notices }
 
 fn on_day(number: Int) -> Moment { Moment.epoch() + 24h * number }
 
