@@ -9,7 +9,7 @@ import ./certificate { Id }
 import ./delivery
 import ./holding_back { all_due_at_sweep, is_due_at_sweep }
 import ./state { database, State }
-import ./warnings { Days, Warning, is_in_force }
+import ./warnings { Days, Warning }
 
 pub data Schedule { thresholds: List<Days>, period: Duration } where period >= 1s
 
@@ -41,11 +41,9 @@ fn find_new(thresholds: [Days]) -> List<Warning> {
 fn new_warnings(state: State, thresholds: [Days], now: Moment) -> List<Warning> {
   claim result.size <= max_notices_per_change
   claim every warning in result {
-    state.notices.rows.row(warning) is none
-      and is_in_force(state.certificates, warning, thresholds, now)
-      and any leaf: Id {
-        is_due_at_sweep(state.certificates, state.notices, leaf, warning, thresholds, now)
-      }
+    state.notices.rows.row(warning) is none and any leaf: Id {
+      is_due_at_sweep(state.certificates, state.notices, leaf, warning, thresholds, now)
+    }
   }
 
   claim result.size == max_notices_per_change or every leaf: Id {
@@ -80,8 +78,13 @@ fn issue(edit state: State, edit tx: Tx, _job: Text, found: List<Warning>) {
   if found.size == max_notices_per_change { Sweeps {}.add(edit tx, "", "") }
 }
 
+// ## What's proved
+
 // After a sweep, each warning that any leaf's chain had due has a notice, unless the sweep was full
 // and another follows.
+//
+// Nothing calls this. It's only here for its claim, which joins the two halves of a sweep. It isn't
+// a `proof fn`, because those can't call a function that edits the state.
 pub fn sweep_misses_nobody(
   edit state: State,
   edit tx: Tx,

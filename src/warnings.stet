@@ -146,17 +146,6 @@ spec fn concerns(chain: Chain, at: Size, owner: Str, thresholds: [Days], now: Mo
     and (at > 0 or not leaf.auto_renew or has_failed_to_renew)
 }
 
-pub spec fn is_in_force(
-  certificates: Certificates,
-  warning: Warning,
-  thresholds: [Days],
-  now: Moment,
-) -> Bool {
-  any leaf: Id {
-    warning_for_leaf(certificates, leaf, warning.owner, thresholds, now) == warning
-  }
-}
-
 // Whenever it's asked, a chain has only one warning for each owner and threshold, however much of
 // it they own.
 pub proof fn one_warning_per_threshold(
