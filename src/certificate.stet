@@ -2,6 +2,7 @@
 import error
 import smtp
 import server/store
+import ./upgrade { CertificateV1 }
 
 // A subject or an issuer. Names go into mail as they are, so they can't hold a line break.
 pub type Name = Text
@@ -41,6 +42,14 @@ pub fn Id.key_id(self) -> Text? {
 // What a notice tells of a certificate.
 pub data Expiry { subject: Text, expires_at: Moment }
 
+// A change of `auto_renew` that came with no renewal. src/holding_back.stet says what it does.
+pub type MarkChange =
+  // `issuer` is the first of the certificate's issuers to expire, just before the change. `at` is
+  // none if an older release saved it.
+  | recorded(issuer: Expiry?, at: Moment?)
+  // An older release saved only that there was one. src/upgrade.stet records it at the next start.
+  | needs_upgrade
+
 // A certificate is stored under its Id. A root is its own issuer. `team` is the team whose key
 // first registered its subject, or none if the admin did.
 pub data Certificate {
@@ -51,21 +60,24 @@ pub data Certificate {
   kind: Kind? = none,
   issuer_key_id: KeyId? = none,
   auto_renew: Bool = false,
-  // The first of its issuers to expire, just before `auto_renew` last changed. A renewal clears it.
-  issuer_at_mark: Expiry? = none,
-  mark_changed_at: Moment? = none,  // when that was, unless an older release saved it
-  // An older release saved only that `auto_renew` had changed. src/upgrade.stet fills in the rest.
-  needs_issuer_at_mark: Bool = false,
+  mark_change: MarkChange? = none,  // the latest, until the next renewal
 }
 
-pub Certificate is store.Row { needs_issuer_at_mark as "has_mark_changed" }
+pub Certificate is store.Row {
+  version = 2
+  fn upgrade(take old: CertificateV1) -> Certificate { old.upgraded() }
+}
 
 pub fn Certificate.named_issuer(self) -> Id { Id(@issuer, @issuer_key_id) }
+
+pub fn Certificate.issuer_at_mark(self) -> Expiry? {
+  if @mark_change is some(:recorded(issuer, _)) { issuer } else { none }
+}
 
 // Whether any change of mark since `earlier` is on record, as one that was made below this issuer.
 // `State.register` keeps that so between renewals, while that issuer is the first to expire.
 pub spec fn Certificate.records_mark_since(self, earlier: Certificate, issuer: Expiry?) -> Bool {
-  @auto_renew == earlier.auto_renew or @issuer_at_mark == issuer
+  @auto_renew == earlier.auto_renew or @issuer_at_mark() == issuer
 }
 
 pub data CertificateIndexes {

@@ -23,15 +23,15 @@ fn holds_back_notice(chain: Chain, warning: Warning, notices: Notices) -> Bool {
 
   // Nor without one once the first issuer to expire is new or renewed.
   claim if result {
-    chain.links[0].certificate.issuer_at_mark is some(was)
+    chain.links[0].certificate.issuer_at_mark() is some(was)
       and chain.first_issuer_to_expire() is some(at)
       and chain.links[at].id.subject == was.subject
       and chain.links[at].certificate.expires_at == was.expires_at
   }
 
   leaf = chain.links[0].certificate
-  if leaf.issuer_at_mark is none or warning.owner != leaf.owner { return false }
-  if leaf.issuer_at_mark != chain.first_issuer_expiry() { return false }
+  some(:recorded(some(issuer), _)) = leaf.mark_change else return false
+  if warning.owner != leaf.owner or chain.first_issuer_expiry() != issuer { return false }
   if warning.days == 0 or chain.first_to_expire() != 0 { return false }
 
   watched_with_other_mark(chain).any(link => notices.rows.has(warning.about(link)))
@@ -46,7 +46,7 @@ fn holds_back_waiting_mail(chain: Chain, warning: Warning, notices: Notices) -> 
     notices.rows.get(warning.about(link)) is some(had)
       and had.status is not :refused
       and (leaf.auto_renew
-        or (leaf.mark_changed_at is some(unmarked) and had.issued_at <= unmarked))
+        or (leaf.mark_change is some(:recorded(_, some(unmarked))) and had.issued_at <= unmarked))
   })
 }
 
@@ -121,7 +121,8 @@ pub fn keeps_mail_alive(
   claim if certificates.row(leaf) is some(own)
       and own.auto_renew
       and own.owner == warning.owner
-      and own.issuer_at_mark == Expiry { subject: warning.subject, expires_at: warning.expires_at }
+      and own.issuer_at_mark()
+        == Expiry { subject: warning.subject, expires_at: warning.expires_at }
       and own.expires_at < warning.expires_at
       and warning.days > 0
       and notices.rows.row(Warning {
@@ -242,7 +243,7 @@ pub proof fn no_other_mark_counts(
   claim if is_leaf(certificates, id)
       and certificates.row(id) is some(leaf)
       and chain_of(certificates, id) is some(chain)
-      and (warning.owner != leaf.owner or (not leaf.auto_renew and leaf.issuer_at_mark is none)) {
+      and (warning.owner != leaf.owner or (not leaf.auto_renew and leaf.issuer_at_mark() is none)) {
     first = if warning.owner == leaf.owner {
       some(chain.first_to_expire())
     } else {

@@ -3,7 +3,7 @@ import error
 import server/saved_state { Tx }
 import server/store
 import ./access { Registrar }
-import ./certificate { Certificate, Certificates, Id, first_of }
+import ./certificate { Certificate, Certificates, Id, MarkChange, first_of }
 import ./chains
 import ./notices { Notices, may_become }
 
@@ -93,9 +93,9 @@ pub State is saved_state.Stored {
 // Whether a change only fills in what an older release didn't save.
 fn is_upgrade(earlier: Certificate?, later: Certificate?) -> Bool {
   earlier is some(was)
-    and was.needs_issuer_at_mark
-    and later
-      == Certificate { ..was, issuer_at_mark: later?.issuer_at_mark, needs_issuer_at_mark: false }
+    and was.mark_change is some(:needs_upgrade)
+    and later?.mark_change is some(:recorded(_, none))
+    and later == Certificate { ..was, mark_change: later?.mark_change }
 }
 
 // Returns the certificate that has this id, or else another of its subject. Its team is the one
@@ -167,15 +167,13 @@ pub fn State.register(
           and earlier.issuer == stored.issuer
           and earlier.expires_at == stored.expires_at {
             if earlier.auto_renew == stored.auto_renew {
-              stored.issuer_at_mark == earlier.issuer_at_mark
-                and stored.mark_changed_at == earlier.mark_changed_at
+              stored.mark_change == earlier.mark_change
             } else {
               chains.chain_of(old @certificates, id) is some(was)
-                and stored.issuer_at_mark == was.first_issuer_expiry()
-                and stored.mark_changed_at == now
+                and stored.mark_change == MarkChange.recorded(was.first_issuer_expiry(), now)
             }
           } else {
-            stored.issuer_at_mark is none
+            stored.mark_change is none
           }
   }
 
@@ -189,21 +187,18 @@ pub fn State.register(
 
   certificate.team = by.own_team()
   certificate.auto_renew = auto_renew else false
-  certificate.issuer_at_mark = none
-  certificate.mark_changed_at = none
+  certificate.mark_change = none
   if @certificates.get(id) is some(earlier) {
     certificate.team = earlier.team
-    certificate.needs_issuer_at_mark = earlier.needs_issuer_at_mark
     certificate.kind = certificate.kind else earlier.kind
     certificate.auto_renew = auto_renew else earlier.auto_renew
     if certificate.issuer == earlier.issuer and certificate.expires_at == earlier.expires_at {
       certificate.issuer_key_id = certificate.issuer_key_id else earlier.issuer_key_id
       if certificate.auto_renew == earlier.auto_renew {
-        certificate.issuer_at_mark = earlier.issuer_at_mark
-        certificate.mark_changed_at = earlier.mark_changed_at
+        certificate.mark_change = earlier.mark_change
       } else {
-        certificate.issuer_at_mark = chains.chain_of_row(@certificates, id).first_issuer_expiry()
-        certificate.mark_changed_at = now
+        issuer = chains.chain_of_row(@certificates, id).first_issuer_expiry()
+        certificate.mark_change = :recorded(issuer, now)
       }
     }
 
@@ -233,8 +228,7 @@ pub fn State.unregister(edit self, by: Registrar, id: Id) {
 pub fn State.upgrade_mark(edit self, id: Id) {
   issuer = chains.chain_of_row(@certificates, id).first_issuer_expiry()
   _ = @certificates.update(id, certificate => {
-    certificate.issuer_at_mark = issuer
-    certificate.needs_issuer_at_mark = false
+    certificate.mark_change = :recorded(issuer, at: none)
   })
 }
 

@@ -92,10 +92,11 @@ test "an upgrade may fill in an old change of mark, and do nothing else" {
   (is_old, auto_renew) = (each(false, true), each(false, true))
   held = Certificate { issuer: "b", expires_at: Moment.epoch(), owner: "a@example.com" }
   var state = State {}
-  state.certificates.put(id_of("a"), Certificate { ..held, needs_issuer_at_mark: is_old })
+  mark_change: MarkChange? = if is_old { :needs_upgrade } else { none }
+  state.certificates.put(id_of("a"), Certificate { ..held, mark_change })
 
-  issuer_at_mark = Expiry { subject: "b", expires_at: Moment.epoch() }
-  changed = Certificate { ..held, issuer_at_mark, auto_renew }
+  issuer = Expiry { subject: "b", expires_at: Moment.epoch() }
+  changed = Certificate { ..held, mark_change: :recorded(issuer, at: none), auto_renew }
   expect is_allowed_in(tx, state, after => after.certificates.put(id_of("a"), changed))
     == (is_old and not auto_renew)
 }

@@ -1,6 +1,5 @@
 // Decides what a leaf's chain warns each owner about. Such a warning is *in force*.
-// src/holding_back.stet decides whether it's mailed, and src/mail_contents.stet what the mail
-// names.
+// src/holding_back.stet decides whether it's mailed, and src/mail_contents.stet finds its leaves.
 import json { Json }
 import ./certificate { Address, Certificates, Id, is_leaf }
 import ./chains { Chain, Link, chain_of }
