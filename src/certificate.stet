@@ -80,6 +80,20 @@ pub spec fn Certificate.records_mark_since(self, earlier: Certificate, issuer: E
   @auto_renew == earlier.auto_renew or @issuer_at_mark() == issuer
 }
 
+// What a deploy script says of a certificate. A field is none if it was left out.
+pub data Registration {
+  issuer: Name,
+  expires_at: Moment,
+  owner: Address,
+  kind: Kind?,
+  issuer_key_id: KeyId?,
+  auto_renew: Bool?,
+}
+
+pub fn Registration.renews(self, stored: Certificate) -> Bool {
+  @issuer != stored.issuer or @expires_at != stored.expires_at
+}
+
 pub data CertificateIndexes {
   issuer: store.Index<Text>,
   issuer_key: store.Index<(Text, Text)>,

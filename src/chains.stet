@@ -516,8 +516,9 @@ pub proof fn has_all_below(
   if at > 0 { has_all_below(certificates, ids, id, chain, at - 1) }
 }
 
-// A change of kind or mark isn't a renewal.
-pub spec fn Link.is_unrenewed(self, was: Link) -> Bool {
+// Whether it's the same certificate, not renewed, and with the same owner and `issuer_key_id` too.
+// Its kind and its mark may have changed.
+pub spec fn Link.has_same_terms(self, was: Link) -> Bool {
   @id == was.id
     and @certificate.issuer == was.certificate.issuer
     and @certificate.issuer_key_id == was.certificate.issuer_key_id
@@ -525,13 +526,13 @@ pub spec fn Link.is_unrenewed(self, was: Link) -> Bool {
     and @certificate.owner == was.certificate.owner
 }
 
-// None of the chain's certificates has been renewed, removed or moved to another key, though their
-// kinds and marks may have changed.
+// None of the chain's certificates has been renewed, removed, given a new owner or moved to another
+// key, though their kinds and marks may have changed.
 pub spec fn Chain.is_still_in(self, before: Certificates, after: Certificates) -> Bool {
   every link in @links {
     issuer = hangs_from(before, link.id, link.certificate)
     after.row(link.id) is some(certificate)
-      and Link { id: link.id, certificate }.is_unrenewed(link)
+      and Link { id: link.id, certificate }.has_same_terms(link)
       and (before.row(issuer) is none or hangs_from(after, link.id, certificate) == issuer)
   }
 }
@@ -549,7 +550,7 @@ pub proof fn only_grows(
     and was.is_still_in(before, after)
 
   claim was.links.size <= now.links.size
-  claim every i in 0..was.links.size { now.links[i].is_unrenewed(was.links[i]) }
+  claim every i in 0..was.links.size { now.links[i].has_same_terms(was.links[i]) }
   claim now.links.size == was.links.size
     or (was.missing_issuer() is some(issuer)
       and now.links[was.links.size].id.subject == issuer.subject)
@@ -568,7 +569,7 @@ proof fn start_alike(
   require is_chain_of(before, leaf, was) and is_chain_of(after, leaf, now)
   require was.is_still_in(before, after) and last < was.links.size
 
-  claim last < now.links.size and every i in 0..=last { now.links[i].is_unrenewed(was.links[i]) }
+  claim last < now.links.size and every i in 0..=last { now.links[i].has_same_terms(was.links[i]) }
 
   if last > 0 { start_alike(before, after, leaf, was, now, last - 1) }
 }

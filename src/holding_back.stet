@@ -155,10 +155,10 @@ pub spec fn is_due_at_sweep(
     and not holds_back_notice(chain, warning, notices)
 }
 
-// If nothing in a leaf's chain is renewed, removed or moved, no change makes it warn an owner twice
-// for a threshold, except the arrival of a missing issuer. So a change of kind or mark never does.
-// That warning is about a certificate that wasn't in the chain, and that expires no later, unless
-// the arrival frees one that a change of mark held back.
+// If nothing in a leaf's chain is renewed, removed, moved or given a new owner, no change makes it
+// warn an owner twice for a threshold, except the arrival of a missing issuer. So a change of kind
+// or mark never does. That warning is about a certificate that wasn't in the chain, and that
+// expires no later, unless the arrival frees one that a change of mark held back.
 pub proof fn only_a_new_issuer_warns_again(
   before: Certificates,
   after: Certificates,
@@ -213,7 +213,7 @@ proof fn only_a_new_link_warns_again(
   now: Moment,
 ) {
   require was.links.size <= grown.links.size
-  require every i in 0..was.links.size { grown.links[i].is_unrenewed(was.links[i]) }
+  require every i in 0..was.links.size { grown.links[i].has_same_terms(was.links[i]) }
 
   claim grown.links.size > was.links.size
     or grown.first_issuer_expiry() == was.first_issuer_expiry()

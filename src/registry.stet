@@ -4,7 +4,7 @@ import json { Json }
 import server/http { Request, Response, SignedIn }
 import server/verbs { Verbs }
 import ./access
-import ./certificate { Address, Certificate, Id, Kind, Name, plain_key, read_key_id }
+import ./certificate { Address, Id, Kind, Name, Registration, plain_key, read_key_id }
 import ./query { NoBody, NoNames, Only }
 import ./reports { Named, Standing, is_true_of }
 import ./state { database, State }
@@ -14,7 +14,8 @@ pub fn add_routes(edit router: http.Router<Text>) {
   router.write("DELETE /certificates", remove)
 }
 
-data Registration is Json {
+// A registration as it arrives, before its address and its key ids have their one spelling.
+data Posted is Json {
   subject: Name,
   issuer: Name,
   expires_at: Moment,
@@ -25,20 +26,15 @@ data Registration is Json {
   auto_renew: Bool?,
 }
 
-fn register(
-  caller: SignedIn<Text>,
-  request: Request,
-  _: Only<NoNames>,
-  sent: Registration,
-) -> Response {
-  claim before State.register(_, _, stored_id, stored, auto_renew) {
+fn register(caller: SignedIn<Text>, request: Request, _: Only<NoNames>, sent: Posted) -> Response {
+  claim before State.register(_, _, stored_id, stored) {
     stored_id == Id(sent.subject, sent.key_id.map(key => plain_key(key)))
       and stored.issuer == sent.issuer
       and stored.issuer_key_id == sent.issuer_key_id.map(key => plain_key(key))
       and stored.expires_at == sent.expires_at
       and stored.owner == sent.owner.lower_ascii()
       and stored.kind == if sent.key_id is none { sent.kind } else { some(:issuer) }
-      and auto_renew == sent.auto_renew
+      and stored.auto_renew == sent.auto_renew
   }
 
   // With one spelling for each mailbox, an owner can't be taken for two people and mailed twice.
@@ -51,12 +47,13 @@ fn register(
   }
 
   id = Id(sent.subject, key_id)
-  certificate = Certificate {
+  registration = Registration {
     issuer: sent.issuer,
     expires_at: sent.expires_at,
     owner,
     kind: if key_id is none { sent.kind } else { :issuer },
     issuer_key_id: read_key_id("issuer_key_id", sent.issuer_key_id),
+    auto_renew: sent.auto_renew,
   }
 
   database.write(request, caller, (state, tx) => {
@@ -70,7 +67,7 @@ fn register(
     }
 
     is_new = not state.certificates.has(id)
-    state.register(access.registrar(tx, caller), id, certificate, sent.auto_renew, tx.now)
+    state.register(access.registrar(tx, caller), id, registration, tx.now)
     standing = reports.standing_of_row(state.certificates, id)
     http.json_of(if is_new { 201 } else { 200 }, standing)
   })

@@ -3,7 +3,7 @@ import error
 import server/saved_state { Tx }
 import server/store
 import ./access { Registrar }
-import ./certificate { Certificate, Certificates, Id, MarkChange, first_of }
+import ./certificate { Certificate, Certificates, Id, MarkChange, Registration, first_of }
 import ./chains
 import ./notices { Notices, may_become }
 
@@ -118,41 +118,32 @@ fn holder(certificates: Certificates, id: Id) -> Certificate? {
 // Adds a certificate, or replaces the one that has its id. That keeps its kind and `auto_renew`,
 // unless it's given others. A new subject is the registrar's, and an old one keeps its team, even
 // if the admin acts.
-pub fn State.register(
-  edit self,
-  by: Registrar,
-  id: Id,
-  take certificate: Certificate,
-  auto_renew: Bool?,
-  now: Moment,
-) {
+pub fn State.register(edit self, by: Registrar, id: Id, sent: Registration, now: Moment) {
   claim @certificates.differs_only_at(old @certificates, id)
   claim if fails or is_held_against(old self, by, id) {
     @certificates.row(id) == (old @certificates).row(id)
   }
 
   // It's refused just when it would change a certificate that isn't the registrar's to change.
-  claim fails
-    == (is_held_against(old self, by, id)
-      and not is_stored(old self, id, old certificate, auto_renew))
-  claim if succeeds { is_stored(self, id, old certificate, auto_renew) }
+  claim fails == (is_held_against(old self, by, id) and not is_stored(old self, id, sent))
+  claim if succeeds { is_stored(self, id, sent) }
 
   // A script that knows nothing of kinds never changes one.
-  claim if (old certificate).kind is none {
+  claim if sent.kind is none {
     @certificates.row(id)?.kind == (old @certificates).row(id)?.kind
   }
 
   // Nor does one that knows nothing of `auto_renew` ever mark or unmark a certificate.
-  claim if auto_renew is none {
+  claim if sent.auto_renew is none {
     (@certificates.row(id)?.auto_renew == true) == ((old @certificates).row(id)?.auto_renew == true)
   }
 
   // One that knows nothing of keys leaves the issuer's key alone, unless it sends a renewal.
-  claim if succeeds and (old certificate).issuer_key_id is none {
+  claim if succeeds and sent.issuer_key_id is none {
     @certificates.row(id)?.issuer_key_id
       == if (old @certificates).row(id) is some(earlier)
-          and earlier.issuer == (old certificate).issuer
-          and earlier.expires_at == (old certificate).expires_at {
+          and earlier.issuer == sent.issuer
+          and earlier.expires_at == sent.expires_at {
             earlier.issuer_key_id
           } else {
             none
@@ -185,31 +176,30 @@ pub fn State.register(
     }
   }
 
-  certificate.team = by.own_team()
-  certificate.auto_renew = auto_renew else false
-  certificate.mark_change = none
-  if @certificates.get(id) is some(earlier) {
-    certificate.team = earlier.team
-    certificate.kind = certificate.kind else earlier.kind
-    certificate.auto_renew = auto_renew else earlier.auto_renew
-    if certificate.issuer == earlier.issuer and certificate.expires_at == earlier.expires_at {
-      certificate.issuer_key_id = certificate.issuer_key_id else earlier.issuer_key_id
-      if certificate.auto_renew == earlier.auto_renew {
-        certificate.mark_change = earlier.mark_change
-      } else {
-        issuer = chains.chain_of_row(@certificates, id).first_issuer_expiry()
-        certificate.mark_change = :recorded(issuer, now)
-      }
+  stored = @certificates.get(id)
+  var certificate = Certificate {
+    issuer: sent.issuer,
+    expires_at: sent.expires_at,
+    owner: sent.owner,
+    team: if holder(@certificates, id) is some(held) { held.team } else { by.own_team() },
+    kind: sent.kind else stored?.kind,
+    issuer_key_id: sent.issuer_key_id,
+    auto_renew: sent.auto_renew else stored?.auto_renew else false,
+  }
+
+  // The issuer's key and a change of mark only last until a renewal.
+  if stored is some(earlier) and not sent.renews(earlier) {
+    certificate.issuer_key_id = sent.issuer_key_id else earlier.issuer_key_id
+    certificate.mark_change = if certificate.auto_renew == earlier.auto_renew {
+      earlier.mark_change
+    } else {
+      :recorded(chains.chain_of_row(@certificates, id).first_issuer_expiry(), now)
     }
-
-    if certificate == earlier { return }
   }
 
-  if holder(@certificates, id) is some(held) {
-    if not by.may_change(held.team) { fail not_yours() }
-    certificate.team = held.team
-  }
-
+  // Any team may send what's already there, so that a script can register its whole chain.
+  if certificate == stored { return }
+  if not by.may_change(certificate.team) { fail not_yours() }
   @certificates.put(id, certificate)
 }
 
@@ -240,14 +230,14 @@ spec fn is_held_against(state: State, by: Registrar, id: Id) -> Bool {
   by is :team(name) and holder(state.certificates, id) is some(held) and held.team != some(name)
 }
 
-spec fn is_stored(state: State, id: Id, sent: Certificate, auto_renew: Bool?) -> Bool {
+spec fn is_stored(state: State, id: Id, sent: Registration) -> Bool {
   state.certificates.row(id) is some(stored)
     and stored.issuer == sent.issuer
     and stored.expires_at == sent.expires_at
     and stored.owner == sent.owner
     and (sent.kind is none or stored.kind == sent.kind)
     and (sent.issuer_key_id is none or stored.issuer_key_id == sent.issuer_key_id)
-    and (auto_renew is none or stored.auto_renew == auto_renew)
+    and (sent.auto_renew is none or stored.auto_renew == sent.auto_renew)
 }
 
 spec fn State.has_one_team_per_subject(self) -> Bool {
