@@ -4,11 +4,11 @@ import ./certificate { Certificate, Certificates, Expiry, Id, first_by_search, f
 
 pub data Link { id: Id, certificate: Certificate }
 
-// Why a chain goes no higher. Any end but a root makes it broken.
-pub type End = root | missing_issuer | issuer_loop
+// Why a chain is broken.
+pub type Problem = missing_issuer | issuer_loop
 
-// A certificate, then its issuer, and so on upward.
-pub data Chain { links: List<Link>, end: End } where links.size > 0
+// A certificate, then its issuer, and so on upward. `broken` is none if it ends at a root.
+pub data Chain { links: List<Link>, broken: Problem? } where links.size > 0
 
 // Returns the id of the certificate that this one hangs from, whether or not that's registered. A
 // root hangs from itself.
@@ -98,9 +98,9 @@ pub fn chain_of(certificates: Certificates, id: Id) -> Chain? {
     seen.add(link.id)
 
     issuer = issuer_of(certificates, link.id, link.certificate)
-    if issuer == link.id { return Chain { links, end: :root } }
-    if seen.has(issuer) { return Chain { links, end: :issuer_loop } }
-    certificate = certificates.get(issuer) else return Chain { links, end: :missing_issuer }
+    if issuer == link.id { return Chain { links, broken: none } }
+    if seen.has(issuer) { return Chain { links, broken: :issuer_loop } }
+    certificate = certificates.get(issuer) else return Chain { links, broken: :missing_issuer }
     link = Link { id: issuer, certificate }
   }
 }
@@ -285,20 +285,8 @@ pub fn Chain.first_owned_to_expire(self, owner: Str) -> Size? {
   found
 }
 
-// Returns none if the chain is broken.
-pub fn Chain.effective_expiry(self) -> Moment? {
-  claim (result is not none) == (@end is :root)
-  claim if result is some(expiry) {
-    @links.all(link => expiry <= link.certificate.expires_at)
-      and @links.any(link => expiry == link.certificate.expires_at)
-  }
-
-  if @end is not :root { return none }
-  @links[@first_to_expire()].certificate.expires_at
-}
-
 pub fn Chain.missing_issuer(self) -> Id? {
-  if @end is not :missing_issuer { return none }
+  if @broken is not some(:missing_issuer) { return none }
   @top().certificate.named_issuer()
 }
 
@@ -335,10 +323,10 @@ pub spec fn is_chain_of(certificates: Certificates, id: Id, chain: Chain) -> Boo
   issuer = hangs_from(certificates, top.id, top.certificate)
   follows_issuers(certificates, id, chain.links)
     and has_no_repeats(chain.links)
-    and match chain.end {
-      :root => issuer == top.id
-      :missing_issuer => certificates.row(issuer) is none
-      :issuer_loop => issuer != top.id and any link in chain.links { link.id == issuer }
+    and match chain.broken {
+      none => issuer == top.id
+      some(:missing_issuer) => certificates.row(issuer) is none
+      some(:issuer_loop) => issuer != top.id and any link in chain.links { link.id == issuer }
     }
 }
 
@@ -379,6 +367,18 @@ pub spec fn name_above(certificates: Certificates, id: Id, steps: Int) -> Id? {
 pub spec fn is_root(certificates: Certificates, name: Id) -> Bool {
   certificates.row(name) is some(certificate)
     and hangs_from(certificates, name, certificate) == name
+}
+
+// Returns none if the chain is broken.
+pub spec fn Chain.effective_expiry(self) -> Moment? {
+  claim (result is not none) == (@broken is none)
+  claim if result is some(expiry) {
+    @links.all(link => expiry <= link.certificate.expires_at)
+      and @links.any(link => expiry == link.certificate.expires_at)
+  }
+
+  if @broken is not none { return none }
+  @links[@first_to_expire()].certificate.expires_at
 }
 
 // However far above a leaf a certificate is, it's registered and doesn't expire before the leaf's
@@ -422,9 +422,9 @@ pub proof fn climb(certificates: Certificates, id: Id, chain: Chain, steps: Size
 
   claim if name_above(certificates, id, steps) is some(name) {
     (any link in chain.links { link.id == name })
-      or (chain.end is :missing_issuer and certificates.row(name) is none)
+      or (chain.broken is some(:missing_issuer) and certificates.row(name) is none)
   } else {
-    chain.end is :missing_issuer
+    chain.broken is some(:missing_issuer)
   }
 
   if steps > 0 { climb(certificates, id, chain, steps - 1) }
@@ -590,9 +590,9 @@ pub proof fn a_later_key_moves_nothing(
     }
   }
 
-  require chain_of(before, leaf) == was and was.end is :root and chain_of(after, leaf) == now
+  require chain_of(before, leaf) == was and was.broken is none and chain_of(after, leaf) == now
 
-  claim now.end is :root and now.links.size == was.links.size
+  claim now.broken is none and now.links.size == was.links.size
   claim every i in 0..was.links.size { now.links[i] == was.links[i] }
 
   prove every link in was.links {

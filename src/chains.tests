@@ -1,4 +1,5 @@
 import ./certificate { KeyId, is_leaf }
+import ./outlooks { outlook_of }
 
 fn at(second: Int) -> Moment { Moment.from_seconds(second) }
 
@@ -19,11 +20,15 @@ fn chain_in(rows: [(Str, Str, Int)], subject: Str) -> Chain {
   chain_of_row(table_of(rows), Id { subject })
 }
 
+fn expiry_of(chain: Chain) -> Moment? {
+  if outlook_of(chain) is :limited_by(_, expiry) { expiry } else { none }
+}
+
 test "the effective expiry is the earliest, wherever it is in the chain" {
   (leaf, middle, root) = (each(1..=3), each(1..=3), each(1..=3))
   chain = chain_in([("a", "b", leaf), ("b", "c", middle), ("c", "c", root), ("d", "b", 0)], "a")
   expect chain.links.map(link => link.id.subject) == ["a", "b", "c"]
-  expect chain.effective_expiry() == at(min(leaf, min(middle, root)))
+  expect expiry_of(chain) == at(min(leaf, min(middle, root)))
 }
 
 test "a tie goes to the certificate nearest the root" {
@@ -31,21 +36,21 @@ test "a tie goes to the certificate nearest the root" {
 }
 
 test "a certificate that signs itself is a whole chain, and a leaf" {
-  expect chain_in([("a", "a", 5)], "a").effective_expiry() == at(5)
+  expect expiry_of(chain_in([("a", "a", 5)], "a")) == at(5)
   expect is_leaf(table_of([("a", "a", 5)]), Id { subject: "a" })
   expect not is_leaf(table_of([("a", "a", 5), ("b", "a", 5)]), Id { subject: "a" })
 }
 
 test "a missing issuer breaks the chain, and is named" {
   chain = chain_in([("a", "b", 5), ("b", "c", 5)], "a")
-  expect chain.end == :missing_issuer and chain.missing_issuer() == Id { subject: "c" }
-  expect chain.effective_expiry() is none
+  expect chain.broken is some(:missing_issuer) and chain.missing_issuer() == Id { subject: "c" }
+  expect expiry_of(chain) is none
 }
 
 test "a loop breaks the chains in it and below it" {
   chain = chain_in([("a", "b", 5), ("b", "c", 5), ("c", "b", 5)], each("a", "b", "c"))
-  expect chain.end == :issuer_loop and chain.missing_issuer() is none
-  expect chain.effective_expiry() is none
+  expect chain.broken is some(:issuer_loop) and chain.missing_issuer() is none
+  expect expiry_of(chain) is none
 }
 
 expect chain_of(table_of([("a", "b", 5)]), Id { subject: "b" }) is none
@@ -121,6 +126,6 @@ test "adding a key that expires after the subject's others changes no unbroken c
   var after = copy before
   after.put(added.id(), Certificate { ..added.certificate(), expires_at: at(3) })
   for chain in all_chains(before) {
-    if chain.end is :root { expect chain_of(after, chain.links[0].id) == chain }
+    if chain.broken is none { expect chain_of(after, chain.links[0].id) == chain }
   }
 }

@@ -136,5 +136,5 @@ fn why_broken(chain: Chain) -> Text? {
     return "This issuer isn't registered: {issuer.subject}{key_note(issuer)}"
   }
 
-  if chain.end is :issuer_loop { "Its issuers form a loop." } else { none }
+  if chain.broken is some(:issuer_loop) { "Its issuers form a loop." } else { none }
 }

@@ -1,14 +1,14 @@
 // Judges many chains at once, without following the part that they share again for each.
 import ./certificate { Certificates, Id }
-import ./chains { Chain, Link, chain_of_row, is_chain_of, issuer_of }
+import ./chains { Chain, Link, Problem, chain_of_row, is_chain_of, issuer_of }
 
 // What a chain comes to: the certificate that gives it its effective expiry, or why it's broken.
-pub type Outlook = limited_by(Id, Moment) | missing_issuer(Id) | issuer_loop
+pub type Outlook = limited_by(Id, Moment) | broken(problem: Problem, missing_issuer: Id?)
 
 pub fn outlook_of(chain: Chain) -> Outlook {
-  if chain.missing_issuer() is some(issuer) { return :missing_issuer(issuer) }
-  expiry = chain.effective_expiry() else return :issuer_loop
-  :limited_by(chain.links[chain.first_to_expire()].id, expiry)
+  if chain.broken is some(problem) { return :broken(problem, chain.missing_issuer()) }
+  first = chain.links[chain.first_to_expire()]
+  :limited_by(first.id, first.certificate.expires_at)
 }
 
 // Returns the outlook of a certificate whose issuer has this one.
@@ -92,10 +92,10 @@ proof fn passes_down_chain(
   // The issuer's chain is the rest of this one, and comes round to its start if that's in a loop.
   top = chain.links[chain.links.size - 1]
   if chains.hangs_from(certificates, top.id, top.certificate) == link.id {
-    upper = Chain { links: chain.links[1..] + [link], end: :issuer_loop }
+    upper = Chain { links: chain.links[1..] + [link], broken: :issuer_loop }
     prove is_chain_of(certificates, issuer, upper)
   } else {
-    upper = Chain { links: chain.links[1..], end: chain.end }
+    upper = Chain { links: chain.links[1..], broken: chain.broken }
     prove is_chain_of(certificates, issuer, upper)
   }
 }

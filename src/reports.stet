@@ -6,7 +6,7 @@ import server/http { Request, Response, SignedIn }
 import server/sheets
 import server/verbs { Verbs }
 import ./certificate { Certificates, Id, Kind, is_leaf, read_key_id }
-import ./chains { Chain, Link, chain_of, chain_of_row, is_chain_of, is_root, name_above }
+import ./chains { Chain, Link, Problem, chain_of, chain_of_row, is_chain_of, is_root, name_above }
 import ./notices { Status }
 import ./outlooks { Known, Outlook, is_outlook_of, outlook_of }
 import ./query { NoNames, Only }
@@ -29,8 +29,6 @@ pub fn add_routes(edit router: http.Router<Text>) {
     )
   })
 }
-
-pub type Problem = missing_issuer | issuer_loop
 
 // A certificate, and what its chain means for it. `limited_by` is the certificate whose expiry is
 // the effective one.
@@ -57,12 +55,6 @@ pub Standing is Json { writes_null = true }
 
 pub fn Standing.id(self) -> Id { Id(@subject, @key_id) }
 
-table problem(outlook: Outlook) -> Problem? {
-  :limited_by(_, _)  => none
-  :missing_issuer(_) => :missing_issuer
-  :issuer_loop       => :issuer_loop
-}
-
 fn standing(certificates: Certificates, own: Link, outlook: Outlook) -> Standing {
   proved require certificates.row(own.id) == own.certificate
   proved require is_outlook_of(certificates, own.id, outlook)
@@ -70,7 +62,7 @@ fn standing(certificates: Certificates, own: Link, outlook: Outlook) -> Standing
   claim is_true_of(certificates, result) and result.id() == own.id
 
   limit = if outlook is :limited_by(id, _) { some(id) } else { none }
-  missing = if outlook is :missing_issuer(id) { some(id) } else { none }
+  missing = if outlook is :broken(_, issuer) { issuer } else { none }
   Standing {
     subject: own.id.subject,
     key_id: own.id.key_id(),
@@ -85,7 +77,7 @@ fn standing(certificates: Certificates, own: Link, outlook: Outlook) -> Standing
     effective_expiry: if outlook is :limited_by(_, expiry) { expiry } else { none },
     limited_by: limit?.subject,
     limited_by_key_id: limit?.key_id(),
-    broken: problem(outlook),
+    broken: if outlook is :broken(problem, _) { problem } else { none },
     missing_issuer: missing?.subject,
     missing_key_id: missing?.key_id(),
   }
@@ -159,7 +151,7 @@ fn listing(certificates: Certificates, wanted: Wanted) -> Listing {
       none => true
       some(:leaves) => is_leaf(certificates, id)
       some(:broken) =>
-        problem(outlooks.find(certificates, edit known, Link { id, certificate })) is not none
+        outlooks.find(certificates, edit known, Link { id, certificate }) is :broken(_, _)
     }
 
     if is_wanted { some(copy id) } else { none }
@@ -356,18 +348,18 @@ spec fn shows(found: Standing, certificates: Certificates, chain: Chain) -> Bool
     and found.auto_renew == own.certificate.auto_renew
     and found.is_leaf == is_leaf(certificates, own.id)
     and found.effective_expiry == chain.effective_expiry()
-    and match chain.end {
-      :root => found.broken is none
+    and match chain.broken {
+      none => found.broken is none
         and found.missing_issuer is none
         and found.missing_key_id is none
         and found.limited_by == limit.id.subject
         and found.limited_by_key_id == limit.id.key_id()
-      :missing_issuer => found.broken == some(:missing_issuer)
+      some(:missing_issuer) => found.broken == some(:missing_issuer)
         and found.missing_issuer == top.certificate.issuer
         and found.missing_key_id == top.certificate.issuer_key_id
         and found.limited_by is none
         and found.limited_by_key_id is none
-      :issuer_loop => found.broken == some(:issuer_loop)
+      some(:issuer_loop) => found.broken == some(:issuer_loop)
         and found.missing_issuer is none
         and found.missing_key_id is none
         and found.limited_by is none
