@@ -83,12 +83,21 @@ fn standing(certificates: Certificates, own: Link, outlook: Outlook) -> Standing
   }
 }
 
+// Returns the standing of the certificate that a chain starts at.
+fn standing_in(certificates: Certificates, chain: Chain) -> Standing {
+  proved require is_chain_of(certificates, chain.links[0].id, chain)
+
+  claim is_true_of(certificates, result) and result.id() == chain.links[0].id
+
+  own = chain.links[0]
+  proof chains.is_only_chain(certificates, own.id, chain)
+  standing(certificates, own, outlook_of(chain))
+}
+
 pub fn standing_of_row(certificates: Certificates, id: Id) -> Standing {
   claim is_true_of(certificates, result) and result.id() == id
 
-  chain = chain_of_row(certificates, id)
-  proof chains.is_only_chain(certificates, id, chain)
-  standing(certificates, chain.links[0], outlook_of(chain))
+  standing_in(certificates, chain_of_row(certificates, id))
 }
 
 // A subject goes in the query and not the path, where "." or a slash would mean something else.
@@ -116,7 +125,6 @@ fn chain_view(certificates: Certificates, id: Id) -> ChainView? {
   }
 
   chain = try chain_of(certificates, id)
-  proof chains.is_only_chain(certificates, id, chain)
   links = chain.links.map(link => {
     LinkView {
       subject: link.id.subject,
@@ -125,7 +133,7 @@ fn chain_view(certificates: Certificates, id: Id) -> ChainView? {
     }
   })
 
-  ChainView { certificate: standing(certificates, chain.links[0], outlook_of(chain)), chain: links }
+  ChainView { certificate: standing_in(certificates, chain), chain: links }
 }
 
 type PageSize = Int where 1 <= it <= 1_000
