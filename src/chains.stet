@@ -214,8 +214,31 @@ pub fn leaves_below(certificates: Certificates, top: Id) -> Set<Id> {
 
 fn Chain.top(self) -> read Link { @links[@links.size - 1] }
 
-// Returns the position of the certificate that expires first. Of several, it's the one nearest the
-// root, since issuers often cut a certificate's life short to match their own.
+// Returns the position of the certificate that expires first, among the positions that count. Of
+// several, it's the one nearest the root, since issuers often cut a certificate's life short to
+// match their own.
+fn Chain.first_to_expire_where(self, counts: fn(Size) -> Bool) -> Size? {
+  claim if result is some(first) { first < @links.size and counts(first) }
+  claim every at, link in @links {
+    if counts(at) {
+      result is some(first)
+        and @links[first].certificate.expires_at <= link.certificate.expires_at
+        and (at <= first or @links[first].certificate.expires_at < link.certificate.expires_at)
+    }
+  }
+
+  var found: Size? = none
+  for at, link in @links {
+    if found is some(first) and @links[first].certificate.expires_at < link.certificate.expires_at {
+      continue
+    }
+
+    if counts(at) { found = at }
+  }
+
+  found
+}
+
 pub fn Chain.first_to_expire(self) -> Size {
   claim result < @links.size
   claim every link in @links {
@@ -226,12 +249,7 @@ pub fn Chain.first_to_expire(self) -> Size {
     @links[result].certificate.expires_at < @links[later].certificate.expires_at
   }
 
-  var first = 0
-  for at, link in @links {
-    if link.certificate.expires_at <= @links[first].certificate.expires_at { first = at }
-  }
-
-  first
+  @first_to_expire_where(_ => true) else panic("a chain has a link")
 }
 
 // Like `first_to_expire`, above the first link. Returns none if there's no other.
@@ -245,13 +263,7 @@ pub fn Chain.first_issuer_to_expire(self) -> Size? {
     }
   }
 
-  if @links.size == 1 { return none }
-  var first = 1
-  for at in 2..@links.size {
-    if @links[at].certificate.expires_at <= @links[first].certificate.expires_at { first = at }
-  }
-
-  first
+  @first_to_expire_where(at => at > 0)
 }
 
 pub fn Chain.first_issuer_expiry(self) -> Expiry? {
@@ -273,16 +285,7 @@ pub fn Chain.first_owned_to_expire(self, owner: Str) -> Size? {
     }
   }
 
-  var found: Size? = none
-  for at, link in @links {
-    if found is some(first) and @links[first].certificate.expires_at < link.certificate.expires_at {
-      continue
-    }
-
-    if link.certificate.owner == owner { found = at }
-  }
-
-  found
+  @first_to_expire_where(at => @links[at].certificate.owner == owner)
 }
 
 pub fn Chain.missing_issuer(self) -> Id? {
