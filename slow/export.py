@@ -7,7 +7,7 @@ It takes about fifteen minutes. Run it in an empty folder, with PROGRAM and PORT
 import os
 import time
 
-from helpers import call, in_days, new_key, register_rows, restart, row, start
+from helpers import call, in_days, new_deploy_token, register_rows, restart, row, start
 
 SOON, LATER = in_days(19), in_days(900)
 
@@ -52,16 +52,16 @@ def check(shape):
     above, leaves = shape()
     server = start("24h")
     try:
-        key = new_key()
-        register_rows(key, above)
-        register_rows(key, leaves)
+        token = new_deploy_token()
+        register_rows(token, above)
+        register_rows(token, leaves)
         server = restart(server, "10s", one_core=True)
         times = []
         while len(times) < 4 or sum(times) < 100:  # long enough to meet a sweep and its mail
             began = time.monotonic()
-            assert call("GET", "/leaves.csv", token=key).count("\n") == len(leaves) + 1
+            assert call("GET", "/leaves.csv", token=token).count("\n") == len(leaves) + 1
             times.append(time.monotonic() - began)
-            call("GET", "/certificates?only=broken", token=key)
+            call("GET", "/certificates?only=broken", token=token)
         print(f"{shape.__name__}: the slowest of {len(times)} took {max(times):.1f} s", flush=True)
     finally:
         server.kill()

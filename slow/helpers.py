@@ -56,16 +56,16 @@ def in_days(days):
     return moment.strftime("%Y-%m-%dT%H:%M:%S.000Z")
 
 
-def count(key, route, query):
+def count(token, route, query):
     total, cursor = 0, ""
     while cursor is not None:
-        page = json.loads(call("GET", f"/{route}?{query}&limit=1000&from={cursor}", token=key))
+        page = json.loads(call("GET", f"/{route}?{query}&limit=1000&from={cursor}", token=token))
         rows = page["notices" if route == "notices" else "certificates"]
         total, cursor = total + len(rows), page["next"]
     return total
 
 
-def new_key():
+def new_deploy_token():
     admin = json.loads(call("POST", "/login", {"name": "admin", "password": PASSWORD}))["token"]
     return json.loads(call("POST", "/teams/pay/keys", {"label": "ci"}, admin, 201))["key"]
 
@@ -75,11 +75,11 @@ def row(subject, issuer, expires_at, owner, **others):
     return named | {"owner": f"{owner}@example.com"} | others
 
 
-def register_rows(key, rows):
+def register_rows(token, rows):
     def register_share(script):
         connection = connect()
         for body in rows[script::SCRIPTS]:
-            call("POST", "/certificates", body, key, 201, connection)
+            call("POST", "/certificates", body, token, 201, connection)
 
     with ThreadPoolExecutor(SCRIPTS) as scripts:
         list(scripts.map(register_share, range(SCRIPTS)))

@@ -8,7 +8,7 @@ import itertools
 import os
 import time
 
-from helpers import count, in_days, new_key, register_rows, restart, row, start
+from helpers import count, in_days, new_deploy_token, register_rows, restart, row, start
 
 KEYS, LEAVES = 4_000, 45_000
 
@@ -30,13 +30,13 @@ def check(dates, key_owners, leaf_owners):
 
     server = start("24h")
     try:
-        key = new_key()
+        token = new_deploy_token()
         for rows in [[row("root", "root", in_days(3_000), "pat")], issuers, leaves]:
-            register_rows(key, rows)
+            register_rows(token, rows)
 
         server = restart(server, "5s")
         began = time.monotonic()
-        while (sent := count(key, "notices", "status=sent")) != mails:
+        while (sent := count(token, "notices", "status=sent")) != mails:
             assert time.monotonic() - began < 60, f"{name}: {sent} of {mails} mails in a minute"
             time.sleep(1)
         print(f"{name}: {mails} mails in {time.monotonic() - began:.1f} s", flush=True)

@@ -7,13 +7,13 @@ import server/saved_state { Tx }
 
 pub const admin_role = 1
 
-// The options for routes that a deploy script's key may call, as well as the admin.
-pub const open_to_keys: http.Options = http.Options { caller_kinds: ["_", "team_key"] }
+// The options for routes that a deploy script may call, as well as the admin.
+pub const open_to_scripts: http.Options = http.Options { caller_kinds: ["_", "team_key"] }
 
 pub type Registrar = admin | team(Text)
 
 pub fn registrar(tx: Tx, caller: SignedIn<Text>) -> Registrar {
-  // A key acts for its own team alone, and nobody else acts at all unless they're an admin.
+  // A deploy token acts for its own team alone, and nobody else acts unless they're an admin.
   claim match api_keys.team_of(tx.members, caller) {
     some(team) => succeeds and result == :team(team)
     none => if tx.role >= admin_role { succeeds and result is :admin } else { fails }
@@ -34,10 +34,10 @@ pub fn Registrar.own_team(self) -> Text? {
 // `holder` is the team that a certificate belongs to, or none if it's the admin's.
 pub fn Registrar.may_change(self, holder: Text?) -> Bool { self is :admin or @own_team() == holder }
 
-// Whether the change is made by the admin, or with one of this team's keys. It shares no code with
-// `registrar` and `may_change`, since `State.rules` uses it to check them.
-pub fn is_admin_or_key_of(tx: Tx, holder: Text?) -> Bool {
+// Whether the change is made by the admin, or with one of this team's deploy tokens. It shares no
+// code with `registrar` and `may_change`, since `State.rules` uses it to check them.
+pub fn is_admin_or_script_of(tx: Tx, holder: Text?) -> Bool {
   if tx.role >= admin_role { return true }
   team = holder else return false
-  api_keys.list(tx.members, :team(team)).any(key => tx.caller_id == "key:{key.id}")
+  api_keys.list(tx.members, :team(team)).any(token => tx.caller_id == "key:{token.id}")
 }

@@ -50,7 +50,7 @@ pub type MarkChange =
   // An older release saved only that there was one. src/upgrade.stet records it at the next start.
   | needs_upgrade
 
-// A certificate is stored under its Id. A root is its own issuer. `team` is the team whose key
+// A certificate is stored under its Id. A root is its own issuer. `team` is the team that
 // first registered its subject, or none if the admin did.
 pub data Certificate {
   issuer: Name,

@@ -15,7 +15,7 @@ import server/saved_state
 import ./access
 import ./accounts
 import ./delivery
-import ./keys
+import ./deploy_tokens
 import ./notices
 import ./registry
 import ./reports
@@ -53,9 +53,9 @@ fn add_routes(
   }
 
   accounts.add_routes(edit router)
-  keys.add_routes(edit router)
+  deploy_tokens.add_routes(edit router)
   delivery.add_routes(edit router)
-  router.with(access.open_to_keys, group => {
+  router.with(access.open_to_scripts, group => {
     registry.add_routes(edit group)
     reports.add_routes(edit group)
   })

@@ -103,7 +103,7 @@ pub fn standing_of_row(certificates: Certificates, id: Id) -> Standing {
 // A subject goes in the query and not the path, where "." or a slash would mean something else.
 pub data Named { subject: Text, key_id: Text? }
 
-// A script whose key is empty by mistake mustn't remove the certificate that has none.
+// A script whose `key_id` is empty by mistake mustn't remove the certificate that has none.
 pub Named is http.Query { null_is_none = false }
 
 pub fn Named.id(self) -> Id { Id(@subject, read_key_id("key_id", @key_id)) }

@@ -52,7 +52,7 @@ pub State is saved_state.Stored {
     // The methods below refuse such a change first. This covers a route that tells them the wrong
     // registrar, and a method that's added later.
     is_by_holder = certificates.all_changes(before.certificates, (_, earlier, later) => {
-      access.is_admin_or_key_of(tx, (earlier else later)?.team) or is_upgrade(earlier, later)
+      access.is_admin_or_script_of(tx, (earlier else later)?.team) or is_upgrade(earlier, later)
     })
 
     tx.guard_rule("only its own team or the admin changes a certificate", is_by_holder)

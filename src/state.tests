@@ -68,7 +68,7 @@ test "a chain can't pass 100 by moving to another key, even on a removal" {
   expect is_allowed_now == (length == 100)
 }
 
-test "no job, and no key that isn't its team's, adds, changes or removes a certificate" {
+test "no job, and no other team's script, adds, changes or removes a certificate" {
   tx = saved_state.fake_tx(each("", "key:other"), Moment.epoch())
   team: Text? = each(some("pay"), none)
   held = Certificate { issuer: "a", expires_at: Moment.epoch(), owner: "a@example.com", team }

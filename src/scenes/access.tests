@@ -3,7 +3,7 @@ import server/access_test { Customer }
 import server/request_search
 import server/scenarios { anonymous, wait }
 import server/two_worlds
-import ./helpers { deploy_script, log_in, register, with_key, with_server }
+import ./helpers { deploy_script, log_in, register, with_deploy_token, with_server }
 
 with scenarios
 
@@ -33,8 +33,8 @@ fn set_up_team(name: Str) -> Customer {
     people: [script],
     staff: [admin],
     staff_only: ["/teams/*", "/notices/retry", "/password", "/logout"],
-    refused: [(with_key("{name}-revoked", revoked), "/* except /login /healthz")],
-    leavers: [(with_key("{name}-spare", spare), revoke)],
+    refused: [(with_deploy_token("{name}-revoked", revoked), "/* except /login /healthz")],
+    leavers: [(with_deploy_token("{name}-spare", spare), revoke)],
   }
 }
 
@@ -50,13 +50,13 @@ test "teams may read each other's certificates, and nothing more" {
   ])
 }
 
-test "a stranger or a revoked key can't tell that a certificate is registered" {
+test "a stranger or a revoked deploy token can't tell that a certificate is registered" {
   set_time_limit(5m)
   two_worlds.run(with_server, worlds => {
     admin = log_in()
     script = deploy_script(admin, "pay")
     created = admin.post("/teams/pay/keys", `{"label":"old"}`)
-    revoked = with_key("revoked", created)
+    revoked = with_deploy_token("revoked", created)
     expect revoked.get("/certificates").status() == 200
     expect admin.delete("/teams/pay/keys/{created.text_at("id")}").status() == 204
 

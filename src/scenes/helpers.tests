@@ -38,13 +38,13 @@ pub fn log_in() -> TestClient {
     .with_login(anonymous().post("/login", `{"name":"admin","password":"a long password"}`))
 }
 
-// `created` is the reply that has the key.
-pub fn with_key(name: Str, created: Reply) -> TestClient {
+// `created` is the reply that has the token.
+pub fn with_deploy_token(name: Str, created: Reply) -> TestClient {
   as_user(name).with_header("authorization", "Bearer {created.text_at("key")}")
 }
 
 pub fn deploy_script(admin: TestClient, team: Str) -> TestClient {
-  with_key(team, admin.post("/teams/{team}/keys", `{"label":"deploy"}`))
+  with_deploy_token(team, admin.post("/teams/{team}/keys", `{"label":"deploy"}`))
 }
 
 pub data Teams { admin: TestClient, pki: TestClient, pay: TestClient, web: TestClient }

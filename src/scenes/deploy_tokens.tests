@@ -1,14 +1,14 @@
 import tasks
 import server/scenarios { day, move_clock }
-import ./helpers { deploy_script, log_in, on_day, register, with_key, with_server }
+import ./helpers { deploy_script, log_in, on_day, register, with_deploy_token, with_server }
 
 with scenarios
 
-test "a key works until it's revoked, and the team's next key takes over its certificates" {
+test "a deploy token works until it's revoked, and the team's next one takes over its certificates" {
   with_server(() => {
     admin = log_in()
     created = admin.post("/teams/pay/keys", `{"label":"ci"}`)
-    script = with_key("pay", created)
+    script = with_deploy_token("pay", created)
     expect register(script, "api", "issuing", 60).status() == 201
     expect script.get("/chain?subject=api").text_at("certificate.team") == "pay"
 
@@ -55,7 +55,7 @@ test "when two teams register one subject at once, only one gets it" {
   })
 }
 
-test "a key can't make keys, and an old session needs the password to" {
+test "a deploy token can't make others, and an old session needs the password to" {
   with_server(() => {
     admin = log_in()
     expect deploy_script(admin, "pay").post("/teams/pay/keys", `{"label":"x"}`).status() == 401

@@ -1,5 +1,8 @@
-// The admin's routes for deploy scripts' keys. A team is just a name that some keys share, so that
-// a team keeps its certificates when it changes keys.
+// The admin's routes for deploy tokens, which scripts sign in with. The routes and the library call
+// one a key, but in the rest of this program a key is a certificate's.
+//
+// A team is just a name that some tokens share, so that it keeps its certificates when it changes
+// tokens.
 import error
 import json { Json }
 import server/account
@@ -19,10 +22,10 @@ const team_letters = ascii_set("abcdefghijklmnopqrstuvwxyz0123456789-_")
 
 type Team = Text where 1 <= it.size <= 64 and it.bytes.all(byte => team_letters.has(byte))
 
-data NewKey is Json { label: Text, password: account.Password? }
+data NewToken is Json { label: Text, password: account.Password? }
 
-// A key outlasts the session that made it, so an old session has to send the password.
-fn create(by: MaybeStaff<Text>, request: Request, team: Team, new: NewKey) -> Response {
+// A deploy token outlasts the session that made it, so an old session has to send the password.
+fn create(by: MaybeStaff<Text>, request: Request, team: Team, new: NewToken) -> Response {
   if by.staff is none { fail error.forbidden() }
   api_keys.create(
     request,
@@ -31,7 +34,7 @@ fn create(by: MaybeStaff<Text>, request: Request, team: Team, new: NewKey) -> Re
     new.label,
     database,
     password_grace: 10m,
-    (_, _, key) => http.json_of(201, key),
+    (_, _, token) => http.json_of(201, token),
     rights: :team(team),
   )
 }
