@@ -7,22 +7,18 @@ It takes about fifteen minutes. Run it in an empty folder, with PROGRAM and PORT
 import os
 import time
 
-from helpers import call, in_days, new_deploy_token, register_rows, restart, row, start
+from helpers import call, in_days, long_name, new_deploy_token, register_rows, restart, row, start
 
 SOON, LATER = in_days(19), in_days(900)
 
 
-def name(text):
-    return text.rjust(512, '"')
-
-
 def issuer(subject, above, owner=None):
     """Nothing names its issuer's key, so that each link takes a search."""
-    return row(name(subject), name(above), SOON, owner or subject, key_id="f" * 128)
+    return row(long_name(subject), long_name(above), SOON, owner or subject, key_id="f" * 128)
 
 
 def leaf(number, above):
-    return row(name(f"leaf{number}"), name(above), LATER, "ann", kind="leaf")
+    return row(long_name(f"leaf{number}"), long_name(above), LATER, "ann", kind="leaf")
 
 
 def issuers(length):

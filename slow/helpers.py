@@ -70,16 +70,28 @@ def new_deploy_token():
     return json.loads(call("POST", "/teams/pay/keys", {"label": "ci"}, admin, 201))["key"]
 
 
-def row(subject, issuer, expires_at, owner, **others):
+def long_name(text):
+    """Quotes take the most room, since CSV and JSON write each as two bytes."""
+    return text.rjust(512, '"')
+
+
+def row(subject, issuer, expires_at, owner, domain="example.com", **others):
     named = {"subject": subject, "issuer": issuer, "expires_at": expires_at}
-    return named | {"owner": f"{owner}@example.com"} | others
+    return named | {"owner": f"{owner}@{domain}"} | others
 
 
-def register_rows(token, rows):
+def register(token, body, status=201, connection=None):
+    return json.loads(call("POST", "/certificates", body, token, status, connection))
+
+
+def register_rows(token, rows, status=201, check=lambda reply: True):
+    """Many scripts send the rows at once. Each reply has to have the status, and pass the check."""
+
     def register_share(script):
         connection = connect()
         for body in rows[script::SCRIPTS]:
-            call("POST", "/certificates", body, token, 201, connection)
+            reply = register(token, body, status, connection)
+            assert check(reply), reply
 
     with ThreadPoolExecutor(SCRIPTS) as scripts:
         list(scripts.map(register_share, range(SCRIPTS)))

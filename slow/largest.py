@@ -16,82 +16,61 @@ import time
 from concurrent.futures import ThreadPoolExecutor
 from urllib.parse import quote
 
-from helpers import SCRIPTS, call, connect, count, in_days, new_deploy_token, restart, start
+from helpers import (
+    call, count, in_days, long_name, new_deploy_token, register, register_rows, restart, row, start
+)
 
 CERTIFICATES, CHAIN_LENGTH, SMALL_OWNERS = 50_000, 100, 2_500
 LEAVES = CERTIFICATES - (CHAIN_LENGTH - 1)
-
-
-def name(text):
-    """Quotes take the most room, since CSV and JSON write each as two bytes."""
-    return text.rjust(512, '"')
-
-
-def address(owner):
-    domain = ".".join(["x" * 61] * 3)
-    return f"{owner.rjust(64, 'x')}@{domain}.com"
-
-
 SOONEST, SOONER, SOON, LATER = in_days(15), in_days(19), in_days(20), in_days(900)
 KEY_ID = "f" * 128
+LONG_DOMAIN = ".".join(["x" * 61] * 3) + ".com"
 
 
-def register(token, subject, issuer, expiry=LATER, owner="pki", kind=None, keys={}, **options):
-    body = {
-        "subject": name(subject),
-        "issuer": name(issuer),
-        "expires_at": expiry,
-        "owner": address(owner),
-        "kind": kind,
-    }
-    return json.loads(call("POST", "/certificates", body | keys, token, **{"status": 201} | options))
+def long_row(subject, issuer, expiry=LATER, owner="pki", **others):
+    mailbox = owner.rjust(64, "x")
+    return row(long_name(subject), long_name(issuer), expiry, mailbox, LONG_DOMAIN, **others)
 
 
-def register_leaves(token, check, **options):
-    def register_share(script):
-        connection = connect()
-        for leaf in range(script, LEAVES, SCRIPTS):
-            owner = "big" if leaf % 2 else f"small{leaf // 2 % SMALL_OWNERS}"
-            subject = f"leaf{leaf}"
-            reply = register(token, subject, "ca1", owner=owner, connection=connection, **options)
-            assert check(reply), reply
-
-    with ThreadPoolExecutor(SCRIPTS) as scripts:
-        list(scripts.map(register_share, range(SCRIPTS)))
+def leaves(expiry=LATER, **others):
+    owners = ["big" if n % 2 else f"small{n // 2 % SMALL_OWNERS}" for n in range(LEAVES)]
+    return [long_row(f"leaf{n}", "ca1", expiry, owner, **others) for n, owner in enumerate(owners)]
 
 
 def register_all(token):
-    register_leaves(token, lambda reply: reply["missing_issuer"] == name("ca1"))
+    register_rows(token, leaves(), check=lambda reply: reply["missing_issuer"] == long_name("ca1"))
 
     # These come last, so that each has every leaf below it.
     root = CHAIN_LENGTH - 1
     for level in range(1, root + 1):
-        register(token, f"ca{level}", f"ca{min(level + 1, root)}", SOON if level == 50 else LATER)
+        expiry = SOON if level == 50 else LATER
+        register(token, long_row(f"ca{level}", f"ca{min(level + 1, root)}", expiry))
 
 
 def set_kinds(token):
     """Each of these replies has a whole chain to follow."""
-    register_leaves(token, lambda reply: reply["effective_expiry"] == SOON, kind="leaf", status=200)
+    register_rows(token, leaves(kind="leaf"), 200, lambda reply: reply["effective_expiry"] == SOON)
 
 
 def rotate(token):
     """No certificate names its issuer's key, so that each link takes a search."""
-    call("DELETE", f"/certificates?subject={quote(name('leaf0'))}", token=token, status=204)
+    call("DELETE", f"/certificates?subject={quote(long_name('leaf0'))}", token=token, status=204)
     root = CHAIN_LENGTH - 1
     for level in range(1, root + 1):
         subject, issuer = f"ca{level}", f"ca{min(level + 1, root)}"
-        register(token, subject, issuer, SOONER, owner=subject, keys={"key_id": KEY_ID})
-        call("DELETE", f"/certificates?subject={quote(name(subject))}", token=token, status=204)
+        register(token, long_row(subject, issuer, SOONER, owner=subject, key_id=KEY_ID))
+        call("DELETE", f"/certificates?subject={quote(long_name(subject))}", token=token, status=204)
 
-    reply = register(token, "leaf0", "ca1", owner="small0", keys={"issuer_key_id": KEY_ID})
-    assert (reply["limited_by"], reply["limited_by_key_id"]) == (name(f"ca{root}"), KEY_ID)
+    reply = register(token, long_row("leaf0", "ca1", owner="small0", issuer_key_id=KEY_ID))
+    assert (reply["limited_by"], reply["limited_by_key_id"]) == (long_name(f"ca{root}"), KEY_ID)
 
 
 def set_marks(token, is_marked):
     """One leaf also gets a new owner, whose mail shows that a sweep has looked at them all."""
-    options = {"expiry": SOONEST, "keys": {"auto_renew": is_marked}, "status": 200}
-    register_leaves(token, lambda reply: reply["auto_renew"] == is_marked, **options)
-    register(token, "leaf0", "ca1", owner=f"new{is_marked:d}", **options)
+    rows = leaves(SOONEST, auto_renew=is_marked)
+    register_rows(token, rows, 200, lambda reply: reply["auto_renew"] == is_marked)
+    new_owner = f"new{is_marked:d}"
+    register(token, long_row("leaf0", "ca1", SOONEST, new_owner, auto_renew=is_marked), 200)
 
 
 def check_reports(token, expiry):
@@ -99,7 +78,7 @@ def check_reports(token, expiry):
     assert len(rows) == LEAVES and all(row["effective_expiry"] == expiry for row in rows)
 
     assert count(token, "certificates", "only=broken") == 0
-    chain = json.loads(call("GET", f"/chain?subject={quote(name('leaf0'))}", token=token))["chain"]
+    chain = json.loads(call("GET", f"/chain?subject={quote(long_name('leaf0'))}", token=token))["chain"]
     assert len(chain) == CHAIN_LENGTH
 
 
@@ -111,7 +90,7 @@ def check_pages(token):
 
 
 def check_below(token):
-    query = f"subject={quote(name(f'ca{CHAIN_LENGTH - 1}'))}&key_id={KEY_ID}"
+    query = f"subject={quote(long_name(f'ca{CHAIN_LENGTH - 1}'))}&key_id={KEY_ID}"
     assert json.loads(call("GET", f"/below?{query}", token=token))["total"] == LEAVES
     assert count(token, "below", query) == LEAVES
 
@@ -138,8 +117,8 @@ try:
     token = new_deploy_token()
     timed(register_all, token)
     timed(set_kinds, token)
-    register(token, "one too many", "ca1", status=409)
-    register(token, "leaf0", "leaf1", status=409)  # too long a chain
+    register(token, long_row("one too many", "ca1"), status=409)
+    register(token, long_row("leaf0", "leaf1"), status=409)  # too long a chain
 
     server = restart(server, check_every="10s")
     leaf_owners = SMALL_OWNERS + 1
