@@ -87,6 +87,8 @@ changes only its owner, its kind, its mark or its `issuer_key_id` isn't a renewa
   change repeats nothing. A new address is a new owner, who is told afresh.
 - So a leaf that joins its owner's others after their mail has gone is first named at the next
   threshold, and after the last one it never is.
+- A mail lists the leaves that expire before the certificate that it names apart, after the others. A
+  heading that has no leaves is left out.
 - If several keys of a subject expire together, an owner's one mail names each key that cuts a leaf of
   theirs short, and each of their own that has a leaf below it.
 - The arrival of a missing issuer can bring a second notice for a threshold. That's about a certificate
