@@ -32,6 +32,10 @@ def long_row(subject, issuer, expiry=LATER, owner="pki", **others):
     return row(long_name(subject), long_name(issuer), expiry, mailbox, LONG_DOMAIN, **others)
 
 
+def naming(subject):
+    return f"subject={quote(long_name(subject))}"
+
+
 def leaves(expiry=LATER, **others):
     owners = ["big" if n % 2 else f"small{n // 2 % SMALL_OWNERS}" for n in range(LEAVES)]
     return [long_row(f"leaf{n}", "ca1", expiry, owner, **others) for n, owner in enumerate(owners)]
@@ -54,12 +58,12 @@ def set_kinds(token):
 
 def rotate(token):
     """No certificate names its issuer's key, so that each link takes a search."""
-    call("DELETE", f"/certificates?subject={quote(long_name('leaf0'))}", token=token, status=204)
+    call("DELETE", f"/certificates?{naming('leaf0')}", token=token, status=204)
     root = CHAIN_LENGTH - 1
     for level in range(1, root + 1):
         subject, issuer = f"ca{level}", f"ca{min(level + 1, root)}"
         register(token, long_row(subject, issuer, SOONER, owner=subject, key_id=KEY_ID))
-        call("DELETE", f"/certificates?subject={quote(long_name(subject))}", token=token, status=204)
+        call("DELETE", f"/certificates?{naming(subject)}", token=token, status=204)
 
     reply = register(token, long_row("leaf0", "ca1", owner="small0", issuer_key_id=KEY_ID))
     assert (reply["limited_by"], reply["limited_by_key_id"]) == (long_name(f"ca{root}"), KEY_ID)
@@ -78,7 +82,7 @@ def check_reports(token, expiry):
     assert len(rows) == LEAVES and all(row["effective_expiry"] == expiry for row in rows)
 
     assert count(token, "certificates", "only=broken") == 0
-    chain = json.loads(call("GET", f"/chain?subject={quote(long_name('leaf0'))}", token=token))["chain"]
+    chain = json.loads(call("GET", f"/chain?{naming('leaf0')}", token=token))["chain"]
     assert len(chain) == CHAIN_LENGTH
 
 
@@ -90,7 +94,7 @@ def check_pages(token):
 
 
 def check_below(token):
-    query = f"subject={quote(long_name(f'ca{CHAIN_LENGTH - 1}'))}&key_id={KEY_ID}"
+    query = f"{naming(f'ca{CHAIN_LENGTH - 1}')}&key_id={KEY_ID}"
     assert json.loads(call("GET", f"/below?{query}", token=token))["total"] == LEAVES
     assert count(token, "below", query) == LEAVES
 
